@@ -1,0 +1,65 @@
+// Estimates how much of a core a task needs, from the work that it did in recent windows of time.
+import ./chip { Speed, full_speed }
+
+// Microseconds. Windows are the same for all tasks, and the first begins at time 0.
+pub const window = 8000
+
+// What a task is taken to need until it has been measured.
+const first_guess = 128
+
+// The speed of a core that the task would keep just busy.
+pub type Demand = Int where 1 <= it <= full_speed
+
+// A microsecond at speed s does s units of work.
+type WindowWork = Int where 0 <= it <= window * full_speed
+
+pub type Estimator {
+  pub readonly work: WindowWork = 0,                    // Done so far in this window.
+  pub readonly recent: [Demand; 4] = [first_guess; 4],  // The latest window is first.
+  pub readonly demand: Demand = first_guess,
+}
+
+// Counts time on a core by the work that it did, so a slow core doesn't make the task look heavy.
+pub fn Estimator.ran(edit self, micros: Size, speed: Speed) {
+  require micros <= window, @work + micros * speed <= window * full_speed
+  claim self == Estimator { ..old self, work: old @work + micros * speed }
+
+  @work += micros * speed
+}
+
+// The estimate rises at once and falls gradually. A window in which the task didn't run isn't
+// counted, so a flood fill is still known to be heavy when it wakes a minute later.
+pub fn Estimator.close_window(edit self) {
+  claim @work == 0
+  claim if old @work == 0 { self == old self }
+
+  // The window measures as the slowest whole speed that would have done its work.
+  claim if old @work > 0 { (@recent[0] - 1) * window < old @work <= @recent[0] * window }
+
+  // The task is never taken to need less than it just used, or more than it has lately used.
+  claim @demand * window >= old @work
+  claim if old @work > 0 { @recent.any(measured => measured >= @demand) }
+
+  if @work == 0 { return }
+  latest = @work.ceil_div(window)
+  @recent = [latest, @recent[0], @recent[1], @recent[2]]
+  @demand = max(latest, (@recent[0] + @recent[1] + @recent[2] + @recent[3]).ceil_div(4))
+  @work = 0
+}
+
+// A time on a core, at one speed.
+pub data Stint { micros: Size, speed: Speed } where micros <= window
+
+// The same work gives the same estimate, however fast the core that did it.
+pub fn speed_is_scaled_out(start: Estimator, slow: Stint, fast: Stint) -> Bool {
+  require start.work == 0, slow.micros * slow.speed == fast.micros * fast.speed
+  claim result
+
+  estimate_after(start, slow) == estimate_after(start, fast)
+}
+
+fn estimate_after(take estimator: Estimator, stint: Stint) -> Estimator {
+  estimator.ran(stint.micros, stint.speed)
+  estimator.close_window()
+  estimator
+}
