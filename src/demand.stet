@@ -19,6 +19,8 @@ pub type Estimator {
   pub readonly demand: Demand = first_guess,
 }
 
+pub fn Estimator.new() -> Estimator { Estimator {} }
+
 // Counts time on a core by the work that it did, so a slow core doesn't make the task look heavy.
 pub fn Estimator.ran(edit self, micros: Size, speed: Speed) {
   require micros <= window, @work + micros * speed <= window * full_speed

@@ -12,6 +12,8 @@ pub type Meter {
   claim @now == @billed.sum(interval => interval.micros)
   claim @nanojoules == @billed.sum(interval => interval.micros * interval.milliwatts)
 
+pub fn Meter.new() -> Meter { Meter {} }
+
 pub fn Meter.advance(edit self, interval: Interval) {
   claim @billed == old @billed + [interval]
 

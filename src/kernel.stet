@@ -1,0 +1,228 @@
+// The simulated kernel. It jumps from one moment at which something happens to the next, so idle
+// time costs nothing to simulate. At each such moment it does these things, in this order:
+//
+// 1. It retires the jobs that are done. A task whose next job hasn't arrived goes to sleep.
+// 2. If a window has ended, it updates demands, and relieves the cores that are overloaded.
+// 3. It places the tasks that wake, most urgent first.
+// 4. It sets each cluster's speed.
+import ./chip { Chip, Level, Milliwatts }
+import ./demand { Demand, Estimator, window }
+import ./energy_model { Headroom, Table }
+import ./meter { Interval, Meter }
+import ./placement { Domain, Spot }
+import ./session { Session, Task }
+
+// `task` is a position in the session's tasks, and `burst` one in that task's bursts.
+pub data Finish { task: Size, burst: Size, arrival: Int }
+pub data Placing { task: Size, needed: Demand, spot: Spot }
+
+// An observer sees a placing before its load is added, and an interval before the clock advances.
+pub type Event = placed(Placing) | passed(Interval) | finished(Finish)
+
+// Where a task has got to. Its backlog isn't stored, since the session says when each job arrives.
+type Progress {
+  burst: Size = 0,
+  job: Size = 0,
+  work_left: Int,
+  spot: Spot? = none,  // It's none while the task sleeps.
+  estimator: Estimator = Estimator(),
+}
+
+// A core runs its most urgent kind of task, and among those the one that was placed first.
+data Turn { urgency: Int, ticket: Size, task: Size }
+
+fn goes_first(a: Turn, b: Turn) -> Bool { (a.urgency, a.ticket) < (b.urgency, b.ticket) }
+
+data Alarm { at: Int, task: Size }
+
+fn rings_first(a: Alarm, b: Alarm) -> Bool { (a.at, a.task) < (b.at, b.task) }
+
+// There's one level for all of a cluster's cores, and a queue for each.
+pub type ClusterState {
+  pub readonly level: Level,
+  pub readonly busy_cores: Size = 0,
+  idle_power: Milliwatts,
+  queues: List<Heap<Turn>>,
+}
+
+pub type Kernel {
+  pub readonly meter: Meter = Meter(),
+  pub readonly domains: List<Domain>,
+  pub readonly clusters: List<ClusterState>,
+  tasks: [Task],
+  progress: List<Progress>,
+  alarms: Heap<Alarm>,
+  ran_in_window: List<Size> = [],
+  next_ticket: Size = 0,
+}
+
+// Runs the session to its end, and returns the meter.
+pub fn simulate<E>(
+  hardware: Chip,
+  given: Session,
+  headroom: Headroom,
+  observe: fn(Kernel, Event) fails E,
+) -> Meter {
+  var kernel = Kernel(hardware, given.tasks, headroom)
+  loop {
+    kernel.wake_tasks(observe)
+    milliwatts = kernel.set_speeds()
+    until = kernel.next_moment() else given.end
+    if until <= kernel.meter.now { return kernel.meter }
+
+    interval = Interval { micros: until - kernel.meter.now, milliwatts }
+    observe(kernel, :passed(interval))
+    kernel.pass(interval, observe)
+    if until % window == 0 {
+      kernel.update_demands()
+      kernel.relieve_cores(observe)
+    }
+  }
+}
+
+fn Kernel.new(hardware: Chip, tasks: [Task], headroom: Headroom) -> Kernel {
+  from tasks
+
+  alarms = List.filled_by(tasks.size, task => Alarm { at: tasks[task].bursts[0].start, task })
+  Kernel {
+    domains: hardware.clusters.map(cluster => Domain {
+      lookup: Table(cluster, headroom),
+      loads: List.filled(cluster.core_count, 0),
+    }),
+    clusters: hardware.clusters.map(cluster => ClusterState {
+      level: cluster.levels[0],
+      idle_power: cluster.idle_power,
+      queues: List.filled_by(cluster.core_count, _ => Heap<Turn>()),
+    }),
+    tasks,
+    progress: tasks.map(task => Progress { work_left: task.bursts[0].work * chip.full_speed }),
+    alarms: Heap.of(alarms, rings_first),
+  }
+}
+
+fn Kernel.wake_tasks<E>(edit self, observe: fn(Kernel, Event) fails E) {
+  while @alarms.peek() is some(Alarm { at, task }) and at <= @meter.now {
+    @alarms.pop(rings_first)
+    @place(task, observe)
+  }
+}
+
+fn Kernel.place<E>(edit self, task: Size, observe: fn(Kernel, Event) fails E) {
+  needed = @progress[task].estimator.demand
+  spot = placement.choose(@domains, needed)
+  observe(self, :placed(Placing { task, needed, spot }))
+
+  turn = Turn { urgency: Int(@tasks[task].kind), ticket: @next_ticket, task }
+  @next_ticket += 1
+  @clusters[spot.cluster].queues[spot.core].push(turn, goes_first)
+  @clusters[spot.cluster].busy_cores += Int(@domains[spot.cluster].loads[spot.core] == 0)
+  @domains[spot.cluster].loads[spot.core] += needed
+  @progress[task].spot = spot
+}
+
+// Takes the running task off a core.
+fn Kernel.vacate(edit self, spot: Spot) {
+  edit cluster = @clusters[spot.cluster]
+  turn = cluster.queues[spot.core].pop(goes_first) else panic("only a busy core is vacated")
+  cluster.busy_cores -= Int(cluster.queues[spot.core].is_empty())
+  @domains[spot.cluster].loads[spot.core] -= @progress[turn.task].estimator.demand
+  @progress[turn.task].spot = none
+}
+
+// Returns the power that the cores then draw.
+fn Kernel.set_speeds(edit self) -> Size {
+  var milliwatts = 0
+  for index, domain in @domains {
+    edit cluster = @clusters[index]
+    cluster.level = domain.lookup.at(domain.peak_load()).level
+    milliwatts += cluster.busy_cores * cluster.level.busy_power
+      + (cluster.queues.size - cluster.busy_cores) * cluster.idle_power
+  }
+
+  milliwatts
+}
+
+// Returns when a job next arrives or is done, or a window with work in it ends. It's none once all
+// the work is done.
+fn Kernel.next_moment(self) -> Int? {
+  window_end = (@meter.now / window + 1) * window
+  if @clusters.all(cluster => cluster.busy_cores == 0) {
+    alarm = try @alarms.peek()
+    return if @ran_in_window.is_empty() { alarm.at } else { min(alarm.at, window_end) }
+  }
+
+  var next = if @alarms.peek() is some(alarm) { min(alarm.at, window_end) } else { window_end }
+  for cluster in @clusters {
+    if cluster.busy_cores == 0 { continue }
+    for queue in cluster.queues {
+      turn = queue.peek() else continue
+      next = min(next, @meter.now + @progress[turn.task].work_left.ceil_div(cluster.level.speed))
+    }
+  }
+
+  next
+}
+
+fn Kernel.pass<E>(edit self, interval: Interval, observe: fn(Kernel, Event) fails E) {
+  @meter.advance(interval)
+  for cluster in 0..@clusters.size {
+    if @clusters[cluster].busy_cores == 0 { continue }
+    speed = @clusters[cluster].level.speed
+    for core in 0..@clusters[cluster].queues.size {
+      task = @clusters[cluster].queues[core].peek()?.task else continue
+      edit progress = @progress[task]
+      if progress.estimator.work == 0 { @ran_in_window.push(task) }
+      progress.estimator.ran(interval.micros, speed)
+      progress.work_left -= interval.micros * speed
+      if progress.work_left <= 0 { @finish_job(task, Spot { cluster, core }, observe) }
+    }
+  }
+}
+
+// A task whose next job has already arrived keeps its core.
+fn Kernel.finish_job<E>(edit self, task: Size, spot: Spot, observe: fn(Kernel, Event) fails E) {
+  bursts = @tasks[task].bursts[..]
+  burst = @progress[task].burst
+  arrival = bursts[burst].arrival(@progress[task].job)
+  observe(self, :finished(Finish { task, burst, arrival }))
+
+  edit progress = @progress[task]
+  progress.job += 1
+  if progress.job == bursts[burst].count { (progress.burst, progress.job) = (burst + 1, 0) }
+  next = bursts.get(progress.burst) else return @vacate(spot)
+  progress.work_left = next.work * chip.full_speed
+  at = next.arrival(progress.job)
+  if at > @meter.now {
+    @vacate(spot)
+    @alarms.push(Alarm { at, task }, rings_first)
+  }
+}
+
+fn Kernel.update_demands(edit self) {
+  for task in @ran_in_window {
+    edit progress = @progress[task]
+    before = progress.estimator.demand
+    progress.estimator.close_window()
+    if progress.spot is some(spot) {
+      @domains[spot.cluster].loads[spot.core] += progress.estimator.demand - before
+    }
+  }
+
+  @ran_in_window.clear()
+}
+
+// Each overloaded core's running task is placed again, as if it had just woken. Otherwise a flood
+// fill that outgrew a little core would stay there, since it never sleeps.
+fn Kernel.relieve_cores<E>(edit self, observe: fn(Kernel, Event) fails E) {
+  first_new_ticket = @next_ticket
+  for cluster in 0..@clusters.size {
+    for core in 0..@clusters[cluster].queues.size {
+      if @domains[cluster].loads[core] <= @domains[cluster].lookup.room { continue }
+      Turn { ticket, task, .. } =
+        @clusters[cluster].queues[core].peek() else panic("a core with a load has a task")
+      if ticket >= first_new_ticket { continue }  // It has just been placed.
+      @vacate(Spot { cluster, core })
+      @place(task, observe)
+    }
+  }
+}
