@@ -1,3 +1,6 @@
+import random { Rng }
+import ./model { History }
+
 // At 25% headroom the little core has room for 320, and 160 at its lower speed.
 const two_cores = """
   battery 1 mWh
@@ -56,4 +59,77 @@ test "a stroke takes the core from an autosave, and the two speed it up" {
 test "a task with a backlog isn't placed again between its jobs" {
   expect story(two_cores, "0s stroke 100us x 2 every 512us")[..3]
     == ["0 stroke 128 to 0", "512 stroke done", "1024 stroke done"]
+}
+
+// Its prices needn't rise with speed, and its faster clusters needn't come last.
+fn random_chip(edit rng: Rng) -> Chip {
+  var text = "battery 1 mWh\nbase 1 mW\n"
+  for cluster in 0..rng.between(1, 3) {
+    text.add("cluster c{cluster} {rng.between(1, 2)} cores idle {rng.below(5)} mW\n")
+    var speed = 100
+    for _ in 0..rng.between(1, 3) {
+      speed += rng.between(1, 308)
+      text.add("speed {speed} busy {5 + rng.below(speed)} mW\n")
+    }
+  }
+
+  chip.parse(text)
+}
+
+// Times are whole milliseconds, so that jobs often arrive together, and as a window ends.
+fn random_session(edit rng: Rng) -> Session {
+  var text = "{rng.below(30)}ms end\n"
+  for task in 0..rng.between(1, 5) {
+    name = "{session.Kind.all[rng.below(3)].name}:t{task}"
+    var start = 0
+    for _ in 0..rng.between(1, 2) {
+      start += rng.below(9)
+      (count, gap) = (rng.between(1, 3), rng.between(1, 4))
+      work = rng.between(1, if rng.chance(0.2) { 3000 } else { 400 })
+      text.add("{start}ms {name} {work}us x {count} every {gap}ms\n")
+      start += (count - 1) * gap
+    }
+  }
+
+  session.parse(text)
+}
+
+fn history(hardware: Chip, given: Session, headroom: Headroom) -> History {
+  var events = List<Text>()
+  reading = simulate(hardware, given, headroom, (kernel, event) => {
+    now = kernel.meter.now
+    match event {
+      :placed(it) =>
+        events.push("{now} place {it.task} {it.needed} {it.spot.cluster} {it.spot.core}")
+      :finished(it) => events.push("{now} finish {it.task} {it.arrival}")
+      :passed(_) => {}
+    }
+  })
+
+  History { events, nanojoules: Int(reading.nanojoules), micros: reading.now }
+}
+
+test "every placing, finish and nanojoule matches the plain model" (seed: u32) {
+  set_time_limit(120s)
+  var rng = random.new(seed)
+  hardware = random_chip(edit rng)
+  given = random_session(edit rng)
+  headroom = [1, 25, 60, 300][rng.below(4)]
+  expect history(hardware, given, headroom) == model.run(hardware, given, headroom)
+}
+
+test "every job is done once, in order, and no sooner than full speed allows" (seed: u32) {
+  var rng = random.new(seed)
+  hardware = random_chip(edit rng)
+  given = random_session(edit rng)
+  var arrivals = given.tasks.map(_ => List<Int>())
+  _ = simulate(hardware, given, 25, (kernel, event) => {
+    :finished(it) = event else return
+    expect kernel.meter.now >= it.arrival + given.tasks[it.task].bursts[it.burst].work
+    arrivals[it.task].push(it.arrival)
+  })
+
+  expect arrivals == given.tasks.map(task => task.bursts.flat_map(burst => {
+    List.filled_by(burst.count, i => burst.start + i * burst.gap)
+  }))
 }

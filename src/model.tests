@@ -1,0 +1,164 @@
+// A slow, plain kernel that the real one is compared with. It steps one microsecond at a time, has
+// no lookup tables, heaps or running totals, and calls none of the real code.
+import ./chip { Chip, Cluster }
+import ./session { Session }
+
+// Each placing and finish is a line of text.
+pub data History { events: List<Text>, nanojoules: Int, micros: Int }
+
+data Job { arrival: Int, work_left: Int }
+
+data Thread {
+  urgency: Int,
+  jobs: List<Job>,
+  place: (Int, Int)? = none,  // A cluster and a core in it.
+  ticket: Int = 0,
+  demand: Int = 128,
+  measured: List<Int> = [128, 128, 128, 128],
+  window_work: Int = 0,
+}
+
+data World {
+  clusters: List<Cluster>,
+  headroom: Int,
+  threads: List<Thread>,
+  tickets: Int = 0,
+  history: History = History { events: [], nanojoules: 0, micros: 0 },
+}
+
+pub fn run(hardware: Chip, given: Session, headroom: Int) -> History {
+  threads = given.tasks.map(task => Thread {
+    urgency: Int(task.kind),
+    jobs: task.bursts.flat_map(burst => List.filled_by(burst.count, i => {
+      Job { arrival: burst.start + i * burst.gap, work_left: burst.work * 1024 }
+    })),
+  })
+
+  var world = World { clusters: hardware.clusters, headroom, threads }
+  while world.history.micros < given.end or world.threads.any(each => each.jobs.size > 0) {
+    for id in 0..world.threads.size {
+      if world.threads[id].place is none and world.has_job(id) { world.place(id) }
+    }
+
+    world.tick()
+    if world.history.micros % 8000 == 0 { world.end_window() }
+  }
+
+  world.history
+}
+
+fn World.has_job(self, id: Int) -> Bool {
+  @threads[id].jobs.first() is some(job) and job.arrival <= @history.micros
+}
+
+fn World.load(self, cluster: Int, core: Int) -> Int {
+  @threads.sum(each => if each.place == (cluster, core) { each.demand } else { 0 })
+}
+
+fn World.running(self, cluster: Int, core: Int) -> Int? {
+  id = try @threads.find_min_by(each => (each.place != (cluster, core), each.urgency, each.ticket))
+  if @threads[id].place == (cluster, core) { id } else { none }
+}
+
+fn World.top_speed(self, cluster: Int) -> Int {
+  @clusters[cluster].levels[@clusters[cluster].levels.size - 1].speed
+}
+
+fn World.spare(self, cluster: Int, core: Int) -> Int {
+  @top_speed(cluster) * 100 / (100 + @headroom) - @load(cluster, core)
+}
+
+fn World.level(self, cluster: Int) -> chip.Level {
+  var level = 0
+  for core in 0..@clusters[cluster].core_count {
+    while level + 1 < @clusters[cluster].levels.size
+        and 100 * @clusters[cluster].levels[level].speed
+          < (100 + @headroom) * @load(cluster, core) {
+      level += 1
+    }
+  }
+
+  @clusters[cluster].levels[level]
+}
+
+// For the whole chip, in microwatts above idle.
+fn World.predicted_power(self) -> Int {
+  var power = 0
+  for index, cluster in @clusters {
+    price = (@level(index).busy_power - cluster.idle_power) * 1000 / @level(index).speed
+    for core in 0..cluster.core_count {
+      power += price * min(@load(index, core), @top_speed(index))
+    }
+  }
+
+  power
+}
+
+data Trial { place: (Int, Int), spare: Int, power: Int }
+
+// Really puts the thread on each core in turn, to see what the chip would draw.
+fn World.place(edit self, id: Int) {
+  var trials = List<Trial>()
+  for cluster in 0..@clusters.size {
+    for core in 0..@clusters[cluster].core_count {
+      @threads[id].place = (cluster, core)
+      trials.push(Trial {
+        place: (cluster, core),
+        spare: @spare(cluster, core),
+        power: @predicted_power(),
+      })
+    }
+  }
+
+  cheapest = trials.filter(each => each.spare >= 0).sorted_by(each => (each.power, -each.spare))
+  roomiest = trials.sorted_by(each => -each.spare)
+  chosen = (cheapest + roomiest)[0].place
+  @threads[id].place = chosen
+  @threads[id].ticket = @tickets
+  @tickets += 1
+  @history.events.push("{@history.micros} place {id} {@threads[id].demand} {chosen.0} {chosen.1}")
+}
+
+fn World.tick(edit self) {
+  @history.micros += 1
+  for cluster in 0..@clusters.size {
+    level = @level(cluster)
+    for core in 0..@clusters[cluster].core_count {
+      if @running(cluster, core) is some(id) {
+        @history.nanojoules += level.busy_power
+        @work(id, level.speed)
+      } else {
+        @history.nanojoules += @clusters[cluster].idle_power
+      }
+    }
+  }
+}
+
+fn World.work(edit self, id: Int, speed: Int) {
+  @threads[id].window_work += speed
+  @threads[id].jobs[0].work_left -= speed
+  if @threads[id].jobs[0].work_left > 0 { return }
+  job = @threads[id].jobs.remove(0)
+  @history.events.push("{@history.micros} finish {id} {job.arrival}")
+  if not @has_job(id) { @threads[id].place = none }
+}
+
+fn World.end_window(edit self) {
+  for edit thread in @threads {
+    if thread.window_work == 0 { continue }
+    latest = (thread.window_work + 7999) / 8000
+    thread.measured.push(latest)
+    thread.demand = max(latest, (thread.measured.last_items(4).sum() + 3) / 4)
+    thread.window_work = 0
+  }
+
+  var moved = List<Int>()
+  for cluster in 0..@clusters.size {
+    for core in 0..@clusters[cluster].core_count {
+      if @spare(cluster, core) < 0 and @running(cluster, core) is some(id) and not moved.has(id) {
+        moved.push(id)
+        @place(id)
+      }
+    }
+  }
+}
