@@ -19,6 +19,8 @@ pub data Level { speed: Speed, busy_power: Milliwatts }
 // The levels go from slowest to fastest.
 pub data Cluster { name: Text, core_count: CoreCount, idle_power: Milliwatts, levels: List<Level> }
 
+pub fn Cluster.top_level(self) -> Level { @levels.last() else panic("a cluster has a level") }
+
 pub data Chip {
   battery_milliwatt_hours: Int,
   base_power: Milliwatts,  // The screen, and all else but the cores.

@@ -28,7 +28,7 @@ pub fn Table.new(cluster: Cluster, headroom: Headroom) -> Table {
     result.entries[load].level == cluster.levels[level_for(cluster.levels, load, headroom)]
   }
 
-  top_speed = cluster.levels[cluster.levels.size - 1].speed
+  top_speed = cluster.top_level().speed
   entries = List.filled_by(full_speed + 1, load => {
     level = cluster.levels[level_for(cluster.levels, load, headroom)]
     Entry { level, price: (level.busy_power - cluster.idle_power) * 1000 / level.speed }

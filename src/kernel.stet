@@ -7,9 +7,10 @@
 // 4. It sets each cluster's speed.
 import ./chip { Chip, Level, Milliwatts }
 import ./demand { Demand, Estimator, window }
-import ./energy_model { Headroom, Table }
+import ./energy_model { Table }
 import ./meter { Interval, Meter }
 import ./placement { Domain, Spot }
+import ./policy { Policy, Span }
 import ./session { Session, Task }
 
 // `task` is a position in the session's tasks, and `burst` one in that task's bursts.
@@ -49,6 +50,7 @@ pub type Kernel {
   pub readonly meter: Meter = Meter(),
   pub readonly domains: List<Domain>,
   pub readonly clusters: List<ClusterState>,
+  pub readonly usable: Span,
   tasks: [Task],
   progress: List<Progress>,
   alarms: Heap<Alarm>,
@@ -60,10 +62,10 @@ pub type Kernel {
 pub fn simulate<E>(
   hardware: Chip,
   given: Session,
-  headroom: Headroom,
+  rules: Policy,
   observe: fn(Kernel, Event) fails E,
 ) -> Meter {
-  var kernel = Kernel(hardware, given.tasks, headroom)
+  var kernel = Kernel(hardware, given.tasks, rules)
   loop {
     kernel.wake_tasks(observe)
     milliwatts = kernel.set_speeds()
@@ -80,13 +82,13 @@ pub fn simulate<E>(
   }
 }
 
-fn Kernel.new(hardware: Chip, tasks: [Task], headroom: Headroom) -> Kernel {
+fn Kernel.new(hardware: Chip, tasks: [Task], rules: Policy) -> Kernel {
   from tasks
 
   alarms = List.filled_by(tasks.size, task => Alarm { at: tasks[task].bursts[0].start, task })
   Kernel {
     domains: hardware.clusters.map(cluster => Domain {
-      lookup: Table(cluster, headroom),
+      lookup: Table(rules.restrict(cluster), rules.headroom),
       loads: List.filled(cluster.core_count, 0),
     }),
     clusters: hardware.clusters.map(cluster => ClusterState {
@@ -94,6 +96,7 @@ fn Kernel.new(hardware: Chip, tasks: [Task], headroom: Headroom) -> Kernel {
       idle_power: cluster.idle_power,
       queues: List.filled_by(cluster.core_count, _ => Heap<Turn>()),
     }),
+    usable: rules.usable(hardware),
     tasks,
     progress: tasks.map(task => Progress { work_left: task.bursts[0].work * chip.full_speed }),
     alarms: Heap.of(alarms, rings_first),
@@ -109,7 +112,8 @@ fn Kernel.wake_tasks<E>(edit self, observe: fn(Kernel, Event) fails E) {
 
 fn Kernel.place<E>(edit self, task: Size, observe: fn(Kernel, Event) fails E) {
   needed = @progress[task].estimator.demand
-  spot = placement.choose(@domains, needed)
+  chosen = placement.choose(@domains[@usable.first..@usable.end], needed)
+  spot = Spot { ..chosen, cluster: @usable.first + chosen.cluster }
   observe(self, :placed(Placing { task, needed, spot }))
 
   turn = Turn { urgency: Int(@tasks[task].kind), ticket: @next_ticket, task }

@@ -13,10 +13,10 @@ const two_cores = """
   """
 
 // Returns each placing and finish as text, and then the meter's reading.
-fn story(chip_text: Str, session_text: Str) -> List<Text> {
+fn story(session_text: Str, strategy: policy.Strategy = :energy) -> List<Text> {
   given = session.parse(session_text)
   var told = List<Text>()
-  reading = simulate(chip.parse(chip_text), given, 25, (kernel, event) => {
+  reading = simulate(chip.parse(two_cores), given, Policy { strategy }, (kernel, event) => {
     now = kernel.meter.now
     match event {
       :placed(it) => told.push("{now} {given.tasks[it.task].name} {it.needed} to {it.spot.cluster}")
@@ -29,19 +29,19 @@ fn story(chip_text: Str, session_text: Str) -> List<Text> {
 }
 
 test "an idle tablet is billed until the end" {
-  expect story(two_cores, "") == ["0 nJ in 0"]
-  expect story(two_cores, "1s end") == ["3000000 nJ in 1000000"]
+  expect story("") == ["0 nJ in 0"]
+  expect story("1s end") == ["3000000 nJ in 1000000"]
 }
 
 test "a dab takes longer on a slow core, and is billed at that speed's power" {
   // 100us at speed 1024 is 512us at speed 200.
-  expect story(two_cores, "1ms stroke 100us\n2ms end")
+  expect story("1ms stroke 100us\n2ms end")
     == ["1000 stroke 128 to 0", "1512 stroke done", "{512 * 12 + 1488 * 3} nJ in 2000"]
 }
 
 test "a fill speeds its core up, outgrows it, and wakes on the big core next time" {
   // It does 8000 * 200 and 8000 * 400 units on the little core, which leaves 5312.5us.
-  expect story(two_cores, "0s fill 10ms\n1s fill 1ms")[..5] == [
+  expect story("0s fill 10ms\n1s fill 1ms")[..5] == [
     "0 fill 128 to 0",
     "16000 fill 400 to 1",
     "21313 fill done",
@@ -52,13 +52,31 @@ test "a fill speeds its core up, outgrows it, and wakes on the big core next tim
 
 test "a stroke takes the core from an autosave, and the two speed it up" {
   // Together they need 256, so the dab runs at 400 and the autosave goes back to 200.
-  expect story(two_cores, "0s autosave 200us\n100us stroke 100us")[..4]
+  expect story("0s autosave 200us\n100us stroke 100us")[..4]
     == ["0 autosave 128 to 0", "100 stroke 128 to 0", "356 stroke done", "1280 autosave done"]
 }
 
 test "a task with a backlog isn't placed again between its jobs" {
-  expect story(two_cores, "0s stroke 100us x 2 every 512us")[..3]
+  expect story("0s stroke 100us x 2 every 512us")[..3]
     == ["0 stroke 128 to 0", "512 stroke done", "1024 stroke done"]
+}
+
+test "frugal keeps even a heavy fill on the little core" {
+  // After 8ms at speed 200, the rest takes 21.6ms at 400.
+  expect story("0s fill 10ms", :frugal).last_items(2)
+    == ["29600 fill done", "{8000 * 12 + 21_600 * 42} nJ in 29600"]
+}
+
+test "fast keeps even a light dab on the big core, and the little one still idles" {
+  expect story("0s stroke 100us", :fast)
+    == ["0 stroke 128 to 1", "100 stroke done", "{100 * 1001} nJ in 100"]
+}
+
+test "flat out runs at top speed from the start" {
+  hardware = chip.parse(chip.built_in)
+  given = session.parse("0s stroke 100us")
+  expect simulate(hardware, given, Policy { strategy: :fast }, (_, _) => {}).now == 400
+  expect simulate(hardware, given, Policy { strategy: :flat_out }, (_, _) => {}).now == 100
 }
 
 // Its prices needn't rise with speed, and its faster clusters needn't come last.
@@ -94,9 +112,9 @@ fn random_session(edit rng: Rng) -> Session {
   session.parse(text)
 }
 
-fn history(hardware: Chip, given: Session, headroom: Headroom) -> History {
+fn history(hardware: Chip, given: Session, headroom: energy_model.Headroom) -> History {
   var events = List<Text>()
-  reading = simulate(hardware, given, headroom, (kernel, event) => {
+  reading = simulate(hardware, given, Policy { headroom }, (kernel, event) => {
     now = kernel.meter.now
     match event {
       :placed(it) =>
@@ -118,12 +136,15 @@ test "every placing, finish and nanojoule matches the plain model" (seed: u32) {
   expect history(hardware, given, headroom) == model.run(hardware, given, headroom)
 }
 
-test "every job is done once, in order, and no sooner than full speed allows" (seed: u32) {
+test "every job is done once, in order, and no sooner than full speed allows" (
+  seed: u32,
+  strategy: policy.Strategy,
+) {
   var rng = random.new(seed)
   hardware = random_chip(edit rng)
   given = random_session(edit rng)
   var arrivals = given.tasks.map(_ => List<Int>())
-  _ = simulate(hardware, given, 25, (kernel, event) => {
+  _ = simulate(hardware, given, Policy { strategy }, (kernel, event) => {
     :finished(it) = event else return
     expect kernel.meter.now >= it.arrival + given.tasks[it.task].bursts[it.burst].work
     arrivals[it.task].push(it.arrival)
