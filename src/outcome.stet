@@ -1,0 +1,79 @@
+// What a run comes to for the artist: its energy, and how long they waited.
+import ./chip { Chip }
+import ./kernel
+import ./policy { Policy }
+import ./session { Session }
+
+// The delays of one kind of job, from each one's arrival until it's done, in microseconds.
+pub data Delays { count: Size = 0, total: i128 = 0, worst: Size = 0 }
+
+fn Delays.add(edit self, delay: Size) {
+  @count += 1
+  @total += delay
+  @worst = max(@worst, delay)
+}
+
+// Rounds to the nearest microsecond.
+pub fn Delays.mean(self) -> Int? { Int(try @total.div_round(@count, :half_even)) }
+
+pub data Outcome {
+  rules: Policy,
+  nanojoules: i128 = 0,
+  micros: Size = 0,
+  late_strokes: Size = 0,
+  dabs: Delays = Delays {},
+  fills: Delays = Delays {},
+  autosaves: Delays = Delays {},
+}
+
+// A stroke is late if any of its dabs takes more than `deadline` microseconds.
+pub fn measure(hardware: Chip, given: Session, rules: Policy, deadline: Int) -> Outcome {
+  var found = Outcome { rules }
+
+  // A task draws its strokes in order, so remembering its last late one stops a double count.
+  var last_late: List<Int?> = List.filled(given.tasks.size, none)
+  reading = kernel.simulate(hardware, given, rules, (state, event) => {
+    :finished(job) = event else return
+    delay = state.meter.now - job.arrival
+    match given.tasks[job.task].kind {
+      :fill => found.fills.add(delay)
+      :autosave => found.autosaves.add(delay)
+      :stroke => {
+        found.dabs.add(delay)
+        if delay > deadline and last_late[job.task] != job.burst {
+          last_late[job.task] = job.burst
+          found.late_strokes += 1
+        }
+      }
+    }
+  })
+
+  Outcome { ..found, nanojoules: reading.nanojoules, micros: reading.now }
+}
+
+// Returns the whole minutes that a full battery would last at this run's average power, or none if
+// no time passed.
+pub fn Outcome.battery_minutes(self, hardware: Chip) -> Int? {
+  if @micros == 0 { return none }
+  whole_tablet = @nanojoules + i128(hardware.base_power) * @micros
+  Int(i128(hardware.battery_milliwatt_hours) * 60 * @micros / whole_tablet)
+}
+
+// Returns the position of the run that uses the least energy, among those with no more late strokes
+// than are allowed. If all have more, it's among those with the fewest.
+pub fn best(outcomes: [Outcome], allowed_late: Size) -> Size {
+  require not outcomes.is_empty()
+  claim result < outcomes.size
+  claim every other in outcomes {
+    outcomes[result].late_strokes <= max(other.late_strokes, allowed_late)
+  }
+
+  claim every other in outcomes {
+    if other.late_strokes <= max(outcomes[result].late_strokes, allowed_late) {
+      outcomes[result].nanojoules <= other.nanojoules
+    }
+  }
+
+  outcomes.find_min_by(run => (max(run.late_strokes, allowed_late), run.nanojoules))
+    else panic("there is an outcome")
+}
