@@ -1,19 +1,82 @@
 // The command line, and all input and output.
 import cli
 import io
-import ./chip
+import system
+import ./chip { Chip }
+import ./energy_model { Headroom }
+import ./lines { Mistake }
+import ./report { Percent, Terms }
+import ./session { Session }
 
 // Simulates a drawing tablet's fast and frugal cores, and weighs late strokes against battery use.
 type Command =
-  | chip  // print the built-in chip, to edit into your own
+  | compare(Compare)  // report each policy's energy and stroke delay
+  | chip              // print the built-in chip, to edit into your own
+
+data Compare {
+  session: cli.File?,        // the session, or else standard input
+  chip: cli.File?,           // a chip to use in place of the built-in one
+  headroom: List<Headroom>,  // spare speed to try, in place of 10, 25, 50 and 100
+  deadline: Deadline = 8ms,  // how long a dab may take
+  allow_late: Percent = 2,   // the share of strokes that the best policy may have late
+}
+
+type Deadline = Duration where it > 0s, "must be above 0"
 
 Command is cli.Cli
 
+Compare is cli.Cli {
+  session as "SESSION", headroom as "--headroom PERCENT", allow_late as "--allow-late PERCENT"
+}
+
+const default_headrooms: List<Headroom> = [10, 25, 50, 100]
+
+// Each holds the message for the user.
+type InputError = mistaken(Text) | unreadable(Text)
+
+// Reads and parses a file, or standard input if there's none.
+fn load<T: Owned>(file: cli.File?, parse: fn(Str) -> T fails Mistake) -> T {
+  name = file?.text() else "standard input"
+  contents = io.reader_or_stdin(file?.path()).read_all() catch e {
+    fail InputError.unreadable("{e}")
+  }
+
+  text = contents.utf8() else fail InputError.mistaken("{name}: it isn't UTF-8")
+  parse(text) catch e {
+    place = if e.line_number is some(line) { "{name}:{line}" } else { "{name}" }
+    fail InputError.mistaken("{place}: {e.message}")
+  }
+}
+
+fn load_chip(file: cli.File?) -> Chip {
+  if file is not none { return load(file, chip.parse) }
+  chip.parse(chip.built_in) catch _ { panic("the built-in chip is valid") }
+}
+
+fn run(command: Command, add: fn([u8]) fails io.Error) {
+  match command {
+    :compare(options) => {
+      hardware = load_chip(options.chip)
+      given = load(options.session, session.parse)
+      headrooms = if options.headroom.is_empty() { default_headrooms } else { options.headroom }
+      terms = Terms { headrooms, deadline: options.deadline, allow_late: options.allow_late }
+      add(report.compare(hardware, given, terms))
+    }
+    :chip => add(chip.built_in)
+  }
+}
+
+fn complain(exit_code: u8, message: Str) -> u8 {
+  io.report(exit_code, "biglittle: {system.unquoted_line(message)}")
+}
+
 fn main() -> u8 {
   command = cli.read<Command>("biglittle") catch e { return cli.report(e) }
-  match command {
-    :chip => io.with_stdout(add => add(chip.built_in)) catch e {
-      return io.report(3, "biglittle: the output is incomplete: {e}")
+  io.with_stdout(add => run(command, add)) catch e {
+    return match e {
+      InputError(:mistaken(message)) => complain(1, message)
+      InputError(:unreadable(message)) => complain(2, message)
+      io.Error(reason) => complain(3, "the output is incomplete: {reason}")
     }
   }
 

@@ -1,10 +1,97 @@
 // These tests run the real main on a simulated machine.
 import server/scenarios { CommandResult, run_command }
 
-fn with_tool(scene: fn()) { scenarios.run(main, autostart: false, scene) }
+// Small enough to work by hand: 1ms of work is 4ms at 10 mW on one core, or 1ms at 100 mW on the
+// other.
+const small_chip = """
+  battery 100 mWh
+  base 46 mW
+  cluster little 1 core idle 0 mW
+  speed 256 busy 10 mW
+  cluster big 1 core idle 0 mW
+  speed 1024 busy 100 mW
+  """
+
+const one_dab = "0s stroke 1ms\n10ms end\n"
+
+fn with_tool(scene: fn()) {
+  scenarios.run(main, autostart: false, files: [("small", small_chip), ("dab", one_dab)], scene)
+}
+
+fn refused(exit_code: u8, message: Str) -> CommandResult {
+  CommandResult { exit_code, stderr: "biglittle: {message}\n" }
+}
+
+test "compare sets each policy's energy beside its delays" with scenarios {
+  stdout = """
+    1 stroke (1 dab), 0 fills and 0 autosaves.
+    A stroke is late if any dab takes over 3ms.
+
+                   energy    run  battery     late    mean   worst    worst    worst
+    policy             nJ      s     life  strokes  dab ms  dab ms  fill ms  save ms
+    energy +25%    40,000  0.010    2h00m        1   4.000   4.000        -        -
+    energy +200%  100,000  0.010    1h47m        0   1.000   1.000        -        -
+    frugal +25%    40,000  0.010    2h00m        1   4.000   4.000        -        -
+    fast +25%     100,000  0.010    1h47m        0   1.000   1.000        -        -
+    flat-out      100,000  0.010    1h47m        0   1.000   1.000        -        -
+
+    Best: energy +200%, the least energy with at most 0 late strokes.
+    It spends 60,000 nJ more than energy +25%, for 1 fewer late stroke.
+
+    """
+
+  with_tool(() => {
+    expect run_command("compare dab --chip small --deadline 3ms --headroom 25 --headroom 200")
+      == CommandResult { stdout }
+  })
+}
+
+test "the verdict follows the deadline, and the share of strokes that may be late" with scenarios {
+  with_tool(() => {
+    expect run_command("compare dab --chip small --deadline 3ms --allow-late 100").stdout
+      .ends_with("\nBest: energy +10%, the least energy with at most 1 late stroke.\n")
+    expect run_command("compare dab --chip small --deadline 999us").stdout
+      .ends_with("\nNo policy has at most 0 late strokes. Nearest: energy +10%.\n")
+  })
+}
+
+test "a session may come from standard input, and may be empty" with scenarios {
+  with_tool(() => {
+    expect run_command("compare", input: one_dab) == run_command("compare dab")
+    expect run_command("compare", input: "").stdout.starts_with("0 strokes (0 dabs)")
+  })
+}
 
 test "chip prints the built-in chip" with scenarios {
   with_tool(() => {
     expect run_command("chip") == CommandResult { stdout: chip.built_in }
   })
+}
+
+test "a mistake in a file exits with 1, and says where it is" with scenarios {
+  with_tool(() => {
+    expect run_command("compare", input: "1s end\n2s end")
+      == refused(1, "standard input:2: the end is given twice")
+    scenarios.write_file("empty", "")
+    expect run_command("compare dab --chip empty") == refused(1, "empty: the chip has no cluster")
+    scenarios.write_file("binary", [u8(0xff)])
+    expect run_command("compare binary") == refused(1, "binary: it isn't UTF-8")
+  })
+}
+
+test "a missing file or a bad option exits with 2" with scenarios {
+  with_tool(() => {
+    expect run_command("compare x") == refused(2, "\"x\": no such file or folder")
+    for option in ["--headroom 0", "--deadline 0s", "--allow-late 101"] {
+      expect run_command("compare dab {option}").exit_code == 2
+    }
+  })
+}
+
+test "a damaged file is read or refused, and never panics" (position: u16, new_byte: u8?) {
+  var input = concat([each(chip.built_in, "1s stroke:a 2ms x 30 every 4ms\n0s fill 1s\n2s end")])
+  index = Int(position) % input.size
+  if new_byte is some(byte) { input[index] = byte } else { input.truncate(index) }
+  _ = chip.parse(input.utf8_lossy()) catch _ {}
+  _ = session.parse(input.utf8_lossy()) catch _ {}
 }

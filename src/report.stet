@@ -1,0 +1,99 @@
+// Runs a session under each policy, and sets energy beside stroke delay.
+import parallel
+import time
+import unicode
+import ./chip { Chip }
+import ./energy_model { Headroom }
+import ./outcome { Delays, Outcome }
+import ./policy { Policy }
+import ./session { Session }
+
+pub type Percent = Int where 0 <= it <= 100
+
+pub data Terms {
+  headrooms: List<Headroom>,  // The energy strategy is run with each.
+  deadline: Duration,
+  allow_late: Percent,
+}
+
+pub fn compare(hardware: Chip, given: Session, terms: Terms) -> Text {
+  var policies = terms.headrooms.map(headroom => Policy { headroom })
+  policies.extend([
+    Policy { strategy: :frugal },
+    Policy { strategy: :fast },
+    Policy { strategy: :flat_out },
+  ])
+  outcomes = parallel.map(
+    policies,
+    rules => outcome.measure(hardware, given, rules, terms.deadline.micros()),
+  )
+
+  strokes = given.tasks.sum(task => if task.kind is :stroke { task.bursts.size } else { 0 })
+  allowed_late = strokes * terms.allow_late / 100
+  [
+    introduction(outcomes[0], strokes, terms.deadline),
+    table_of(hardware, outcomes),
+    verdict(outcomes, allowed_late),
+  ].join("\n")
+}
+
+fn introduction(run: Outcome, strokes: Int, deadline: Duration) -> Text {
+  drawn = "{counted(strokes, "stroke")} ({counted(run.dabs.count, "dab")})"
+  others = "{counted(run.fills.count, "fill")} and {counted(run.autosaves.count, "autosave")}"
+  "{drawn}, {others}.\nA stroke is late if any dab takes over {time.format_duration(deadline)}.\n"
+}
+
+fn table_of(hardware: Chip, outcomes: [Outcome]) -> Text {
+  var rows: List<List<Text>> = [
+    ["", "energy", "run", "battery", "late", "mean", "worst", "worst", "worst"],
+    ["policy", "nJ", "s", "life", "strokes", "dab ms", "dab ms", "fill ms", "save ms"],
+  ]
+
+  for run in outcomes {
+    rows.push([
+      label(run.rules),
+      run.nanojoules.text().with_commas(),
+      thousandths(run.micros / 1000),
+      run.battery_minutes(hardware).map(all => "{all / 60}h{(all % 60).zero_pad(2)}m") else "-",
+      run.late_strokes.with_commas(),
+      run.dabs.mean().map(thousandths) else "-",
+      worst(run.dabs),
+      worst(run.fills),
+      worst(run.autosaves),
+    ])
+  }
+
+  unicode.format_table(rows, List.filled_by(rows[0].size, i => if i == 0 { :left } else { :right }))
+}
+
+// Names the best run, and says what it pays for being more punctual than the most frugal one.
+fn verdict(outcomes: [Outcome], allowed_late: Size) -> Text {
+  best = outcomes[outcome.best(outcomes, allowed_late)]
+  limit = "at most {counted(allowed_late, "late stroke")}"
+  var text = if best.late_strokes <= allowed_late {
+    "Best: {label(best.rules)}, the least energy with {limit}.\n"
+  } else {
+    "No policy has {limit}. Nearest: {label(best.rules)}.\n"
+  }
+
+  cheapest = outcomes.min_by(run => (run.nanojoules, run.late_strokes)) else panic("there is a run")
+  if cheapest.nanojoules < best.nanojoules {
+    extra = (best.nanojoules - cheapest.nanojoules).text().with_commas()
+    saved = counted(cheapest.late_strokes - best.late_strokes, "fewer late stroke")
+    text.add("It spends {extra} nJ more than {label(cheapest.rules)}, for {saved}.\n")
+  }
+
+  text
+}
+
+fn label(rules: Policy) -> Text {
+  if rules.strategy is :flat_out { "flat-out" } else { "{rules.strategy.name} +{rules.headroom}%" }
+}
+
+fn worst(delays: Delays) -> Text {
+  if delays.count == 0 { "-" } else { thousandths(delays.worst) }
+}
+
+fn thousandths(n: Int) -> Text { "{(n / 1000).with_commas()}.{(n % 1000).zero_pad(3)}" }
+
+fn counted(n: Int, noun: Str) -> Text { n.with_noun(noun, "{noun}s").with_commas() }
