@@ -5,12 +5,15 @@ import system
 import ./chip { Chip }
 import ./energy_model { Headroom }
 import ./lines { Mistake }
+import ./policy { Policy, Strategy }
 import ./report { Percent, Terms }
-import ./session { Session }
+import ./session
+import ./timeline
 
 // Simulates a drawing tablet's fast and frugal cores, and weighs late strokes against battery use.
 type Command =
   | compare(Compare)  // report each policy's energy and stroke delay
+  | trace(Trace)      // list every placing and interval of one run
   | chip              // print the built-in chip, to edit into your own
 
 data Compare {
@@ -21,12 +24,23 @@ data Compare {
   allow_late: Percent = 2,   // the share of strokes that the best policy may have late
 }
 
+data Trace {
+  session: cli.File?,                          // the session, or else standard input
+  chip: cli.File?,                             // a chip to use in place of the built-in one
+  policy: Strategy = :energy,                  // how to place tasks
+  headroom: Headroom = policy.usual_headroom,  // spare speed
+}
+
 type Deadline = Duration where it > 0s, "must be above 0"
 
 Command is cli.Cli
 
 Compare is cli.Cli {
   session as "SESSION", headroom as "--headroom PERCENT", allow_late as "--allow-late PERCENT"
+}
+
+Trace is cli.Cli {
+  session as "SESSION", policy as "--policy", headroom as "--headroom PERCENT"
 }
 
 const default_headrooms: List<Headroom> = [10, 25, 50, 100]
@@ -61,6 +75,11 @@ fn run(command: Command, add: fn([u8]) fails io.Error) {
       headrooms = if options.headroom.is_empty() { default_headrooms } else { options.headroom }
       terms = Terms { headrooms, deadline: options.deadline, allow_late: options.allow_late }
       add(report.compare(hardware, given, terms))
+    }
+    :trace(options) => {
+      hardware = load_chip(options.chip)
+      rules = Policy { strategy: options.policy, headroom: options.headroom }
+      timeline.write(hardware, load(options.session, session.parse), rules, add)
     }
     :chip => add(chip.built_in)
   }

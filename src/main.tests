@@ -62,6 +62,35 @@ test "a session may come from standard input, and may be empty" with scenarios {
   })
 }
 
+test "trace shows each placing with its reasons, and each interval with its bill" with scenarios {
+  // The fill takes 16ms on the little core, but fills it in the first window and moves.
+  stdout = """
+    0us place fill on little.0, demand 128 (little.0 costs 4992 uW, big.0 costs 12416 uW)
+    0us spend 8000us x 10 mW = 80000 nJ (1 little at 256)
+    8000us place fill on big.0, demand 256 (little.0 has room for 204, big.0 costs 24832 uW)
+    8000us spend 2000us x 100 mW = 200000 nJ (1 big at 1024)
+    10000us done fill after 10000us
+    10000us spend 5000us x 0 mW = 0 nJ (idle)
+    15000us total 280000 nJ
+
+    """
+
+  with_tool(() => {
+    expect run_command("trace --chip small", input: "0s fill 4ms\n15ms end")
+      == CommandResult { stdout }
+    expect run_command("trace dab --chip small --policy flat-out").stdout
+      .starts_with("0us place stroke on big.0, demand 128 (big.0 costs 12416 uW)\n")
+  })
+}
+
+test "a reader that goes away ends the tool with 141" with scenarios {
+  with_tool(() => {
+    process = scenarios.start_command("trace dab")
+    process.close_output()
+    expect process.wait_for_exit(1m) == 141
+  })
+}
+
 test "chip prints the built-in chip" with scenarios {
   with_tool(() => {
     expect run_command("chip") == CommandResult { stdout: chip.built_in }

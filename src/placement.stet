@@ -50,7 +50,8 @@ pub fn choose(domains: [Domain], needed: Demand) -> Spot {
   best.spot
 }
 
-fn best_offer(domain: Domain, cluster: Size, needed: Demand) -> Offer {
+// Applies the same rule within one cluster.
+pub fn best_offer(domain: Domain, cluster: Size, needed: Demand) -> Offer {
   claim result.spot.cluster == cluster and is_true_offer(result, domain, needed)
   claim every core in 0..domain.loads.size {
     is_no_worse(domain, result.spot.core, domain, core, needed)

@@ -6,7 +6,9 @@ import ./energy_model { Headroom }
 // rest idle: the slowest, the fastest, or the fastest held at its top speed.
 pub type Strategy = energy | frugal | fast | flat_out
 
-pub data Policy { strategy: Strategy = :energy, headroom: Headroom = 25 }
+pub const usual_headroom = 25
+
+pub data Policy { strategy: Strategy = :energy, headroom: Headroom = usual_headroom }
 
 // The clusters from `first` up to but not including `end`.
 pub data Span { first: Size, end: Size }

@@ -1,0 +1,60 @@
+// Writes out every event of one run, so that each placing and the energy can be checked by hand.
+import ./chip { Chip }
+import ./demand { Demand }
+import ./kernel { Event, Kernel }
+import ./placement { Spot }
+import ./policy { Policy }
+import ./session { Session }
+
+pub fn write<E>(hardware: Chip, given: Session, rules: Policy, add: fn([u8]) fails E) {
+  reading = kernel.simulate(hardware, given, rules, (state, event) => {
+    add("{state.meter.now}us {describe(hardware, given, state, event)}\n")
+  })
+
+  add("{reading.now}us total {reading.nanojoules} nJ\n")
+}
+
+fn describe(hardware: Chip, given: Session, state: Kernel, event: Event) -> Text {
+  match event {
+    :placed(it) => {
+      choice = "{given.tasks[it.task].name} on {core_name(hardware, it.spot)}"
+      "place {choice}, demand {it.needed} ({offers(hardware, state, it.needed)})"
+    }
+    :passed(it) => {
+      bill = "{it.micros}us x {it.milliwatts} mW = {i128(it.micros) * it.milliwatts} nJ"
+      "spend {bill} ({speeds(hardware, state)})"
+    }
+    :finished(it) => "done {given.tasks[it.task].name} after {state.meter.now - it.arrival}us"
+  }
+}
+
+// Lists the best core of each cluster that was considered.
+fn offers(hardware: Chip, state: Kernel, needed: Demand) -> Text {
+  var parts = List<Text>()
+  for cluster in state.usable.first..state.usable.end {
+    offer = placement.best_offer(state.domains[cluster], cluster, needed)
+    terms = if offer.has_room(needed) {
+      "costs {offer.cost} uW"
+    } else {
+      "has room for {offer.spare}"
+    }
+
+    parts.push("{core_name(hardware, offer.spot)} {terms}")
+  }
+
+  parts.join(", ")
+}
+
+fn speeds(hardware: Chip, state: Kernel) -> Text {
+  var parts = List<Text>()
+  for index, cluster in state.clusters {
+    if cluster.busy_cores == 0 { continue }
+    parts.push("{cluster.busy_cores} {hardware.clusters[index].name} at {cluster.level.speed}")
+  }
+
+  if parts.is_empty() { "idle" } else { parts.join(", ") }
+}
+
+fn core_name(hardware: Chip, spot: Spot) -> Text {
+  "{hardware.clusters[spot.cluster].name}.{spot.core}"
+}
