@@ -7,6 +7,7 @@ import ./energy_model { Headroom }
 import ./lines { Mistake }
 import ./policy { Policy, Strategy }
 import ./report { Percent, Terms }
+import ./sample
 import ./session
 import ./timeline
 
@@ -14,6 +15,7 @@ import ./timeline
 type Command =
   | compare(Compare)  // report each policy's energy and stroke delay
   | trace(Trace)      // list every placing and interval of one run
+  | sample(Sample)    // make up a colorist's session
   | chip              // print the built-in chip, to edit into your own
 
 data Compare {
@@ -31,9 +33,15 @@ data Trace {
   headroom: Headroom = policy.usual_headroom,  // spare speed
 }
 
+data Sample {
+  minutes: sample.Minutes = 10,  // how long it lasts
+  seed: Int = 1,                 // another seed gives another session
+}
+
 type Deadline = Duration where it > 0s, "must be above 0"
 
 Command is cli.Cli
+Sample is cli.Cli
 
 Compare is cli.Cli {
   session as "SESSION", headroom as "--headroom PERCENT", allow_late as "--allow-late PERCENT"
@@ -81,6 +89,7 @@ fn run(command: Command, add: fn([u8]) fails io.Error) {
       rules = Policy { strategy: options.policy, headroom: options.headroom }
       timeline.write(hardware, load(options.session, session.parse), rules, add)
     }
+    :sample(options) => sample.write(options.minutes, options.seed, add)
     :chip => add(chip.built_in)
   }
 }

@@ -91,6 +91,13 @@ test "a reader that goes away ends the tool with 141" with scenarios {
   })
 }
 
+test "compare reads what sample prints" with scenarios {
+  with_tool(() => {
+    result = run_command("compare", input: run_command("sample --minutes 1 --seed 5").stdout)
+    expect result.exit_code == 0 and result.stdout.count(" 60.000 ") == 7
+  })
+}
+
 test "chip prints the built-in chip" with scenarios {
   with_tool(() => {
     expect run_command("chip") == CommandResult { stdout: chip.built_in }
