@@ -55,6 +55,14 @@ test "the verdict follows the deadline, and the share of strokes that may be lat
   })
 }
 
+test "an autosave that's done in pieces is counted once" with scenarios {
+  input = "0s autosave 1ms x 5 every 8ms\n0s fill 1ms\n1s fill 1ms\n0s stroke 1ms x 3 every 4ms"
+  with_tool(() => {
+    expect run_command("compare", input: input).stdout
+      .starts_with("1 stroke (3 dabs), 2 fills and 1 autosave.\n")
+  })
+}
+
 test "a session may come from standard input, and may be empty" with scenarios {
   with_tool(() => {
     expect run_command("compare", input: one_dab) == run_command("compare dab")

@@ -28,18 +28,17 @@ pub fn compare(hardware: Chip, given: Session, terms: Terms) -> Text {
     rules => outcome.measure(hardware, given, rules, terms.deadline.micros()),
   )
 
-  strokes = given.tasks.sum(task => if task.kind is :stroke { task.bursts.size } else { 0 })
-  allowed_late = strokes * terms.allow_late / 100
+  allowed_late = given.count(:stroke) * terms.allow_late / 100
   [
-    introduction(outcomes[0], strokes, terms.deadline),
+    introduction(given, outcomes[0].dabs.count, terms.deadline),
     table_of(hardware, outcomes),
     verdict(outcomes, allowed_late),
   ].join("\n")
 }
 
-fn introduction(run: Outcome, strokes: Int, deadline: Duration) -> Text {
-  drawn = "{counted(strokes, "stroke")} ({counted(run.dabs.count, "dab")})"
-  others = "{counted(run.fills.count, "fill")} and {counted(run.autosaves.count, "autosave")}"
+fn introduction(given: Session, dabs: Int, deadline: Duration) -> Text {
+  drawn = "{counted(given.count(:stroke), "stroke")} ({counted(dabs, "dab")})"
+  others = "{counted(given.count(:fill), "fill")} and {counted(given.count(:autosave), "autosave")}"
   "{drawn}, {others}.\nA stroke is late if any dab takes over {time.format_duration(deadline)}.\n"
 }
 

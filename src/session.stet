@@ -22,6 +22,11 @@ pub data Task { name: Text, kind: Kind, bursts: List<Burst> }
 // work is done if that's later.
 pub data Session { tasks: List<Task>, end: Micros = 0 }
 
+// Each line is one stroke, fill or autosave, however many jobs it has.
+pub fn Session.count(self, kind: Kind) -> Int {
+  @tasks.sum(task => if task.kind == kind { task.bursts.size } else { 0 })
+}
+
 // Returns when the job at `index` arrives.
 pub fn Burst.arrival(self, index: Int) -> Int { @start + index * @gap }
 
