@@ -1,6 +1,23 @@
 #!/bin/sh
-# Tries the built program, $PROGRAM, in an empty folder.
+# Checks that the built program's reported energy is the sum of the intervals that it traces, and
+# that those leave no gap. $PROGRAM is run in an empty folder.
 set -eu
 
 "$PROGRAM" chip > chip.txt
-grep -q '^cluster big 2 cores' chip.txt
+"$PROGRAM" sample --minutes 2 > session.txt
+"$PROGRAM" compare session.txt --chip chip.txt > report.txt
+
+for policy in energy frugal fast flat-out; do
+  "$PROGRAM" trace session.txt --policy "$policy" > trace.txt
+
+  # These sums are below 2^53, so awk's arithmetic is exact.
+  summed=$(awk '
+    $2 == "spend" { if ($1 + 0 != now) gap = 1; now += $3; energy += $3 * $5 }
+    END { if (gap || now != 120000000) exit 1; printf "%.0f", energy }
+  ' trace.txt)
+  reported=$(sed -nE "s/^$policy( \+25%)? +([0-9,]+) .*/\2/p" report.txt | tr -d ,)
+  if [ "$summed" != "$reported" ]; then
+    echo "$policy: the intervals add up to $summed nJ, but the report says $reported"
+    exit 1
+  fi
+done

@@ -1,0 +1,21 @@
+#!/bin/sh
+# Runs large inputs through the built program, $PROGRAM, in an empty folder.
+set -eu
+
+# A whole day of drawing, with nine million dabs.
+"$PROGRAM" sample --minutes 1440 | "$PROGRAM" compare > report.txt
+[ "$(grep -c ' 86,400\.000 ' report.txt)" = 7 ]
+
+# 100,000 tasks that wake together. Two big cores at top speed share their 100 s of work.
+awk 'BEGIN { for (i = 0; i < 100000; i++) print "0s fill:t" i " 1ms" }' > crowd.txt
+"$PROGRAM" compare crowd.txt > report.txt
+grep -Eq '^flat-out +145,400,000,000 +50\.000 ' report.txt
+
+# The largest cluster at the highest power, for the longest time: 1024 * 10^6 mW * 10^15 us.
+awk 'BEGIN {
+  print "battery 1000000000 mWh\nbase 1000000 mW\ncluster all 1024 cores idle 1000000 mW"
+  for (speed = 1; speed <= 1024; speed++) print "speed " speed " busy 1000000 mW"
+}' > chip.txt
+printf '0s stroke 1s x 2 every 31y\n1000000000s end\n' |
+  "$PROGRAM" compare --chip chip.txt > report.txt
+[ "$(grep -c ' 1,024,000,000,000,000,000,000,000 ' report.txt)" = 7 ]
