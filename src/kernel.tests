@@ -127,6 +127,14 @@ fn history(hardware: Chip, given: Session, headroom: energy_model.Headroom) -> H
   History { events, nanojoules: Int(reading.nanojoules), micros: reading.now }
 }
 
+test "a task that moves to a core that it overloads is placed just once in that window" {
+  hardware = chip.parse(two_cores.replace("speed 1024", "speed 410"))
+
+  // After two windows the fill needs 400. The big core has room for 328, but is the roomiest.
+  events = history(hardware, session.parse("0s fill 6ms"), 25).events
+  expect events == ["0 place 0 128 0 0", "16000 place 0 400 1 0", "19279 finish 0 0"]
+}
+
 test "every placing, finish and nanojoule matches the plain model" (seed: u32) {
   set_time_limit(120s)
   var rng = random.new(seed)
