@@ -13,3 +13,17 @@ SPEC.md is a short brief, so these were decided here. The owner may want other a
 4. The reported energy is the exact sum over all simulated intervals. No moment is left out or billed twice.
 5. The cores of a cluster share one speed: the slowest that has room for the busiest of them.
 6. Every job in my session is done once, never before it arrives, and every late stroke is counted.
+
+## Other rules
+- The roomiest core is the one with the most room left, after the headroom. Equal costs go to the roomier core, and any other tie to the first in the chip file.
+- A price is a level's power above idle over its speed, in whole microwatts, rounded down. A prediction counts no more load on a core than its top speed.
+- A new task's demand is taken to be 128. A window in which a task didn't run doesn't change its estimate.
+- A core runs strokes before fills, and fills before autosaves, and interrupts a less urgent task at once. Within a kind, the task that was placed first runs until it sleeps or is placed again.
+- Tasks that wake together are placed by kind, and then by name. A task whose next job has already arrived keeps its core.
+- Moving a task and changing speed are free and instant. An idle core draws its idle power at any speed.
+- A job takes a whole number of microseconds, rounded up. A time in a file is rounded down to one.
+- One task's lines can't overlap: the next may start no earlier than the last job of the one before arrives.
+- Each line counts as one stroke, fill or autosave. The report's delays are for single jobs, from arrival until done.
+- A run lasts until `end`, or until its work is done if that's later. So runs may differ in length, and `end` makes their energy comparable.
+- In the report, the `frugal` and `fast` baselines always have 25% headroom, and the clusters that they don't use still draw idle power. The number of strokes that may be late is rounded down, and a tie for best goes to the earlier row.
+- To keep the arithmetic exact, a time is at most 10^15 microseconds (31 years), a power at most 1,000,000 mW, and a battery at most 10^9 mWh. A cluster has at most 1,024 cores.

@@ -1,3 +1,81 @@
 # Big and Little Cores
 
-`biglittle` simulates a drawing tablet's kernel as it places tasks on fast or frugal cores.
+`biglittle` simulates a drawing tablet's kernel. It estimates each task's demand, places the task on a fast or a frugal core by an integer energy model, and weighs late brush strokes against battery use.
+
+Build it with `stet build`, which writes tmp/main, and copy that to your PATH as `biglittle`.
+
+    $ biglittle sample | biglittle compare
+    416 strokes (58,180 dabs), 126 fills and 20 autosaves.
+    A stroke is late if any dab takes over 8ms.
+
+                           energy      run  battery     late    mean    worst    worst    worst
+    policy                     nJ        s     life  strokes  dab ms   dab ms  fill ms  save ms
+    energy +10%    51,845,396,940  600.000   11h39m       32   3.102   23.159  121.532   11.968
+    energy +25%    56,118,772,652  600.000   11h35m        8   2.728   15.955  120.250   10.812
+    energy +50%    63,599,535,864  600.000   11h29m        3   2.279    9.086  119.000   11.240
+    energy +100%   77,092,774,884  600.000   11h17m        0   1.769    6.480  118.000    8.572
+    frugal +25%    41,560,253,936  600.000   11h49m       54  11.780  376.438  291.693    8.842
+    fast +25%      61,779,878,114  600.000   11h30m        2   2.222    8.609  120.250    6.800
+    flat-out      113,216,569,922  600.000   10h48m        0   0.943    2.768  118.000    2.279
+
+    Best: energy +25%, the least energy with at most 8 late strokes.
+    It spends 14,558,518,716 nJ more than frugal +25%, for 46 fewer late strokes.
+
+`energy` is the scheduler, and the percentage is its *headroom*: how much speed it keeps spare. The other rows are baselines that use only the slowest cluster, only the fastest, or the fastest at its top speed.
+
+| Command | What it does |
+|-|-|
+| `compare [SESSION]` | Prints the report. It takes `--chip FILE`, `--headroom 40` (as often as you like), `--deadline 8ms` and `--allow-late 2`, the percentage of strokes that the best policy may have late. |
+| `trace [SESSION]` | Lists every placing and interval of one run. It takes `--chip`, `--headroom` and `--policy`. |
+| `sample` | Makes up a session, from `--minutes` and `--seed`. |
+| `chip` | Prints the built-in chip. Edit it, and pass it to `--chip`. |
+
+The exit code is 1 for a mistake in a file, 2 for a bad option or an unreadable file, and 3 if output was lost. Comparing a 24-hour sample takes about 3 seconds on four cores. The time grows with the number of jobs and with how long the cores are busy.
+
+## Sessions
+A line is `TIME TASK WORK`, where WORK is how long the job takes at full speed (1024). Add `x COUNT every GAP` for a run of jobs, such as a stroke's dabs. TASK is `stroke`, `fill` or `autosave`, and a label, as in `stroke:ink`, makes it a separate task. `TIME end` keeps the tablet on until then. Lines may be in any order, and `#` begins a comment.
+
+    $ cat page.txt
+    0ms  fill        5ms
+    9ms  stroke:ink  200us x 2 every 4ms
+    30ms end
+    $ biglittle trace page.txt
+    0us place fill on little.0, demand 128 (little.0 costs 20736 uW, big.0 costs 50944 uW)
+    0us spend 8000us x 50 mW = 400000 nJ (1 little at 160)
+    8000us spend 1000us x 72 mW = 72000 nJ (1 little at 224)
+    9000us place stroke:ink on little.1, demand 128 (little.1 costs 27392 uW, big.0 costs 50944 uW)
+    9000us spend 915us x 120 mW = 109800 nJ (2 little at 224)
+    9915us done stroke:ink after 915us
+    9915us spend 3085us x 72 mW = 222120 nJ (1 little at 224)
+    13000us place stroke:ink on little.1, demand 128 (little.1 costs 27392 uW, big.0 costs 50944 uW)
+    13000us spend 915us x 120 mW = 109800 nJ (2 little at 224)
+    13915us done stroke:ink after 915us
+    13915us spend 2085us x 72 mW = 150120 nJ (1 little at 224)
+    16000us spend 7112us x 104 mW = 739648 nJ (1 little at 288)
+    23112us done fill after 23112us
+    23112us spend 6888us x 24 mW = 165312 nJ (idle)
+    30000us total 1968800 nJ
+
+## The model
+- **Demand** is the work that a task did in an 8 ms window (time × speed), as a speed. The estimate is the latest window or the mean of the last four, whichever is higher.
+- **Speed** is shared by a cluster. It's the slowest that covers the busiest core's demand plus the headroom.
+- **Cost** is the predicted rise in the whole cluster's power, so it includes what a task does to its neighbors. A table gives the price of work for the busiest core's load.
+- **Placement** sends a waking task to the cheapest core with room for it, or else to the roomiest. When a window ends, each overloaded core's running task is placed again.
+- **Energy** is milliwatts × microseconds, added up over every interval with no rounding.
+
+NOTES.md has the finer rules.
+
+## What's proved and what's tested
+Proved:
+- For any loads and price tables, the core that's chosen has the lowest predicted cost of those with room, or is the roomiest if none has room.
+- For each load, a cluster's table holds the first of its speeds that leaves the headroom spare, or else the last.
+- A window's measured demand is time × speed over the window's length, rounded up, so the same work measures the same at any speed.
+- The meter's energy is the exact sum over the intervals that it was given, and its clock is the sum of their lengths.
+- The run that's picked as best uses the least energy of those within the limit on late strokes, or else of those with the fewest.
+
+Only tested:
+- The prices, looking them up, and how ties are broken.
+- The kernel that feeds those parts: the loads and speeds that it passes, each interval's power, and that each job is done once. It's compared with a plain model that steps one microsecond at a time, on random chips and sessions. The baselines have only worked examples, and the test that each job is done once.
+- Reading files, counting late strokes, and printing. A script adds up a trace's intervals and compares them with the report.
+
+Overflow and indexes are checked at run time where they aren't proved safe.
