@@ -1,4 +1,5 @@
-import random { Rng }
+import random
+import ./made_up { random_chip, random_policy, random_session }
 import ./model { History }
 
 // At 25% headroom the little core has room for 320, and 160 at its lower speed.
@@ -79,42 +80,9 @@ test "flat out runs at top speed from the start" {
   expect simulate(hardware, given, Policy { strategy: :flat_out }, (_, _) => {}).now == 100
 }
 
-// Its prices needn't rise with speed, and its faster clusters needn't come last.
-fn random_chip(edit rng: Rng) -> Chip {
-  var text = "battery 1 mWh\nbase 1 mW\n"
-  for cluster in 0..rng.between(1, 3) {
-    text.add("cluster c{cluster} {rng.between(1, 2)} cores idle {rng.below(5)} mW\n")
-    var speed = 100
-    for _ in 0..rng.between(1, 3) {
-      speed += rng.between(1, 308)
-      text.add("speed {speed} busy {5 + rng.below(speed)} mW\n")
-    }
-  }
-
-  chip.parse(text)
-}
-
-// Times are whole milliseconds, so that jobs often arrive together, and as a window ends.
-fn random_session(edit rng: Rng) -> Session {
-  var text = "{rng.below(30)}ms end\n"
-  for task in 0..rng.between(1, 5) {
-    name = "{session.Kind.all[rng.below(3)].name}:t{task}"
-    var start = 0
-    for _ in 0..rng.between(1, 2) {
-      start += rng.below(9)
-      (count, gap) = (rng.between(1, 3), rng.between(1, 4))
-      work = rng.between(1, if rng.chance(0.2) { 3000 } else { 400 })
-      text.add("{start}ms {name} {work}us x {count} every {gap}ms\n")
-      start += (count - 1) * gap
-    }
-  }
-
-  session.parse(text)
-}
-
-fn history(hardware: Chip, given: Session, headroom: energy_model.Headroom) -> History {
+fn history(hardware: Chip, given: Session, rules: Policy) -> History {
   var events = List<Text>()
-  reading = simulate(hardware, given, Policy { headroom }, (kernel, event) => {
+  reading = simulate(hardware, given, rules, (kernel, event) => {
     now = kernel.meter.now
     match event {
       :placed(it) =>
@@ -131,7 +99,7 @@ test "a task that moves to a core that it overloads is placed just once in that 
   hardware = chip.parse(two_cores.replace("speed 1024", "speed 410"))
 
   // After two windows the fill needs 400. The big core has room for 328, but is the roomiest.
-  events = history(hardware, session.parse("0s fill 6ms"), 25).events
+  events = history(hardware, session.parse("0s fill 6ms"), Policy {}).events
   expect events == ["0 place 0 128 0 0", "16000 place 0 400 1 0", "19279 finish 0 0"]
 }
 
@@ -140,8 +108,42 @@ test "every placing, finish and nanojoule matches the plain model" (seed: u32) {
   var rng = random.new(seed)
   hardware = random_chip(edit rng)
   given = random_session(edit rng)
-  headroom = [1, 25, 60, 300][rng.below(4)]
-  expect history(hardware, given, headroom) == model.run(hardware, given, headroom)
+  rules = random_policy(edit rng, :energy)
+  expect history(hardware, given, rules) == model.run(hardware, given, rules)
+}
+
+test "each baseline matches the plain model" (seed: u32) {
+  set_time_limit(120s)
+  var rng = random.new(seed)
+  hardware = random_chip(edit rng)
+  given = random_session(edit rng)
+  for strategy in [policy.Strategy.frugal, :fast, :flat_out] {
+    rules = random_policy(edit rng, strategy)
+    expect history(hardware, given, rules) == model.run(hardware, given, rules)
+  }
+}
+
+test "the built-in chip matches the plain model, with more tasks than cores" (
+  seed: u32,
+  strategy: policy.Strategy,
+) {
+  set_time_limit(120s)
+  var rng = random.new(seed)
+  hardware = chip.parse(chip.built_in)
+  given = random_session(edit rng, fewest_tasks: 7, most_tasks: 10)
+  rules = random_policy(edit rng, strategy)
+  expect history(hardware, given, rules) == model.run(hardware, given, rules)
+}
+
+test "a crowd that wakes together uses every core of the built-in chip, as in the plain model" {
+  set_time_limit(120s)
+  hardware = chip.parse(chip.built_in)
+  given = session.parse(List.filled_by(12, i => "0s fill:t{i} {1000 + 200 * i}us").join("\n"))
+  found = history(hardware, given, Policy {})
+  expect found == model.run(hardware, given, Policy {})
+  for spot in ["0 0", "0 1", "0 2", "0 3", "1 0", "1 1"] {
+    expect found.events.any(event => event.ends_with(" 128 {spot}"))
+  }
 }
 
 test "every job is done once, in order, and no sooner than full speed allows" (

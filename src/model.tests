@@ -1,6 +1,7 @@
 // A slow, plain kernel that the real one is compared with. It steps one microsecond at a time, has
 // no lookup tables, heaps or running totals, and calls none of the real code.
 import ./chip { Chip, Cluster }
+import ./policy { Policy, Strategy }
 import ./session { Session }
 
 // Each placing and finish is a line of text.
@@ -20,13 +21,14 @@ data Thread {
 
 data World {
   clusters: List<Cluster>,
+  strategy: Strategy,
   headroom: Int,
   threads: List<Thread>,
   tickets: Int = 0,
   history: History = History { events: [], nanojoules: 0, micros: 0 },
 }
 
-pub fn run(hardware: Chip, given: Session, headroom: Int) -> History {
+pub fn run(hardware: Chip, given: Session, rules: Policy) -> History {
   threads = given.tasks.map(task => Thread {
     urgency: Int(task.kind),
     jobs: task.bursts.flat_map(burst => List.filled_by(burst.count, i => {
@@ -34,7 +36,8 @@ pub fn run(hardware: Chip, given: Session, headroom: Int) -> History {
     })),
   })
 
-  var world = World { clusters: hardware.clusters, headroom, threads }
+  Policy { strategy, headroom } = rules
+  var world = World { clusters: hardware.clusters, strategy, headroom, threads }
   while world.history.micros < given.end or world.threads.any(each => each.jobs.size > 0) {
     for id in 0..world.threads.size {
       if world.threads[id].place is none and world.has_job(id) { world.place(id) }
@@ -64,12 +67,22 @@ fn World.top_speed(self, cluster: Int) -> Int {
   @clusters[cluster].levels[@clusters[cluster].levels.size - 1].speed
 }
 
+// A baseline uses the first of the slowest clusters, or the first of the fastest.
+fn World.may_use(self, cluster: Int) -> Bool {
+  tops = List.filled_by(@clusters.size, index => @top_speed(index))
+  match @strategy {
+    :energy => true
+    :frugal => tops.find(tops.sorted()[0]) == cluster
+    :fast | :flat_out => tops.find(tops.sorted()[tops.size - 1]) == cluster
+  }
+}
+
 fn World.spare(self, cluster: Int, core: Int) -> Int {
   @top_speed(cluster) * 100 / (100 + @headroom) - @load(cluster, core)
 }
 
 fn World.level(self, cluster: Int) -> chip.Level {
-  var level = 0
+  var level = if @strategy is :flat_out { @clusters[cluster].levels.size - 1 } else { 0 }
   for core in 0..@clusters[cluster].core_count {
     while level + 1 < @clusters[cluster].levels.size
         and 100 * @clusters[cluster].levels[level].speed
@@ -100,6 +113,7 @@ data Trial { place: (Int, Int), spare: Int, power: Int }
 fn World.place(edit self, id: Int) {
   var trials = List<Trial>()
   for cluster in 0..@clusters.size {
+    if not @may_use(cluster) { continue }
     for core in 0..@clusters[cluster].core_count {
       @threads[id].place = (cluster, core)
       trials.push(Trial {

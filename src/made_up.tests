@@ -1,0 +1,45 @@
+// Small random chips, sessions and policies for the tests.
+import random { Rng }
+import ./chip { Chip }
+import ./policy { Policy, Strategy }
+import ./session { Session }
+
+// Its prices needn't rise with speed, its faster clusters needn't come last, and two of them may
+// have the same top speed.
+pub fn random_chip(edit rng: Rng) -> Chip {
+  var text = "battery {rng.between(1, 20_000)} mWh\nbase {rng.between(1, 2000)} mW\n"
+  most_cores = if rng.chance(0.5) { 2 } else { 5 }
+  has_round_speeds = rng.chance(0.25)
+  for cluster in 0..rng.between(1, 3) {
+    text.add("cluster c{cluster} {rng.between(1, most_cores)} cores idle {rng.below(5)} mW\n")
+    var speed = 100
+    for _ in 0..rng.between(1, 3) {
+      speed += if has_round_speeds { 300 } else { rng.between(1, 308) }
+      text.add("speed {speed} busy {5 + rng.below(speed)} mW\n")
+    }
+  }
+
+  chip.parse(text)
+}
+
+// Times are whole milliseconds, so that jobs often arrive together, and as a window ends.
+pub fn random_session(edit rng: Rng, fewest_tasks: Int = 1, most_tasks: Int = 5) -> Session {
+  var text = "{rng.below(30)}ms end\n"
+  for task in 0..rng.between(fewest_tasks, most_tasks) {
+    name = "{session.Kind.all[rng.below(3)].name}:t{task}"
+    var start = 0
+    for _ in 0..rng.between(1, 2) {
+      start += rng.below(9)
+      (count, gap) = (rng.between(1, 3), rng.between(1, 4))
+      work = rng.between(1, if rng.chance(0.2) { 3000 } else { 400 })
+      text.add("{start}ms {name} {work}us x {count} every {gap}ms\n")
+      start += (count - 1) * gap
+    }
+  }
+
+  session.parse(text)
+}
+
+pub fn random_policy(edit rng: Rng, strategy: Strategy) -> Policy {
+  Policy { strategy, headroom: [1, 25, 60, 300][rng.below(4)] }
+}
