@@ -1,6 +1,6 @@
 import random
 import ./made_up { random_chip, random_policy, random_session }
-import ./model { History }
+import ./model { Done, History }
 
 // At 25% headroom the little core has room for 320, and 160 at its lower speed.
 const two_cores = """
@@ -81,18 +81,21 @@ test "flat out runs at top speed from the start" {
 }
 
 fn history(hardware: Chip, given: Session, rules: Policy) -> History {
-  var events = List<Text>()
+  var events = List<Text>(), jobs = List<Done>()
   reading = simulate(hardware, given, rules, (kernel, event) => {
     now = kernel.meter.now
     match event {
       :placed(it) =>
         events.push("{now} place {it.task} {it.needed} {it.spot.cluster} {it.spot.core}")
-      :finished(it) => events.push("{now} finish {it.task} {it.arrival}")
+      :finished(it) => {
+        events.push("{now} finish {it.task} {it.arrival}")
+        jobs.push(Done { task: it.task, burst: it.burst, delay: now - it.arrival })
+      }
       :passed(_) => {}
     }
   })
 
-  History { events, nanojoules: Int(reading.nanojoules), micros: reading.now }
+  History { events, jobs, nanojoules: Int(reading.nanojoules), micros: reading.now }
 }
 
 test "a task that moves to a core that it overloads is placed just once in that window" {

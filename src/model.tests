@@ -4,10 +4,12 @@ import ./chip { Chip, Cluster }
 import ./policy { Policy, Strategy }
 import ./session { Session }
 
-// Each placing and finish is a line of text.
-pub data History { events: List<Text>, nanojoules: Int, micros: Int }
+pub data Done { task: Int, burst: Int, delay: Int }
 
-data Job { arrival: Int, work_left: Int }
+// Each placing and finish is a line of text in `events`.
+pub data History { events: List<Text>, jobs: List<Done>, nanojoules: Int, micros: Int }
+
+data Job { burst: Int, arrival: Int, work_left: Int }
 
 data Thread {
   urgency: Int,
@@ -25,17 +27,11 @@ data World {
   headroom: Int,
   threads: List<Thread>,
   tickets: Int = 0,
-  history: History = History { events: [], nanojoules: 0, micros: 0 },
+  history: History = History { events: [], jobs: [], nanojoules: 0, micros: 0 },
 }
 
 pub fn run(hardware: Chip, given: Session, rules: Policy) -> History {
-  threads = given.tasks.map(task => Thread {
-    urgency: Int(task.kind),
-    jobs: task.bursts.flat_map(burst => List.filled_by(burst.count, i => {
-      Job { arrival: burst.start + i * burst.gap, work_left: burst.work * 1024 }
-    })),
-  })
-
+  threads = given.tasks.map(task => Thread { urgency: Int(task.kind), jobs: jobs_of(task) })
   Policy { strategy, headroom } = rules
   var world = World { clusters: hardware.clusters, strategy, headroom, threads }
   while world.history.micros < given.end or world.threads.any(each => each.jobs.size > 0) {
@@ -48,6 +44,18 @@ pub fn run(hardware: Chip, given: Session, rules: Policy) -> History {
   }
 
   world.history
+}
+
+fn jobs_of(task: session.Task) -> List<Job> {
+  var jobs = List<Job>()
+  for index, burst in task.bursts {
+    for i in 0..burst.count {
+      arrival = burst.start + i * burst.gap
+      jobs.push(Job { burst: index, arrival, work_left: burst.work * 1024 })
+    }
+  }
+
+  jobs
 }
 
 fn World.has_job(self, id: Int) -> Bool {
@@ -154,6 +162,7 @@ fn World.work(edit self, id: Int, speed: Int) {
   if @threads[id].jobs[0].work_left > 0 { return }
   job = @threads[id].jobs.remove(0)
   @history.events.push("{@history.micros} finish {id} {job.arrival}")
+  @history.jobs.push(Done { task: id, burst: job.burst, delay: @history.micros - job.arrival })
   if not @has_job(id) { @threads[id].place = none }
 }
 

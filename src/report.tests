@@ -1,0 +1,86 @@
+// Works out each figure of a report from the plain model's list of finished jobs.
+import random
+import ./made_up { random_chip, random_session }
+import ./model { History }
+import ./session { Kind }
+
+data Row { name: Text, nanojoules: Int, late: Int, text: Text }
+
+fn delays_of(given: Session, run: History, kind: Kind) -> List<Int> {
+  run.jobs.filter(job => given.tasks[job.task].kind == kind).map(job => job.delay)
+}
+
+fn three_places(n: Int?) -> Text { n.map(whole => (F64(whole) / 1000).to_fixed(3)) else "-" }
+
+// Tries the whole numbers on each side of the mean, and prefers the even one in a tie.
+fn mean_of(delays: [Int]) -> Int? {
+  below = try delays.sum().checked_div(delays.size)
+  [below, below + 1].min_by(mean => ((mean * delays.size - delays.sum()).abs(), mean % 2))
+}
+
+// Drains the battery a minute at a time. Both sides are in milliwatt minutes times microseconds.
+fn battery_life(hardware: Chip, run: History) -> Text {
+  each_minute = run.nanojoules + hardware.base_power * run.micros
+  var left = hardware.battery_milliwatt_hours * 60 * run.micros, hours = 0, minutes = 0
+  while left >= each_minute {
+    left -= each_minute
+    (hours, minutes) = if minutes == 59 { (hours + 1, 0) } else { (hours, minutes + 1) }
+  }
+
+  "{hours}h{minutes.zero_pad(2)}m"
+}
+
+fn row_of(name: Str, hardware: Chip, given: Session, rules: Policy, deadline: Int) -> Row {
+  run = model.run(hardware, given, rules)
+  late_dabs = run.jobs.filter(job => given.tasks[job.task].kind is :stroke and job.delay > deadline)
+  late = Set.of(late_dabs.map(dab => (dab.task, dab.burst))).size
+  var text = "{name} {run.nanojoules} {three_places(run.micros / 1000)}"
+  text.add(" {battery_life(hardware, run)} {late}")
+  text.add(" {three_places(mean_of(delays_of(given, run, :stroke)))}")
+  for kind in [Kind.stroke, :fill, :autosave] {
+    text.add(" {three_places(delays_of(given, run, kind).max())}")
+  }
+
+  Row { name, nanojoules: run.nanojoules, late, text }
+}
+
+fn verdict_of(rows: [Row], allowed: Int) -> List<Text> {
+  limit = "at most {allowed.with_noun("late stroke", "late strokes")}"
+  punctual = rows.filter(row => row.late <= allowed).sorted_by(row => row.nanojoules)
+  best = (punctual + rows.sorted_by(row => (row.late, row.nanojoules)))[0]
+  named = if punctual.is_empty() {
+    "No policy has {limit}. Nearest: {best.name}."
+  } else {
+    "Best: {best.name} the least energy with {limit}."
+  }
+
+  cheapest = rows.sorted_by(row => (row.nanojoules, row.late))[0]
+  extra = best.nanojoules - cheapest.nanojoules
+  if extra == 0 { return [named] }
+  saved = (cheapest.late - best.late).with_noun("fewer late stroke", "fewer late strokes")
+  [named, "It spends {extra} nJ more than {cheapest.name} for {saved}."]
+}
+
+test "every figure and the verdict match the plain model" (seed: u32) {
+  set_time_limit(120s)
+  var rng = random.new(seed)
+  hardware = random_chip(edit rng)
+  given = random_session(edit rng)
+  (headroom, allow_late) = (rng.between(1, 200), rng.between(0, 100))
+
+  // The deadline is at or just below some dab's delay, where a slip would show.
+  dabs = delays_of(given, model.run(hardware, given, Policy { strategy: :fast }), :stroke)
+  deadline = (rng.choice(dabs) else 1000) - rng.below(2)
+  rows = [
+    row_of("energy +{headroom}%", hardware, given, Policy { headroom }, deadline),
+    row_of("frugal +25%", hardware, given, Policy { strategy: :frugal, headroom: 25 }, deadline),
+    row_of("fast +25%", hardware, given, Policy { strategy: :fast, headroom: 25 }, deadline),
+    row_of("flat-out", hardware, given, Policy { strategy: :flat_out, headroom: 25 }, deadline),
+  ]
+
+  strokes = given.tasks.filter(task => task.kind is :stroke).flat_map(task => task.bursts).size
+  terms = Terms { headrooms: [headroom], deadline: 1us * deadline, allow_late }
+  printed = compare(hardware, given, terms).replace(",", "")
+  expect printed.lines()[5..].map(line => line.words().list().join(" "))
+    == rows.map(row => row.text) + [""] + verdict_of(rows, strokes * allow_late / 100)
+}
