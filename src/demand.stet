@@ -19,7 +19,11 @@ pub type Estimator {
   pub readonly demand: Demand = first_guess,
 }
 
-pub fn Estimator.new() -> Estimator { Estimator {} }
+pub fn Estimator.new() -> Estimator {
+  claim result.work == 0 and result.demand == 128 and result.recent == [128; 4]
+
+  Estimator {}
+}
 
 // Counts time on a core by the work that it did, so a slow core doesn't make the task look heavy.
 pub fn Estimator.ran(edit self, micros: Size, speed: Speed) {
@@ -37,6 +41,16 @@ pub fn Estimator.close_window(edit self) {
 
   // The window measures as the slowest whole speed that would have done its work.
   claim if old @work > 0 { (@recent[0] - 1) * window < old @work <= @recent[0] * window }
+
+  // The oldest of the four windows is forgotten, and the others are kept.
+  claim if old @work > 0 { @recent[1..] == (old @recent)[..3] }
+
+  // The estimate is the higher of the latest window and the mean of the four, rounded up.
+  claim if old @work > 0 {
+    every speed: Int {
+      (speed >= @demand) == (speed >= @recent[0] and 4 * speed >= @recent.sum())
+    }
+  }
 
   // The task is never taken to need less than it just used, or more than it has lately used.
   claim @demand * window >= old @work

@@ -14,7 +14,12 @@ fn Delays.add(edit self, delay: Size) {
 }
 
 // Rounds to the nearest microsecond.
-pub fn Delays.mean(self) -> Int? { Int(try @total.div_round(@count, :half_even)) }
+pub fn Delays.mean(self) -> Int? {
+  claim (result is none) == (@count == 0)
+  claim if result is some(mean) { -@count <= 2 * (mean * @count - @total) <= @count }
+
+  Int(try @total.div_round(@count, :half_even))
+}
 
 pub data Outcome {
   rules: Policy,
@@ -54,9 +59,22 @@ pub fn measure(hardware: Chip, given: Session, rules: Policy, deadline: Int) -> 
 // Returns the whole minutes that a full battery would last at this run's average power, or none if
 // no time passed.
 pub fn Outcome.battery_minutes(self, hardware: Chip) -> Int? {
+  require @nanojoules >= 0, hardware.battery_milliwatt_hours >= 0
+  claim (result is none) == (@micros == 0)
+  claim if result is some(minutes) {
+    battery_lasts(hardware, self, minutes) and not battery_lasts(hardware, self, minutes + 1)
+  }
+
   if @micros == 0 { return none }
   whole_tablet = @nanojoules + i128(hardware.base_power) * @micros
   Int(i128(hardware.battery_milliwatt_hours) * 60 * @micros / whole_tablet)
+}
+
+// Whether a full battery holds what the run and the screen use, scaled up to that many minutes.
+// Both sides are nanojoules, multiplied by the run's length.
+spec fn battery_lasts(hardware: Chip, run: Outcome, minutes: Int) -> Bool {
+  (run.nanojoules + hardware.base_power * run.micros) * minutes * 60_000_000
+    <= hardware.battery_milliwatt_hours * 3_600_000_000 * run.micros
 }
 
 // Returns the position of the run that uses the least energy, among those with no more late strokes
@@ -72,6 +90,12 @@ pub fn best(outcomes: [Outcome], allowed_late: Size) -> Size {
     if other.late_strokes <= max(outcomes[result].late_strokes, allowed_late) {
       outcomes[result].nanojoules <= other.nanojoules
     }
+  }
+
+  // A tie goes to the earlier run, so each earlier one is too late or uses more energy.
+  claim every earlier in outcomes[..result] {
+    earlier.late_strokes > max(outcomes[result].late_strokes, allowed_late)
+      or earlier.nanojoules > outcomes[result].nanojoules
   }
 
   outcomes.find_min_by(run => (max(run.late_strokes, allowed_late), run.nanojoules))
