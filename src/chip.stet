@@ -18,6 +18,8 @@ pub data Level { speed: Speed, busy_power: Milliwatts }
 
 // The levels go from slowest to fastest.
 pub data Cluster { name: Text, core_count: CoreCount, idle_power: Milliwatts, levels: List<Level> }
+  where every i in 1..levels.size { levels[i - 1].speed < levels[i].speed }
+    and every level in levels { level.busy_power >= idle_power }
 
 pub fn Cluster.top_level(self) -> Level { @levels.last() else panic("a cluster has a level") }
 

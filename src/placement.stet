@@ -1,6 +1,6 @@
 // Chooses a core for a task, by predicting what each choice would cost.
 import ./demand { Demand }
-import ./energy_model { Table }
+import ./energy_model { Table, right_level, right_price }
 
 // A cluster as placement sees it: its tables, and the load of each of its cores.
 pub data Domain { lookup: Table, loads: List<Size> } where loads.size > 0
@@ -109,17 +109,21 @@ spec fn carried(lookup: Table, loads: [Int]) -> Int {
 
 // The busiest core sets the speed, and all of the cluster's work is done at that speed's price.
 spec fn predicted_power(lookup: Table, loads: [Int]) -> Int {
-  lookup.at(peak(loads).clamp(0, 1024)).price * carried(lookup, loads)
+  level = right_level(lookup.cluster, lookup.headroom, peak(loads)) else return 0
+  right_price(lookup.cluster, level) * carried(lookup, loads)
 }
 
-spec fn cost_of(domain: Domain, core: Int, needed: Int) -> Int {
-  predicted_power(domain.lookup, domain.loads.with_item_at(core, domain.loads[core] + needed))
+spec fn cost_of(domain: Domain, core: Int, needed: Demand) -> Int {
+  opaque
+
+  load = domain.loads.get(core) else return 0
+  predicted_power(domain.lookup, domain.loads.with_item_at(core, load + needed))
     - predicted_power(domain.lookup, domain.loads)
 }
 
 spec fn spare_of(domain: Domain, core: Int) -> Int { domain.lookup.room - domain.loads[core] }
 
-spec fn is_true_offer(offer: Offer, domain: Domain, needed: Int) -> Bool {
+spec fn is_true_offer(offer: Offer, domain: Domain, needed: Demand) -> Bool {
   offer.spot.core < domain.loads.size
     and offer.spare == spare_of(domain, offer.spot.core)
     and offer.cost == cost_of(domain, offer.spot.core, needed)
@@ -130,7 +134,7 @@ spec fn is_no_worse(
   core: Int,
   other: Domain,
   other_core: Int,
-  needed: Int,
+  needed: Demand,
 ) -> Bool {
   if needed <= spare_of(other, other_core) {
     needed <= spare_of(domain, core)
