@@ -24,6 +24,14 @@ pub fn choose(domains: [Domain], needed: Demand) -> Spot {
     }
   }
 
+  // Of the cores that cost the same it's the roomiest, and of those that tie in that too, the
+  // first.
+  claim every cluster, other in domains {
+    every core in 0..other.loads.size {
+      wins_a_tie(domains[result.cluster], result, other, cluster, core, needed)
+    }
+  }
+
   // The harm: a task is never crowded onto a core to save energy while another has room for it.
   claim every other in domains {
     every load in other.loads {
@@ -40,6 +48,14 @@ pub fn choose(domains: [Domain], needed: Demand) -> Spot {
     invariant every earlier in 0..cluster {
       every core in 0..domains[earlier].loads.size {
         is_no_worse(domains[best.spot.cluster], best.spot.core, domains[earlier], core, needed)
+          and wins_a_tie(
+            domains[best.spot.cluster],
+            best.spot,
+            domains[earlier],
+            earlier,
+            core,
+            needed,
+          )
       }
     }
 
@@ -55,11 +71,19 @@ pub fn best_offer(domain: Domain, cluster: Size, needed: Demand) -> Offer {
   claim result.spot.cluster == cluster and is_true_offer(result, domain, needed)
   claim every core in 0..domain.loads.size {
     is_no_worse(domain, result.spot.core, domain, core, needed)
+      and wins_a_tie(domain, result.spot, domain, cluster, core, needed)
   }
 
   totals = domain.totals()
   var best = domain.offer(totals, Spot { cluster, core: 0 }, needed)
   for core in 1..domain.loads.size {
+    invariant best.spot.cluster == cluster and best.spot.core < core
+    invariant is_true_offer(best, domain, needed)
+    invariant every earlier in 0..core {
+      is_no_worse(domain, best.spot.core, domain, earlier, needed)
+        and wins_a_tie(domain, best.spot, domain, cluster, earlier, needed)
+    }
+
     offer = domain.offer(totals, Spot { cluster, core }, needed)
     if offer.beats(best, needed) { best = offer }
   }
@@ -96,6 +120,11 @@ fn Domain.offer(self, totals: Totals, spot: Spot, needed: Demand) -> Offer {
   added = min(load + needed, @lookup.top_speed) - min(load, @lookup.top_speed)
   before = @lookup.at(totals.peak).price * totals.carried
   after = @lookup.at(max(totals.peak, load + needed)).price * (totals.carried + added)
+
+  spec raised = @loads.with_item_at(spot.core, max(load + needed, 0))
+  prove peak(raised) == max(totals.peak, load + needed)
+  prove carried(@lookup, raised) == totals.carried + added
+  prove before == predicted_power(@lookup, @loads) and after == predicted_power(@lookup, raised)
   Offer { spot, spare: @lookup.room - load, cost: after - before }
 }
 
@@ -117,7 +146,8 @@ spec fn cost_of(domain: Domain, core: Int, needed: Demand) -> Int {
   opaque
 
   load = domain.loads.get(core) else return 0
-  predicted_power(domain.lookup, domain.loads.with_item_at(core, load + needed))
+  raised = max(load + needed, 0)  // It's never negative. This saves each use from proving so.
+  predicted_power(domain.lookup, domain.loads.with_item_at(core, raised))
     - predicted_power(domain.lookup, domain.loads)
 }
 
@@ -142,4 +172,21 @@ spec fn is_no_worse(
   } else {
     spare_of(domain, core) >= spare_of(other, other_core)
   }
+}
+
+// Costs only count between cores that have room.
+spec fn wins_a_tie(
+  domain: Domain,
+  spot: Spot,
+  other: Domain,
+  cluster: Int,
+  core: Int,
+  needed: Demand,
+) -> Bool {
+  is_cheaper = needed <= spare_of(other, core)
+    and cost_of(domain, spot.core, needed) < cost_of(other, core, needed)
+  is_first = spot.cluster < cluster or (spot.cluster == cluster and spot.core <= core)
+  is_cheaper
+    or spare_of(domain, spot.core) > spare_of(other, core)
+    or (spare_of(domain, spot.core) == spare_of(other, core) and is_first)
 }
