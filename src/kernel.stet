@@ -5,7 +5,9 @@
 // 2. If a window has ended, it updates demands, and relieves the cores that are overloaded.
 // 3. It places the tasks that wake, most urgent first.
 // 4. It sets each cluster's speed.
-import ./chip { Chip, Level, Milliwatts }
+part kernel_rules
+
+import ./chip { Chip, Level, Milliwatts, Speed }
 import ./demand { Demand, Estimator, window }
 import ./energy_model { Table }
 import ./meter { Interval, Meter }
@@ -45,6 +47,18 @@ pub type ClusterState {
   idle_power: Milliwatts,
   queues: List<Heap<Turn>>,
 }
+  claim @busy_cores == @queues.count(queue => queue.size > 0)
+
+fn ClusterState.enqueue(edit self, core: Size, turn: Turn) {
+  @busy_cores += Int(@queues[core].is_empty())
+  @queues[core].push(turn, goes_first)
+}
+
+fn ClusterState.dequeue(edit self, core: Size) -> Turn {
+  turn = @queues[core].pop(goes_first) else panic("only a busy core is vacated")
+  @busy_cores -= Int(@queues[core].is_empty())
+  turn
+}
 
 pub type Kernel {
   pub readonly meter: Meter = Meter(),
@@ -57,6 +71,27 @@ pub type Kernel {
   ran_in_window: List<Size> = [],
   next_ticket: Size = 0,
 }
+  claim @clusters.size == @domains.size and @progress.size == @tasks.size
+  claim every index, cluster in @clusters { cluster.queues.size == @domains[index].loads.size }
+
+  // A core's load is the sum of its tasks' demands.
+  claim every cluster, domain in @domains {
+    every core, load in domain.loads { load == demand_on(@progress, cluster, core) }
+  }
+
+  // A core's queue holds each of its tasks once, and no other.
+  claim every index, cluster in @clusters {
+    every core, queue in cluster.queues {
+      every task: Size {
+        turns_of(queue, task) == Int(task < @progress.size and is_on(@progress[task], index, core))
+      }
+    }
+  }
+
+  // Only a sleeping task has an alarm, so none is placed on two cores.
+  claim every task: Size {
+    alarms_of(@alarms, task) <= Int(task < @progress.size and @progress[task].spot is none)
+  }
 
 // Runs the session to its end, and returns the meter.
 pub fn simulate<E>(
@@ -104,6 +139,8 @@ fn Kernel.new(hardware: Chip, tasks: [Task], rules: Policy) -> Kernel {
 }
 
 fn Kernel.wake_tasks<E>(edit self, observe: fn(Kernel, Event) fails E) {
+  claim @meter == old @meter
+
   while @alarms.peek() is some(Alarm { at, task }) and at <= @meter.now {
     @alarms.pop(rings_first)
     @place(task, observe)
@@ -111,24 +148,36 @@ fn Kernel.wake_tasks<E>(edit self, observe: fn(Kernel, Event) fails E) {
 }
 
 fn Kernel.place<E>(edit self, task: Size, observe: fn(Kernel, Event) fails E) {
+  proved require @is_unplaced(task)
+  claim @meter == old @meter
+
   needed = @progress[task].estimator.demand
   chosen = placement.choose(@domains[@usable.first..@usable.end], needed)
   spot = Spot { ..chosen, cluster: @usable.first + chosen.cluster }
   observe(self, :placed(Placing { task, needed, spot }))
+  @occupy(task, spot)
+}
+
+// Puts a task on a core, behind the others of its kind.
+fn Kernel.occupy(edit self, task: Size, spot: Spot) {
+  proved require @is_unplaced(task)
+  claim @progress == (old @progress).with_item_at(task, Progress { ..old @progress[task], spot })
 
   turn = Turn { urgency: Int(@tasks[task].kind), ticket: @next_ticket, task }
   @next_ticket += 1
-  @clusters[spot.cluster].queues[spot.core].push(turn, goes_first)
-  @clusters[spot.cluster].busy_cores += Int(@domains[spot.cluster].loads[spot.core] == 0)
-  @domains[spot.cluster].loads[spot.core] += needed
+  @clusters[spot.cluster].enqueue(spot.core, turn)
+  @domains[spot.cluster].loads[spot.core] += @progress[task].estimator.demand
   @progress[task].spot = spot
 }
 
 // Takes the running task off a core.
 fn Kernel.vacate(edit self, spot: Spot) {
-  edit cluster = @clusters[spot.cluster]
-  turn = cluster.queues[spot.core].pop(goes_first) else panic("only a busy core is vacated")
-  cluster.busy_cores -= Int(cluster.queues[spot.core].is_empty())
+  claim running(old @clusters, spot.cluster, spot.core) is some(task)
+    and @is_unplaced(task)
+    and @progress
+      == (old @progress).with_item_at(task, Progress { ..(old @progress)[task], spot: none })
+
+  turn = @clusters[spot.cluster].dequeue(spot.core)
   @domains[spot.cluster].loads[spot.core] -= @progress[turn.task].estimator.demand
   @progress[turn.task].spot = none
 }
@@ -168,23 +217,32 @@ fn Kernel.next_moment(self) -> Int? {
 }
 
 fn Kernel.pass<E>(edit self, interval: Interval, observe: fn(Kernel, Event) fails E) {
+  claim @meter.billed == old @meter.billed + [interval]
+
   @meter.advance(interval)
   for cluster in 0..@clusters.size {
     if @clusters[cluster].busy_cores == 0 { continue }
     speed = @clusters[cluster].level.speed
     for core in 0..@clusters[cluster].queues.size {
       task = @clusters[cluster].queues[core].peek()?.task else continue
-      edit progress = @progress[task]
-      if progress.estimator.work == 0 { @ran_in_window.push(task) }
-      progress.estimator.ran(interval.micros, speed)
-      progress.work_left -= interval.micros * speed
-      if progress.work_left <= 0 { @finish_job(task, Spot { cluster, core }, observe) }
+      @run(task, interval.micros, speed)
+      if @progress[task].work_left <= 0 { @finish_job(task, Spot { cluster, core }, observe) }
     }
   }
 }
 
+fn Kernel.run(edit self, task: Size, micros: Size, speed: Speed) {
+  edit progress = @progress[task]
+  if progress.estimator.work == 0 { @ran_in_window.push(task) }
+  progress.estimator.ran(micros, speed)
+  progress.work_left -= micros * speed
+}
+
 // A task whose next job has already arrived keeps its core.
 fn Kernel.finish_job<E>(edit self, task: Size, spot: Spot, observe: fn(Kernel, Event) fails E) {
+  proved require running(@clusters, spot.cluster, spot.core) == task
+  claim @meter == old @meter
+
   bursts = @tasks[task].bursts[..]
   burst = @progress[task].burst
   arrival = bursts[burst].arrival(@progress[task].job)
@@ -218,6 +276,8 @@ fn Kernel.update_demands(edit self) {
 // Each overloaded core's running task is placed again, as if it had just woken. Otherwise a flood
 // fill that outgrew a little core would stay there, since it never sleeps.
 fn Kernel.relieve_cores<E>(edit self, observe: fn(Kernel, Event) fails E) {
+  claim @meter == old @meter
+
   first_new_ticket = @next_ticket
   for cluster in 0..@clusters.size {
     for core in 0..@clusters[cluster].queues.size {

@@ -1,0 +1,29 @@
+// The terms that the kernel's claims are stated in. None of this runs.
+part of kernel
+
+spec fn is_on(task: Progress, cluster: Int, core: Int) -> Bool {
+  task.spot is some(spot) and spot.cluster == cluster and spot.core == core
+}
+
+spec fn demand_on(progress: [Progress], cluster: Int, core: Int) -> Int {
+  progress.sum(task => if is_on(task, cluster, core) { task.estimator.demand } else { 0 })
+}
+
+spec fn turns_of(queue: Heap<Turn>, task: Int) -> Int {
+  queue.items().count(turn => turn.task == task)
+}
+
+spec fn alarms_of(alarms: Heap<Alarm>, task: Int) -> Int {
+  alarms.items().count(alarm => alarm.task == task)
+}
+
+// The task at the front of a core's queue.
+spec fn running(clusters: [ClusterState], cluster: Int, core: Int) -> Size? {
+  queue = try (try clusters.get(cluster)).queues.get(core)
+  queue.items().first()?.task
+}
+
+// Whether a task is neither on a core nor waiting for its alarm.
+spec fn Kernel.is_unplaced(self, task: Size) -> Bool {
+  task < @progress.size and @progress[task].spot is none and alarms_of(@alarms, task) == 0
+}
