@@ -70,9 +70,21 @@ pub type Kernel {
   alarms: Heap<Alarm>,
   ran_in_window: List<Size> = [],
   next_ticket: Size = 0,
+  hardware: ProofOnly<Chip>,
+  rules: ProofOnly<Policy>,
 }
   claim @clusters.size == @domains.size and @progress.size == @tasks.size
   claim every index, cluster in @clusters { cluster.queues.size == @domains[index].loads.size }
+
+  // The tables and the cores are those of the chip, under the policy.
+  claim @clusters.size == @hardware.clusters.size
+  claim every index, cluster in @hardware.clusters {
+    is_built_from(cluster, @rules, @domains[index].lookup)
+      and @clusters[index].idle_power == cluster.idle_power
+      and @clusters[index].queues.size == cluster.core_count
+  }
+
+  claim @rules.allows_just(@hardware, @usable)
 
   // A core's load is the sum of its tasks' demands.
   claim every cluster, domain in @domains {
@@ -100,6 +112,12 @@ pub fn simulate<E>(
   rules: Policy,
   observe: fn(Kernel, Event) fails E,
 ) -> Meter {
+  claim before Kernel.new(its_chip, its_tasks, its_rules) {
+    its_chip == hardware and its_tasks == given.tasks and its_rules == rules
+  }
+
+  claim never uses Kernel.occupy except [Kernel.place]
+
   var kernel = Kernel(hardware, given.tasks, rules)
   loop {
     kernel.wake_tasks(observe)
@@ -119,6 +137,8 @@ pub fn simulate<E>(
 
 fn Kernel.new(hardware: Chip, tasks: [Task], rules: Policy) -> Kernel {
   from tasks
+  claim result.hardware == hardware and result.tasks == tasks and result.rules == rules
+  claim result.meter.billed.is_empty()
 
   alarms = List.filled_by(tasks.size, task => Alarm { at: tasks[task].bursts[0].start, task })
   Kernel {
@@ -135,6 +155,8 @@ fn Kernel.new(hardware: Chip, tasks: [Task], rules: Policy) -> Kernel {
     tasks,
     progress: tasks.map(task => Progress { work_left: task.bursts[0].work * chip.full_speed }),
     alarms: Heap.of(alarms, rings_first),
+    hardware: proof_only(hardware),
+    rules: proof_only(rules),
   }
 }
 
@@ -150,6 +172,15 @@ fn Kernel.wake_tasks<E>(edit self, observe: fn(Kernel, Event) fails E) {
 fn Kernel.place<E>(edit self, task: Size, observe: fn(Kernel, Event) fails E) {
   proved require @is_unplaced(task)
   claim @meter == old @meter
+
+  // The task goes where `choose` says, given its demand and the clusters that the policy may use.
+  claim if succeeds {
+    chosen = placement.choose(
+      (old @domains)[@usable.first..@usable.end],
+      old @progress[task].estimator.demand,
+    )
+    is_on(@progress[task], @usable.first + chosen.cluster, chosen.core)
+  }
 
   needed = @progress[task].estimator.demand
   chosen = placement.choose(@domains[@usable.first..@usable.end], needed)
@@ -178,6 +209,12 @@ fn Kernel.vacate(edit self, spot: Spot) {
       == (old @progress).with_item_at(task, Progress { ..(old @progress)[task], spot: none })
 
   turn = @clusters[spot.cluster].dequeue(spot.core)
+
+  // The task was in this core's queue, so its demand is part of this core's load.
+  prove turn.task < @progress.size and is_on(@progress[turn.task], spot.cluster, spot.core) by {
+    prove turns_of((old @clusters)[spot.cluster].queues[spot.core], turn.task) > 0
+  }
+
   @domains[spot.cluster].loads[spot.core] -= @progress[turn.task].estimator.demand
   @progress[turn.task].spot = none
 }

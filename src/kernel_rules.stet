@@ -27,3 +27,9 @@ spec fn running(clusters: [ClusterState], cluster: Int, core: Int) -> Size? {
 spec fn Kernel.is_unplaced(self, task: Size) -> Bool {
   task < @progress.size and @progress[task].spot is none and alarms_of(@alarms, task) == 0
 }
+
+spec fn is_built_from(cluster: chip.Cluster, rules: Policy, lookup: Table) -> Bool {
+  lookup.headroom == rules.headroom
+    and lookup.cluster.idle_power == cluster.idle_power
+    and lookup.cluster.levels == rules.allowed_levels(cluster)
+}

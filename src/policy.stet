@@ -15,6 +15,8 @@ pub data Span { first: Size, end: Size }
 
 // Returns the clusters that tasks may be placed in.
 pub fn Policy.usable(self, hardware: Chip) -> Span {
+  claim @allows_just(hardware, result)
+
   only = match @strategy {
     :energy => return Span { first: 0, end: hardware.clusters.size }
     :frugal => hardware.clusters.find_min_by(cluster => cluster.top_level().speed)
@@ -27,6 +29,37 @@ pub fn Policy.usable(self, hardware: Chip) -> Span {
 
 // Returns the cluster with only the levels that it may run at.
 pub fn Policy.restrict(self, take cluster: Cluster) -> Cluster {
+  claim result.levels == @allowed_levels(old cluster)
+  claim result.idle_power == old cluster.idle_power
+
   if @strategy is :flat_out { cluster.levels = [cluster.top_level()] }
   cluster
 }
+
+// The rest of this file states the baselines for the claims.
+
+// A baseline uses the first of the slowest clusters, or the first of the fastest.
+pub spec fn Policy.allows_just(self, hardware: Chip, span: Span) -> Bool {
+  opaque
+
+  if @strategy is :energy {
+    return span.first == 0 and span.end == hardware.clusters.size
+  }
+
+  used = hardware.clusters.get(span.first) else return false
+  span.end == span.first + 1 and every index, other in hardware.clusters {
+    if top_speed(other) == top_speed(used) {
+      index >= span.first
+    } else {
+      (top_speed(used) < top_speed(other)) == (@strategy is :frugal)
+    }
+  }
+}
+
+pub spec fn Policy.allowed_levels(self, cluster: Cluster) -> [chip.Level] {
+  opaque
+
+  if @strategy is :flat_out { cluster.levels.last_items(1) } else { cluster.levels }
+}
+
+spec fn top_speed(cluster: Cluster) -> Int { cluster.levels.last()?.speed else 0 }
