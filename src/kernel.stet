@@ -9,7 +9,7 @@ part kernel_rules
 
 import ./chip { Chip, Level, Milliwatts, Speed }
 import ./demand { Demand, Estimator, window }
-import ./energy_model { Table }
+import ./energy_model { Table, right_level }
 import ./meter { Interval, Meter }
 import ./placement { Domain, Spot }
 import ./policy { Policy, Span }
@@ -58,6 +58,12 @@ fn ClusterState.dequeue(edit self, core: Size) -> Turn {
   turn = @queues[core].pop(goes_first) else panic("only a busy core is vacated")
   @busy_cores -= Int(@queues[core].is_empty())
   turn
+}
+
+fn ClusterState.power(self) -> Size {
+  claim result == power_of(self)
+
+  @busy_cores * @level.busy_power + (@queues.size - @busy_cores) * @idle_power
 }
 
 pub type Kernel {
@@ -118,8 +124,14 @@ pub fn simulate<E>(
 
   claim never uses Kernel.occupy except [Kernel.place]
 
+  // The meter holds each interval that passed, and no other.
+  claim never uses Meter.advance except [Kernel.pass]
+  claim if succeeds { result.billed.size == Kernel.pass.calls.size }
+
   var kernel = Kernel(hardware, given.tasks, rules)
   loop {
+    invariant kernel.meter.billed.size == Kernel.pass.calls.size
+
     kernel.wake_tasks(observe)
     milliwatts = kernel.set_speeds()
     until = kernel.next_moment() else given.end
@@ -221,12 +233,17 @@ fn Kernel.vacate(edit self, spot: Spot) {
 
 // Returns the power that the cores then draw.
 fn Kernel.set_speeds(edit self) -> Size {
+  claim @has_right_speeds() and result == @clusters.sum(power_of)
+
   var milliwatts = 0
   for index, domain in @domains {
+    invariant @clusters.size == @domains.size
+    invariant every earlier in 0..index { has_right_speed(@clusters[earlier], @domains[earlier]) }
+    invariant milliwatts == @clusters[..index].sum(power_of)
+
     edit cluster = @clusters[index]
     cluster.level = domain.lookup.at(domain.peak_load()).level
-    milliwatts += cluster.busy_cores * cluster.level.busy_power
-      + (cluster.queues.size - cluster.busy_cores) * cluster.idle_power
+    milliwatts += cluster.power()
   }
 
   milliwatts
@@ -254,6 +271,9 @@ fn Kernel.next_moment(self) -> Int? {
 }
 
 fn Kernel.pass<E>(edit self, interval: Interval, observe: fn(Kernel, Event) fails E) {
+  // Whenever time passes, each cluster is at its right speed, and is billed for what it draws
+  // there.
+  proved require @has_right_speeds() and interval.milliwatts == @clusters.sum(power_of)
   claim @meter.billed == old @meter.billed + [interval]
 
   @meter.advance(interval)

@@ -33,3 +33,21 @@ spec fn is_built_from(cluster: chip.Cluster, rules: Policy, lookup: Table) -> Bo
     and lookup.cluster.idle_power == cluster.idle_power
     and lookup.cluster.levels == rules.allowed_levels(cluster)
 }
+
+spec fn has_right_speed(cluster: ClusterState, domain: Domain) -> Bool {
+  cluster.level
+    == right_level(domain.lookup.cluster, domain.lookup.headroom, placement.peak(domain.loads))
+}
+
+spec fn Kernel.has_right_speeds(self) -> Bool {
+  every index, cluster in @clusters { has_right_speed(cluster, @domains[index]) }
+}
+
+// What a cluster draws, added up a core at a time.
+spec fn power_of(cluster: ClusterState) -> Int {
+  cluster.queues.sum(queue => if queue.size > 0 {
+    cluster.level.busy_power
+  } else {
+    cluster.idle_power
+  })
+}

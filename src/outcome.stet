@@ -33,6 +33,16 @@ pub data Outcome {
 
 // A stroke is late if any of its dabs takes more than `deadline` microseconds.
 pub fn measure(hardware: Chip, given: Session, rules: Policy, deadline: Int) -> Outcome {
+  // The energy and the time are the meter's, from one run of just what was asked for.
+  claim before kernel.simulate(its_chip, its_session, its_rules, _) {
+    its_chip == hardware and its_session == given and its_rules == rules
+  }
+
+  claim kernel.simulate.calls.size == 1 and result.rules == rules
+  claim last kernel.simulate returned meter
+    and result.nanojoules == meter.billed.sum(interval => interval.micros * interval.milliwatts)
+    and result.micros == meter.billed.sum(interval => interval.micros)
+
   var found = Outcome { rules }
 
   // A task draws its strokes in order, so remembering its last late one stops a double count.

@@ -130,7 +130,7 @@ fn Domain.offer(self, totals: Totals, spot: Spot, needed: Demand) -> Offer {
 
 // The rest of this file states the rule for the claims, the slow way.
 
-spec fn peak(loads: [Int]) -> Int { loads.max() else 0 }
+pub spec fn peak(loads: [Int]) -> Int { loads.max() else 0 }
 
 spec fn carried(lookup: Table, loads: [Int]) -> Int {
   loads.sum(load => min(load, lookup.top_speed))
