@@ -215,6 +215,7 @@ fn Kernel.occupy(edit self, task: Size, spot: Spot) {
 
 // Takes the running task off a core.
 fn Kernel.vacate(edit self, spot: Spot) {
+  claim differs_only_at(@clusters, old @clusters, spot)
   claim running(old @clusters, spot.cluster, spot.core) is some(task)
     and @is_unplaced(task)
     and @progress
@@ -276,19 +277,69 @@ fn Kernel.pass<E>(edit self, interval: Interval, observe: fn(Kernel, Event) fail
   proved require @has_right_speeds() and interval.milliwatts == @clusters.sum(power_of)
   claim @meter.billed == old @meter.billed + [interval]
 
+  // Each running task is measured at its own cluster's speed, and no other is measured at all.
+  claim if succeeds {
+    every task, progress in old @progress {
+      @progress[task].estimator.work
+        == progress.estimator.work + work_done(old @clusters, progress.spot, task, interval.micros)
+    }
+  }
+
   @meter.advance(interval)
   for cluster in 0..@clusters.size {
+    invariant @has_run_up_to(old self, cluster, 0, interval.micros)
+
     if @clusters[cluster].busy_cores == 0 { continue }
-    speed = @clusters[cluster].level.speed
     for core in 0..@clusters[cluster].queues.size {
-      task = @clusters[cluster].queues[core].peek()?.task else continue
-      @run(task, interval.micros, speed)
-      if @progress[task].work_left <= 0 { @finish_job(task, Spot { cluster, core }, observe) }
+      invariant @has_run_up_to(old self, cluster, core, interval.micros)
+
+      spec before = self
+      prove running(@clusters, cluster, core) == running(old @clusters, cluster, core)
+      @run_core(Spot { cluster, core }, interval.micros, observe)
+      prove @clusters[cluster].level.speed == (old @clusters)[cluster].level.speed
+      prove every task, was in old @progress {
+        if not is_on(was, cluster, core) { @progress[task] == before.progress[task] }
+      } by {
+        prove if running(old @clusters, cluster, core) == task {
+          turns_of((old @clusters)[cluster].queues[core], task) > 0
+        }
+      }
+
+      prove every task, was in old @progress {
+        if is_on(was, cluster, core) {
+          @progress[task].estimator.work
+            == was.estimator.work + work_done(old @clusters, was.spot, task, interval.micros)
+        }
+      }
     }
   }
 }
 
+fn Kernel.run_core<E>(edit self, spot: Spot, micros: Size, observe: fn(Kernel, Event) fails E) {
+  claim @meter == old @meter and differs_only_at(@clusters, old @clusters, spot)
+  claim every task, progress in old @progress {
+    if running(old @clusters, spot.cluster, spot.core) == task {
+      progress.spot == spot
+        and @progress[task].estimator.work
+          == progress.estimator.work + micros * @clusters[spot.cluster].level.speed
+    } else {
+      @progress[task] == progress
+    }
+  }
+
+  task = @clusters[spot.cluster].queues[spot.core].peek()?.task else return
+  prove turns_of(@clusters[spot.cluster].queues[spot.core], task) > 0
+  prove @progress[task].spot == spot
+  @run(task, micros, @clusters[spot.cluster].level.speed)
+  if @progress[task].work_left <= 0 { @finish_job(task, spot, observe) }
+}
+
 fn Kernel.run(edit self, task: Size, micros: Size, speed: Speed) {
+  // The work that's measured is the work that gets done.
+  claim @progress[task].work_left == old @progress[task].work_left - micros * speed
+  claim @progress[task].estimator.work == old @progress[task].estimator.work + micros * speed
+  claim @progress == (old @progress).with_item_at(task, @progress[task])
+
   edit progress = @progress[task]
   if progress.estimator.work == 0 { @ran_in_window.push(task) }
   progress.estimator.ran(micros, speed)
@@ -298,7 +349,9 @@ fn Kernel.run(edit self, task: Size, micros: Size, speed: Speed) {
 // A task whose next job has already arrived keeps its core.
 fn Kernel.finish_job<E>(edit self, task: Size, spot: Spot, observe: fn(Kernel, Event) fails E) {
   proved require running(@clusters, spot.cluster, spot.core) == task
-  claim @meter == old @meter
+  claim @meter == old @meter and differs_only_at(@clusters, old @clusters, spot)
+  claim @progress == (old @progress).with_item_at(task, @progress[task])
+  claim @progress[task].estimator == old @progress[task].estimator
 
   bursts = @tasks[task].bursts[..]
   burst = @progress[task].burst

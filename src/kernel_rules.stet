@@ -18,7 +18,7 @@ spec fn alarms_of(alarms: Heap<Alarm>, task: Int) -> Int {
 }
 
 // The task at the front of a core's queue.
-spec fn running(clusters: [ClusterState], cluster: Int, core: Int) -> Size? {
+spec fn running(clusters: [ClusterState], cluster: Int, core: Int) -> Int? {
   queue = try (try clusters.get(cluster)).queues.get(core)
   queue.items().first()?.task
 }
@@ -50,4 +50,48 @@ spec fn power_of(cluster: ClusterState) -> Int {
   } else {
     cluster.idle_power
   })
+}
+
+// The work that a task does in an interval. It does none while it sleeps or waits its turn.
+spec fn work_done(clusters: [ClusterState], place: Spot?, task: Int, micros: Int) -> Int {
+  spot = place else return 0
+  cluster = clusters.get(spot.cluster) else return 0
+  if running(clusters, spot.cluster, spot.core) == task { micros * cluster.level.speed } else { 0 }
+}
+
+// Whether all the speeds are the same, and every other core is running the same task.
+spec fn differs_only_at(now: [ClusterState], before: [ClusterState], spot: Spot) -> Bool {
+  has_same_speeds(now, before) and every cluster: Int {
+    every core: Int {
+      (cluster == spot.cluster and core == spot.core)
+        or running(now, cluster, core) == running(before, cluster, core)
+    }
+  }
+}
+
+spec fn has_same_speeds(now: [ClusterState], before: [ClusterState]) -> Bool {
+  now.size == before.size and every index, cluster in now { cluster.level == before[index].level }
+}
+
+// Whether the cores before this one have been run since `start`, and the rest are as they were.
+spec fn Kernel.has_run_up_to(self, start: Kernel, cluster: Int, core: Int, micros: Int) -> Bool {
+  has_same_speeds(@clusters, start.clusters)
+    and @progress.size == start.progress.size
+    and every other_cluster: Int {
+      every other_core: Int {
+        other_cluster < cluster
+          or (other_cluster == cluster and other_core < core)
+          or running(@clusters, other_cluster, other_core)
+            == running(start.clusters, other_cluster, other_core)
+      }
+    }
+    and every task, was in start.progress {
+      if was.spot is some(spot)
+          and (spot.cluster < cluster or (spot.cluster == cluster and spot.core < core)) {
+        @progress[task].estimator.work
+          == was.estimator.work + work_done(start.clusters, spot, task, micros)
+      } else {
+        @progress[task] == was
+      }
+    }
 }
