@@ -106,6 +106,13 @@ pub type Kernel {
     }
   }
 
+  // A task that's awake is on a core that exists, and one that has run is measured when the window
+  // ends.
+  claim every task, progress in @progress {
+    is_on_chip(progress.spot, @clusters)
+      and (progress.estimator.work == 0 or @ran_in_window.has(task))
+  }
+
   // Only a sleeping task has an alarm, so none is placed on two cores.
   claim every task: Size {
     alarms_of(@alarms, task) <= Int(task < @progress.size and @progress[task].spot is none)
@@ -131,6 +138,7 @@ pub fn simulate<E>(
   var kernel = Kernel(hardware, given.tasks, rules)
   loop {
     invariant kernel.meter.billed.size == Kernel.pass.calls.size
+    invariant kernel.meter.now % window != 0 or kernel.is_all_measured()
 
     kernel.wake_tasks(observe)
     milliwatts = kernel.set_speeds()
@@ -173,9 +181,11 @@ fn Kernel.new(hardware: Chip, tasks: [Task], rules: Policy) -> Kernel {
 }
 
 fn Kernel.wake_tasks<E>(edit self, observe: fn(Kernel, Event) fails E) {
-  claim @meter == old @meter
+  claim @meter == old @meter and has_same_estimators(@progress, old @progress)
 
   while @alarms.peek() is some(Alarm { at, task }) and at <= @meter.now {
+    invariant has_same_estimators(@progress, old @progress)
+
     @alarms.pop(rings_first)
     @place(task, observe)
   }
@@ -183,7 +193,7 @@ fn Kernel.wake_tasks<E>(edit self, observe: fn(Kernel, Event) fails E) {
 
 fn Kernel.place<E>(edit self, task: Size, observe: fn(Kernel, Event) fails E) {
   proved require @is_unplaced(task)
-  claim @meter == old @meter
+  claim @meter == old @meter and has_same_estimators(@progress, old @progress)
 
   // The task goes where `choose` says, given its demand and the clusters that the policy may use.
   claim if succeeds {
@@ -253,8 +263,15 @@ fn Kernel.set_speeds(edit self) -> Size {
 // Returns when a job next arrives or is done, or a window with work in it ends. It's none once all
 // the work is done.
 fn Kernel.next_moment(self) -> Int? {
+  claim if result is some(moment) {
+    @stays_in_window(moment)
+  } else {
+    @is_idle() and @alarms.size == 0
+  }
+
   window_end = (@meter.now / window + 1) * window
   if @clusters.all(cluster => cluster.busy_cores == 0) {
+    prove @is_idle() by { idle_if_no_core_is_busy(self) }
     alarm = try @alarms.peek()
     return if @ran_in_window.is_empty() { alarm.at } else { min(alarm.at, window_end) }
   }
@@ -275,7 +292,12 @@ fn Kernel.pass<E>(edit self, interval: Interval, observe: fn(Kernel, Event) fail
   // Whenever time passes, each cluster is at its right speed, and is billed for what it draws
   // there.
   proved require @has_right_speeds() and interval.milliwatts == @clusters.sum(power_of)
+
+  // Work is measured in the window that it was done in.
+  proved require @stays_in_window(@meter.now + interval.micros)
+  proved require @meter.now % window != 0 or @is_all_measured()
   claim @meter.billed == old @meter.billed + [interval]
+  claim @meter.now == old @meter.now + interval.micros
 
   // Each running task is measured at its own cluster's speed, and no other is measured at all.
   claim if succeeds {
@@ -371,7 +393,15 @@ fn Kernel.finish_job<E>(edit self, task: Size, spot: Spot, observe: fn(Kernel, E
 }
 
 fn Kernel.update_demands(edit self) {
-  for task in @ran_in_window {
+  // No work is carried into the next window.
+  proved require @meter.now % window == 0
+  claim @is_all_measured()
+
+  for at, task in @ran_in_window {
+    invariant every other, progress in @progress {
+      progress.estimator.work == 0 or @ran_in_window[at..].has(other)
+    }
+
     edit progress = @progress[task]
     before = progress.estimator.demand
     progress.estimator.close_window()
@@ -386,7 +416,7 @@ fn Kernel.update_demands(edit self) {
 // Each overloaded core's running task is placed again, as if it had just woken. Otherwise a flood
 // fill that outgrew a little core would stay there, since it never sleeps.
 fn Kernel.relieve_cores<E>(edit self, observe: fn(Kernel, Event) fails E) {
-  claim @meter == old @meter
+  claim @meter == old @meter and has_same_estimators(@progress, old @progress)
 
   first_new_ticket = @next_ticket
   for cluster in 0..@clusters.size {

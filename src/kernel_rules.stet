@@ -95,3 +95,39 @@ spec fn Kernel.has_run_up_to(self, start: Kernel, cluster: Int, core: Int, micro
       }
     }
 }
+
+spec fn is_on_chip(place: Spot?, clusters: [ClusterState]) -> Bool {
+  spot = place else return true
+  spot.cluster < clusters.size and spot.core < clusters[spot.cluster].queues.size
+}
+
+spec fn Kernel.is_idle(self) -> Bool {
+  every progress in @progress { progress.spot is none }
+}
+
+spec fn Kernel.is_all_measured(self) -> Bool {
+  every progress in @progress { progress.estimator.work == 0 }
+}
+
+spec fn has_same_estimators(now: [Progress], before: [Progress]) -> Bool {
+  now.size == before.size
+    and every task, progress in now { progress.estimator == before[task].estimator }
+}
+
+// Whether time can pass until that moment, and not skip the end of a window that has work in it.
+// The last such window needn't be measured, since no task is placed after it.
+spec fn Kernel.stays_in_window(self, moment: Int) -> Bool {
+  moment <= @meter.now - @meter.now % window + window
+    or (@is_idle() and (@is_all_measured() or @alarms.size == 0))
+}
+
+proof fn idle_if_no_core_is_busy(kernel: Kernel) {
+  require every cluster in kernel.clusters { cluster.busy_cores == 0 }
+  claim kernel.is_idle()
+
+  prove every task, progress in kernel.progress {
+    if progress.spot is some(spot) {
+      turns_of(kernel.clusters[spot.cluster].queues[spot.core], task) > 0
+    }
+  }
+}
