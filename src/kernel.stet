@@ -7,7 +7,7 @@
 // 4. It sets each cluster's speed.
 part kernel_rules
 
-import ./chip { Chip, Level, Milliwatts, Speed }
+import ./chip { Chip, Cluster, Level, Milliwatts, Speed }
 import ./demand { Demand, Estimator, window }
 import ./energy_model { Table, right_level }
 import ./meter { Interval, Meter }
@@ -36,6 +36,8 @@ data Turn { urgency: Int, ticket: Size, task: Size }
 
 fn goes_first(a: Turn, b: Turn) -> Bool { (a.urgency, a.ticket) < (b.urgency, b.ticket) }
 
+data JobId { task: Size, burst: Size, job: Size }
+
 data Alarm { at: Int, task: Size }
 
 fn rings_first(a: Alarm, b: Alarm) -> Bool { (a.at, a.task) < (b.at, b.task) }
@@ -48,6 +50,17 @@ pub type ClusterState {
   queues: List<Heap<Turn>>,
 }
   claim @busy_cores == @queues.count(queue => queue.size > 0)
+
+fn ClusterState.new(cluster: Cluster) -> ClusterState {
+  claim result.idle_power == cluster.idle_power and result.queues.size == cluster.core_count
+  claim every queue in result.queues { queue.size == 0 }
+
+  ClusterState {
+    level: cluster.levels[0],
+    idle_power: cluster.idle_power,
+    queues: List.filled_by(cluster.core_count, _ => Heap<Turn>()),
+  }
+}
 
 fn ClusterState.enqueue(edit self, core: Size, turn: Turn) {
   @busy_cores += Int(@queues[core].is_empty())
@@ -78,6 +91,8 @@ pub type Kernel {
   next_ticket: Size = 0,
   hardware: ProofOnly<Chip>,
   rules: ProofOnly<Policy>,
+  in_hand: ProofOnly<Size?> = proof_only(none),  // It has just left its core or lost its alarm.
+  finished: ProofOnly<List<JobId>> = proof_only([]),
 }
   claim @clusters.size == @domains.size and @progress.size == @tasks.size
   claim every index, cluster in @clusters { cluster.queues.size == @domains[index].loads.size }
@@ -113,9 +128,39 @@ pub type Kernel {
       and (progress.estimator.work == 0 or @ran_in_window.has(task))
   }
 
-  // Only a sleeping task has an alarm, so none is placed on two cores.
+  // No task is lost. One with a job left is on a core, or in hand, or else has just one alarm.
   claim every task: Size {
-    alarms_of(@alarms, task) <= Int(task < @progress.size and @progress[task].spot is none)
+    alarms_of(@alarms, task) == Int(
+      task < @progress.size
+        and @progress[task].spot is none
+        and @in_hand != task
+        and @progress[task].burst < @tasks[task].bursts.size
+    )
+  }
+
+  // No task is woken, or is on a core, before its job arrives.
+  claim every alarm in @alarms.items() {
+    alarm.task < @progress.size
+      and arrival_of(@tasks[alarm.task], @progress[alarm.task]) == alarm.at
+  }
+
+  claim every task, progress in @progress {
+    if progress.spot is not none or @in_hand == task {
+      arrival_of(@tasks[task], progress) is some(at) and at <= @meter.now
+    }
+  }
+
+  claim if @in_hand is some(task) { task < @progress.size and @progress[task].spot is none }
+
+  // The jobs before the one that a task has got to have each been finished once, and the rest not.
+  claim every task, progress in @progress {
+    if @tasks[task].bursts.get(progress.burst) is some(burst) { progress.job < burst.count }
+  }
+
+  claim every id: JobId {
+    if is_a_job(@tasks, id) {
+      @finished.count_of(id) == Int(is_past(@progress[id.task], id))
+    }
   }
 
 // Runs the session to its end, and returns the meter.
@@ -135,16 +180,23 @@ pub fn simulate<E>(
   claim never uses Meter.advance except [Kernel.pass]
   claim if succeeds { result.billed.size == Kernel.pass.calls.size }
 
+  // It doesn't stop before the session's end, or until each job has been finished once.
+  claim if succeeds {
+    result.now >= given.end and last Kernel.next_moment(state) returned _ and state.is_done()
+  }
+
   var kernel = Kernel(hardware, given.tasks, rules)
   loop {
     invariant kernel.meter.billed.size == Kernel.pass.calls.size
+    invariant kernel.in_hand is none
     invariant kernel.meter.now % window != 0 or kernel.is_all_measured()
 
     kernel.wake_tasks(observe)
     milliwatts = kernel.set_speeds()
-    until = kernel.next_moment() else given.end
-    if until <= kernel.meter.now { return kernel.meter }
+    next = kernel.next_moment()
+    if next is none and kernel.meter.now >= given.end { return kernel.meter }
 
+    until = next else given.end
     interval = Interval { micros: until - kernel.meter.now, milliwatts }
     observe(kernel, :passed(interval))
     kernel.pass(interval, observe)
@@ -158,7 +210,8 @@ pub fn simulate<E>(
 fn Kernel.new(hardware: Chip, tasks: [Task], rules: Policy) -> Kernel {
   from tasks
   claim result.hardware == hardware and result.tasks == tasks and result.rules == rules
-  claim result.meter.billed.is_empty()
+  claim result.meter.billed.is_empty() and result.in_hand is none
+  claim every task, progress in result.progress { is_unstarted(tasks[task], progress) }
 
   alarms = List.filled_by(tasks.size, task => Alarm { at: tasks[task].bursts[0].start, task })
   Kernel {
@@ -166,11 +219,7 @@ fn Kernel.new(hardware: Chip, tasks: [Task], rules: Policy) -> Kernel {
       lookup: Table(rules.restrict(cluster), rules.headroom),
       loads: List.filled(cluster.core_count, 0),
     }),
-    clusters: hardware.clusters.map(cluster => ClusterState {
-      level: cluster.levels[0],
-      idle_power: cluster.idle_power,
-      queues: List.filled_by(cluster.core_count, _ => Heap<Turn>()),
-    }),
+    clusters: hardware.clusters.map(cluster => ClusterState(cluster)),
     usable: rules.usable(hardware),
     tasks,
     progress: tasks.map(task => Progress { work_left: task.bursts[0].work * chip.full_speed }),
@@ -181,19 +230,25 @@ fn Kernel.new(hardware: Chip, tasks: [Task], rules: Policy) -> Kernel {
 }
 
 fn Kernel.wake_tasks<E>(edit self, observe: fn(Kernel, Event) fails E) {
+  proved require @in_hand is none
+  claim if succeeds { @in_hand is none }
   claim @meter == old @meter and has_same_estimators(@progress, old @progress)
 
   while @alarms.peek() is some(Alarm { at, task }) and at <= @meter.now {
+    invariant @in_hand is none
     invariant has_same_estimators(@progress, old @progress)
 
+    prove alarms_of(@alarms, task) > 0
     @alarms.pop(rings_first)
+    @in_hand = proof_only(task)
     @place(task, observe)
   }
 }
 
 fn Kernel.place<E>(edit self, task: Size, observe: fn(Kernel, Event) fails E) {
-  proved require @is_unplaced(task)
+  proved require @in_hand == task
   claim @meter == old @meter and has_same_estimators(@progress, old @progress)
+  claim if succeeds { @in_hand is none }
 
   // The task goes where `choose` says, given its demand and the clusters that the policy may use.
   claim if succeeds {
@@ -213,21 +268,24 @@ fn Kernel.place<E>(edit self, task: Size, observe: fn(Kernel, Event) fails E) {
 
 // Puts a task on a core, behind the others of its kind.
 fn Kernel.occupy(edit self, task: Size, spot: Spot) {
-  proved require @is_unplaced(task)
+  proved require @in_hand == task
   claim @progress == (old @progress).with_item_at(task, Progress { ..old @progress[task], spot })
+  claim @in_hand is none
 
   turn = Turn { urgency: Int(@tasks[task].kind), ticket: @next_ticket, task }
   @next_ticket += 1
   @clusters[spot.cluster].enqueue(spot.core, turn)
   @domains[spot.cluster].loads[spot.core] += @progress[task].estimator.demand
   @progress[task].spot = spot
+  @in_hand = proof_only(none)
 }
 
 // Takes the running task off a core.
 fn Kernel.vacate(edit self, spot: Spot) {
+  proved require @in_hand is none
   claim differs_only_at(@clusters, old @clusters, spot)
   claim running(old @clusters, spot.cluster, spot.core) is some(task)
-    and @is_unplaced(task)
+    and @in_hand == task
     and @progress
       == (old @progress).with_item_at(task, Progress { ..(old @progress)[task], spot: none })
 
@@ -240,6 +298,7 @@ fn Kernel.vacate(edit self, spot: Spot) {
 
   @domains[spot.cluster].loads[spot.core] -= @progress[turn.task].estimator.demand
   @progress[turn.task].spot = none
+  @in_hand = proof_only(turn.task)
 }
 
 // Returns the power that the cores then draw.
@@ -296,6 +355,8 @@ fn Kernel.pass<E>(edit self, interval: Interval, observe: fn(Kernel, Event) fail
   // Work is measured in the window that it was done in.
   proved require @stays_in_window(@meter.now + interval.micros)
   proved require @meter.now % window != 0 or @is_all_measured()
+  proved require @in_hand is none
+  claim if succeeds { @in_hand is none }
   claim @meter.billed == old @meter.billed + [interval]
   claim @meter.now == old @meter.now + interval.micros
 
@@ -338,6 +399,8 @@ fn Kernel.pass<E>(edit self, interval: Interval, observe: fn(Kernel, Event) fail
 }
 
 fn Kernel.run_core<E>(edit self, spot: Spot, micros: Size, observe: fn(Kernel, Event) fails E) {
+  proved require @in_hand is none
+  claim if succeeds { @in_hand is none }
   claim @meter == old @meter and differs_only_at(@clusters, old @clusters, spot)
   claim every task, progress in old @progress {
     if running(old @clusters, spot.cluster, spot.core) == task {
@@ -368,28 +431,52 @@ fn Kernel.run(edit self, task: Size, micros: Size, speed: Speed) {
   progress.work_left -= micros * speed
 }
 
-// A task whose next job has already arrived keeps its core.
 fn Kernel.finish_job<E>(edit self, task: Size, spot: Spot, observe: fn(Kernel, Event) fails E) {
   proved require running(@clusters, spot.cluster, spot.core) == task
+  proved require @progress[task].work_left <= 0
+  proved require @in_hand is none
+  claim if succeeds { @in_hand is none }
   claim @meter == old @meter and differs_only_at(@clusters, old @clusters, spot)
   claim @progress == (old @progress).with_item_at(task, @progress[task])
   claim @progress[task].estimator == old @progress[task].estimator
 
-  bursts = @tasks[task].bursts[..]
   burst = @progress[task].burst
-  arrival = bursts[burst].arrival(@progress[task].job)
+  arrival = @tasks[task].bursts[burst].arrival(@progress[task].job)
   observe(self, :finished(Finish { task, burst, arrival }))
+  @start_next_job(task, spot)
+}
+
+// A task whose next job has already arrived keeps its core.
+fn Kernel.start_next_job(edit self, task: Size, spot: Spot) {
+  proved require running(@clusters, spot.cluster, spot.core) == task and @in_hand is none
+  claim @in_hand is none and differs_only_at(@clusters, old @clusters, spot)
+  claim @progress == (old @progress).with_item_at(task, @progress[task])
+  claim @progress[task].estimator == old @progress[task].estimator
+  claim is_unstarted(@tasks[task], @progress[task])
+
+  prove turns_of(@clusters[spot.cluster].queues[spot.core], task) > 0
+  prove task < @progress.size and @progress[task].spot == spot
+  prove alarms_of(@alarms, task) == 0
+  prove every alarm in @alarms.items() { alarm.task != task }
+  bursts = @tasks[task].bursts[..]
+  var burst = @progress[task].burst, job = @progress[task].job + 1
+  if job == bursts[burst].count { (burst, job) = (burst + 1, 0) }
+  if bursts.get(burst) is some(next) {
+    at = next.arrival(job)
+    if at > @meter.now {
+      @vacate(spot)
+      @alarms.push(Alarm { at, task }, rings_first)
+    }
+
+    @progress[task].work_left = next.work * chip.full_speed
+  } else {
+    @vacate(spot)
+  }
 
   edit progress = @progress[task]
-  progress.job += 1
-  if progress.job == bursts[burst].count { (progress.burst, progress.job) = (burst + 1, 0) }
-  next = bursts.get(progress.burst) else return @vacate(spot)
-  progress.work_left = next.work * chip.full_speed
-  at = next.arrival(progress.job)
-  if at > @meter.now {
-    @vacate(spot)
-    @alarms.push(Alarm { at, task }, rings_first)
-  }
+  @finished = proof_only(@finished + [JobId { task, burst: progress.burst, job: progress.job }])
+  (progress.burst, progress.job) = (burst, job)
+  @in_hand = proof_only(none)
 }
 
 fn Kernel.update_demands(edit self) {
@@ -416,6 +503,8 @@ fn Kernel.update_demands(edit self) {
 // Each overloaded core's running task is placed again, as if it had just woken. Otherwise a flood
 // fill that outgrew a little core would stay there, since it never sleeps.
 fn Kernel.relieve_cores<E>(edit self, observe: fn(Kernel, Event) fails E) {
+  proved require @in_hand is none
+  claim if succeeds { @in_hand is none }
   claim @meter == old @meter and has_same_estimators(@progress, old @progress)
 
   first_new_ticket = @next_ticket

@@ -23,12 +23,12 @@ spec fn running(clusters: [ClusterState], cluster: Int, core: Int) -> Int? {
   queue.items().first()?.task
 }
 
-// Whether a task is neither on a core nor waiting for its alarm.
-spec fn Kernel.is_unplaced(self, task: Size) -> Bool {
-  task < @progress.size and @progress[task].spot is none and alarms_of(@alarms, task) == 0
+// When the job that a task has got to arrives. It's none once the task has done them all.
+spec fn arrival_of(task: Task, progress: Progress) -> Int? {
+  (try task.bursts.get(progress.burst)).exact_arrival(progress.job)
 }
 
-spec fn is_built_from(cluster: chip.Cluster, rules: Policy, lookup: Table) -> Bool {
+spec fn is_built_from(cluster: Cluster, rules: Policy, lookup: Table) -> Bool {
   lookup.headroom == rules.headroom
     and lookup.cluster.idle_power == cluster.idle_power
     and lookup.cluster.levels == rules.allowed_levels(cluster)
@@ -129,5 +129,26 @@ proof fn idle_if_no_core_is_busy(kernel: Kernel) {
     if progress.spot is some(spot) {
       turns_of(kernel.clusters[spot.cluster].queues[spot.core], task) > 0
     }
+  }
+}
+
+// Whether all the work of the task's job is still to do.
+spec fn is_unstarted(task: Task, progress: Progress) -> Bool {
+  burst = task.bursts.get(progress.burst) else return true
+  progress.work_left == 1024 * burst.work
+}
+
+spec fn is_a_job(tasks: [Task], id: JobId) -> Bool {
+  task = tasks.get(id.task) else return false
+  task.bursts.get(id.burst) is some(burst) and id.job < burst.count
+}
+
+spec fn is_past(progress: Progress, id: JobId) -> Bool {
+  progress.burst > id.burst or (progress.burst == id.burst and progress.job > id.job)
+}
+
+spec fn Kernel.is_done(self) -> Bool {
+  every id: JobId {
+    if is_a_job(@tasks, id) { @finished.count_of(id) == 1 }
   }
 }

@@ -6,13 +6,14 @@ import ./lines { mistake }
 pub const max_micros = 1_000_000_000_000_000
 
 pub type Micros = Int where 0 <= it <= max_micros
+pub type JobCount = Int where 1 <= it <= max_micros
 
 // From most urgent to least.
 pub type Kind = stroke | fill | autosave
 
 // One line of a session: `count` jobs that arrive `gap` apart. In a stroke, each job is one dab.
 // `work` is how long one job takes at full speed.
-pub data Burst { start: Micros, work: Micros, count: Int = 1, gap: Micros = 0 }
+pub data Burst { start: Micros, work: Micros, count: JobCount = 1, gap: Micros = 0 }
 
 // A task does its jobs one at a time. It has at least one burst, and its jobs are in the order that
 // they arrive.
@@ -28,7 +29,17 @@ pub fn Session.count(self, kind: Kind) -> Int {
 }
 
 // Returns when the job at `index` arrives.
-pub fn Burst.arrival(self, index: Int) -> Int { @start + index * @gap }
+pub fn Burst.arrival(self, index: Int) -> Int {
+  claim result == @exact_arrival(index)
+
+  @start + index * @gap
+}
+
+pub spec fn Burst.exact_arrival(self, index: Int) -> Int {
+  opaque
+
+  @start + index * @gap
+}
 
 fn Burst.last_arrival(self) -> Int { @arrival(@count - 1) }
 
