@@ -1,25 +1,9 @@
 // What a run comes to for the artist: its energy, and how long they waited.
 import ./chip { Chip }
-import ./kernel
+import ./kernel { Finish }
 import ./policy { Policy }
 import ./session { Session }
-
-// The delays of one kind of job, from each one's arrival until it's done, in microseconds.
-pub data Delays { count: Size = 0, total: i128 = 0, worst: Size = 0 }
-
-fn Delays.add(edit self, delay: Size) {
-  @count += 1
-  @total += delay
-  @worst = max(@worst, delay)
-}
-
-// Rounds to the nearest microsecond.
-pub fn Delays.mean(self) -> Int? {
-  claim (result is none) == (@count == 0)
-  claim if result is some(mean) { -@count <= 2 * (mean * @count - @total) <= @count }
-
-  Int(try @total.div_round(@count, :half_even))
-}
+import ./tally { Delays, Job, Tally }
 
 pub data Outcome {
   rules: Policy,
@@ -43,27 +27,23 @@ pub fn measure(hardware: Chip, given: Session, rules: Policy, deadline: Int) -> 
     and result.nanojoules == meter.billed.sum(interval => interval.micros * interval.milliwatts)
     and result.micros == meter.billed.sum(interval => interval.micros)
 
-  var found = Outcome { rules }
+  claim before Tally.new(_, its_deadline) { its_deadline == deadline }
 
-  // A task draws its strokes in order, so remembering its last late one stops a double count.
-  var last_late: List<Int?> = List.filled(given.tasks.size, none)
+  var counted = Tally(given.tasks.size, deadline)
   reading = kernel.simulate(hardware, given, rules, (state, event) => {
-    :finished(job) = event else return
-    delay = state.meter.now - job.arrival
-    match given.tasks[job.task].kind {
-      :fill => found.fills.add(delay)
-      :autosave => found.autosaves.add(delay)
-      :stroke => {
-        found.dabs.add(delay)
-        if delay > deadline and last_late[job.task] != job.burst {
-          last_late[job.task] = job.burst
-          found.late_strokes += 1
-        }
-      }
-    }
+    :finished(Finish { task, burst, arrival }) = event else return
+    counted.add(Job { task, burst, kind: given.tasks[task].kind, delay: state.meter.now - arrival })
   })
 
-  Outcome { ..found, nanojoules: reading.nanojoules, micros: reading.now }
+  Outcome {
+    rules,
+    nanojoules: reading.nanojoules,
+    micros: reading.now,
+    late_strokes: counted.late_strokes,
+    dabs: counted.dabs,
+    fills: counted.fills,
+    autosaves: counted.autosaves,
+  }
 }
 
 // Returns the whole minutes that a full battery would last at this run's average power, or none if

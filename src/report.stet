@@ -4,9 +4,10 @@ import time
 import unicode
 import ./chip { Chip }
 import ./energy_model { Headroom }
-import ./outcome { Delays, Outcome }
+import ./outcome { Outcome }
 import ./policy { Policy }
 import ./session { Session }
+import ./tally { Delays }
 
 pub type Percent = Int where 0 <= it <= 100
 
