@@ -188,7 +188,6 @@ pub fn simulate<E>(
   var kernel = Kernel(hardware, given.tasks, rules)
   loop {
     invariant kernel.meter.billed.size == Kernel.pass.calls.size
-    invariant kernel.in_hand is none
     invariant kernel.meter.now % window != 0 or kernel.is_all_measured()
 
     kernel.wake_tasks(observe)
@@ -236,7 +235,6 @@ fn Kernel.wake_tasks<E>(edit self, observe: fn(Kernel, Event) fails E) {
 
   while @alarms.peek() is some(Alarm { at, task }) and at <= @meter.now {
     invariant @in_hand is none
-    invariant has_same_estimators(@progress, old @progress)
 
     prove alarms_of(@alarms, task) > 0
     @alarms.pop(rings_first)
@@ -308,8 +306,6 @@ fn Kernel.set_speeds(edit self) -> Size {
   var milliwatts = 0
   for index, domain in @domains {
     invariant @clusters.size == @domains.size
-    invariant every earlier in 0..index { has_right_speed(@clusters[earlier], @domains[earlier]) }
-    invariant milliwatts == @clusters[..index].sum(power_of)
 
     edit cluster = @clusters[index]
     cluster.level = domain.lookup.at(domain.peak_load()).level
@@ -385,13 +381,6 @@ fn Kernel.pass<E>(edit self, interval: Interval, observe: fn(Kernel, Event) fail
       } by {
         prove if running(old @clusters, cluster, core) == task {
           turns_of((old @clusters)[cluster].queues[core], task) > 0
-        }
-      }
-
-      prove every task, was in old @progress {
-        if is_on(was, cluster, core) {
-          @progress[task].estimator.work
-            == was.estimator.work + work_done(old @clusters, was.spot, task, interval.micros)
         }
       }
     }

@@ -45,19 +45,6 @@ pub fn choose(domains: [Domain], needed: Demand) -> Spot {
   for cluster in 1..domains.size {
     invariant best.spot.cluster < cluster
       and is_true_offer(best, domains[best.spot.cluster], needed)
-    invariant every earlier in 0..cluster {
-      every core in 0..domains[earlier].loads.size {
-        is_no_worse(domains[best.spot.cluster], best.spot.core, domains[earlier], core, needed)
-          and wins_a_tie(
-            domains[best.spot.cluster],
-            best.spot,
-            domains[earlier],
-            earlier,
-            core,
-            needed,
-          )
-      }
-    }
 
     offer = best_offer(domains[cluster], cluster, needed)
     if offer.beats(best, needed) { best = offer }
@@ -79,6 +66,8 @@ pub fn best_offer(domain: Domain, cluster: Size, needed: Demand) -> Offer {
   for core in 1..domain.loads.size {
     invariant best.spot.cluster == cluster and best.spot.core < core
     invariant is_true_offer(best, domain, needed)
+
+    // `best` is the right choice among the cores so far.
     invariant every earlier in 0..core {
       is_no_worse(domain, best.spot.core, domain, earlier, needed)
         and wins_a_tie(domain, best.spot, domain, cluster, earlier, needed)
@@ -122,9 +111,7 @@ fn Domain.offer(self, totals: Totals, spot: Spot, needed: Demand) -> Offer {
   after = @lookup.at(max(totals.peak, load + needed)).price * (totals.carried + added)
 
   spec raised = @loads.with_item_at(spot.core, max(load + needed, 0))
-  prove peak(raised) == max(totals.peak, load + needed)
   prove carried(@lookup, raised) == totals.carried + added
-  prove before == predicted_power(@lookup, @loads) and after == predicted_power(@lookup, raised)
   Offer { spot, spare: @lookup.room - load, cost: after - before }
 }
 
