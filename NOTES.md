@@ -26,4 +26,6 @@ SPEC.md is a short brief, so these were decided here. The owner may want other a
 - Each line counts as one stroke, fill or autosave. The report's delays are for single jobs, from arrival until done.
 - A run lasts until `end`, or until its work is done if that's later. So runs may differ in length, and `end` makes their energy comparable.
 - In the report, the `frugal` and `fast` baselines always have 25% headroom, and the clusters that they don't use still draw idle power. The number of strokes that may be late is rounded down, and a tie for best goes to the earlier row.
+- A baseline judges clusters by their top speeds, and of two that tie it uses the first in the chip file.
+- A demand is rounded up, and battery life is rounded down to a minute. A mean delay is rounded to the nearest microsecond, or to the even one in a tie.
 - To keep the arithmetic exact, a time is at most 10^15 microseconds (31 years), a power at most 1,000,000 mW, and a battery at most 10^9 mWh. A cluster has at most 1,024 cores.

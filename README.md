@@ -66,16 +66,26 @@ A line is `TIME TASK WORK`, where WORK is how long the job takes at full speed (
 NOTES.md has the finer rules.
 
 ## What's proved and what's tested
+The proofs hold for any chip, session and policy. They're about runs that finish, and don't show that a run does. Each line says where its proof stops.
+
 Proved:
-- For any loads and price tables, the core that's chosen has the lowest predicted cost of those with room, or is the roomiest if none has room.
-- For each load, a cluster's table holds the first of its speeds that leaves the headroom spare, or else the last.
-- A window's measured demand is time × speed over the window's length, rounded up, so the same work measures the same at any speed.
-- The meter's energy is the exact sum over the intervals that it was given, and its clock is the sum of their lengths.
-- The run that's picked as best uses the least energy of those within the limit on late strokes, or else of those with the fewest.
+- **Placing.** A task goes to the core with the lowest predicted cost of those with room for its demand, or to the roomiest if none has room. Equal costs go to the roomier core, and any other tie to the first. A baseline chooses only within the slowest or the fastest cluster. When a task is placed is only tested.
+- **Prices.** Each lookup gives the slowest speed that leaves the headroom spare, or else the fastest, and that speed's power above idle over the speed, rounded down. The predicted cost is stated from the chip's own numbers, so a wrong table or lookup fails the proof.
+- **Loads.** A core's load is the sum of its tasks' demands, and its queue holds each of those tasks once.
+- **Speed and power.** Whenever time passes, each cluster is at the speed for its busiest core, or its top speed for `flat-out`. The interval is billed at each busy core's power at that speed, plus each other core's idle power.
+- **Demand.** A running task is measured as the time × the speed that its cluster ran at, in the window that it ran in, and a waiting task isn't measured. So the same work measures the same at any speed. When a window is closed, it measures as its work over its length, and the estimate becomes the higher of that and the mean of the last four, both rounded up. That the kernel keeps a task's earlier windows is only tested.
+- **Energy.** A run's energy is the exact sum over the intervals that passed, each billed once, and its length is the sum of theirs. Printing them is only tested.
+- **Jobs.** No task is on a core before its job arrives. A run only stops when the session has ended and the kernel has finished each job once. How long a job takes, and telling the tally of it, are only tested.
+- **Late strokes and delays.** Of the jobs that it's told of, the tally counts each stroke with a late dab once, and has each kind's count, total and worst delay. The mean is the nearest whole microsecond. Carrying those figures into the report is only tested.
+- **Battery life** is the most whole minutes that the battery covers, at a run's average power plus the screen's.
+- **The best run** uses the least energy of those within the limit on late strokes, or else of those with the fewest, and is the earliest in a tie. Working out that limit is only tested.
 
 Only tested:
-- The prices, looking them up, and how ties are broken.
-- The kernel that feeds those parts: the loads and speeds that it passes, each interval's power, and that each job is done once. It's compared with a plain model that steps one microsecond at a time, on random chips and sessions. The baselines have only worked examples, and the test that each job is done once.
-- Reading files, counting late strokes, and printing. A script adds up a trace's intervals and compares them with the report.
+- The kernel's timing and order: that a task wakes as soon as its job arrives, which task a core runs first, the moment that a job is done, and which tasks are placed again when a window ends. All four policies are compared with a plain model that steps one microsecond at a time, on random sessions. That's done on the built-in chip, and on random ones with up to five cores in a cluster.
+- The report. Each figure in its table, and its verdict, is compared with one worked out from that model.
+- Reading files, the sample and the trace. A script adds up a trace's intervals and compares them with the report.
 
-Overflow and indexes are checked at run time where they aren't proved safe.
+Checked at run time, where they aren't proved safe:
+- A cluster's speeds rise, and none draws less than idle. The proofs of speeds and prices rely on this.
+- The tally isn't told of a task's stroke after a later one that was late. The count of late strokes relies on this.
+- Overflow and indexes.

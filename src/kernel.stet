@@ -180,7 +180,7 @@ pub fn simulate<E>(
   claim never uses Meter.advance except [Kernel.pass]
   claim if succeeds { result.billed.size == Kernel.pass.calls.size }
 
-  // It doesn't stop before the session's end, or until each job has been finished once.
+  // It only stops when the session has ended and each job has been finished once.
   claim if succeeds {
     result.now >= given.end and last Kernel.next_moment(state) returned _ and state.is_done()
   }
