@@ -80,6 +80,30 @@ test "flat out runs at top speed from the start" {
   expect simulate(hardware, given, Policy { strategy: :flat_out }, (_, _) => {}).now == 100
 }
 
+// Returns the demand that a stroke wakes with, after it has drawn those dabs on a core of that
+// speed.
+fn demand_after(dabs: Str, speed: Speed) -> Int {
+  hardware =
+    chip.parse("battery 1 mWh\nbase 1 mW\ncluster a 1 core idle 0 mW\nspeed {speed} busy 1 mW")
+  var latest = 0
+  _ = simulate(
+    hardware,
+    session.parse("0s stroke {dabs}\n1s stroke 1us"),
+    Policy {},
+    (_, event) => {
+      if event is :placed(it) { latest = it.needed }
+    },
+  )
+
+  latest
+}
+
+test "2ms of dabs measure as a quarter of a window, on a core of any speed" {
+  for dabs in ["1ms x 2 every 4ms", "1us x 2000 every 4us"] {
+    expect [352, 416, 1000, 1024].map(speed => demand_after(dabs, speed)) == [256, 256, 256, 256]
+  }
+}
+
 fn history(hardware: Chip, given: Session, rules: Policy) -> History {
   var events = List<Text>(), jobs = List<Done>()
   reading = simulate(hardware, given, rules, (kernel, event) => {
