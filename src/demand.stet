@@ -13,14 +13,18 @@ pub type Demand = Int where 1 <= it <= full_speed
 // A microsecond at speed s does s units of work.
 type WindowWork = Int where 0 <= it <= window * full_speed
 
+pub spec data Total { work: Int }
+
 pub type Estimator {
   pub readonly work: WindowWork = 0,                    // Done so far in this window.
   pub readonly recent: [Demand; 4] = [first_guess; 4],  // The latest window is first.
   pub readonly demand: Demand = first_guess,
+  pub readonly in_all: ProofOnly<Total> = proof_only(Total { work: 0 }),  // Over every window.
 }
 
 pub fn Estimator.new() -> Estimator {
   claim result.work == 0 and result.demand == 128 and result.recent == [128; 4]
+  claim result.in_all.work == 0
 
   Estimator {}
 }
@@ -28,15 +32,17 @@ pub fn Estimator.new() -> Estimator {
 // Counts time on a core by the work that it did, so a slow core doesn't make the task look heavy.
 pub fn Estimator.ran(edit self, micros: Size, speed: Speed) {
   require micros <= window, @work + micros * speed <= window * full_speed
-  claim self == Estimator { ..old self, work: old @work + micros * speed }
+  claim @work == old @work + micros * speed and @in_all.work == old @in_all.work + micros * speed
+  claim @recent == old @recent and @demand == old @demand
 
   @work += micros * speed
+  @in_all = proof_only(Total { work: @in_all.work + micros * speed })
 }
 
 // The estimate rises at once and falls gradually. A window in which the task didn't run isn't
 // counted, so a flood fill is still known to be heavy when it wakes a minute later.
 pub fn Estimator.close_window(edit self) {
-  claim @work == 0
+  claim @work == 0 and @in_all == old @in_all
   claim if old @work == 0 { self == old self }
 
   // The window measures as the slowest whole speed that would have done its work.
@@ -71,7 +77,7 @@ pub fn speed_is_scaled_out(start: Estimator, slow: Stint, fast: Stint) -> Bool {
   require start.work == 0, slow.micros * slow.speed == fast.micros * fast.speed
   claim result
 
-  estimate_after(start, slow) == estimate_after(start, fast)
+  estimate_after(start, slow).demand == estimate_after(start, fast).demand
 }
 
 fn estimate_after(take estimator: Estimator, stint: Stint) -> Estimator {

@@ -163,6 +163,9 @@ pub type Kernel {
     }
   }
 
+  // A task has been measured for just the work that its jobs have had done, at whatever speeds.
+  claim every task, progress in @progress { is_measured_truly(@tasks[task], progress) }
+
 // Runs the session to its end, and returns the meter.
 pub fn simulate<E>(
   hardware: Chip,
@@ -183,6 +186,13 @@ pub fn simulate<E>(
   // It only stops when the session has ended and each job has been finished once.
   claim if succeeds {
     result.now >= given.end and last Kernel.next_moment(state) returned _ and state.is_done()
+  }
+
+  // The harm: no chip or policy makes a task's work measure as more or less than the session says.
+  claim if succeeds {
+    last Kernel.next_moment(state) returned _ and every task, progress in state.progress {
+      progress.estimator.in_all.work == work_in(state.tasks[task].bursts)
+    }
   }
 
   var kernel = Kernel(hardware, given.tasks, rules)
@@ -409,6 +419,8 @@ fn Kernel.run_core<E>(edit self, spot: Spot, micros: Size, observe: fn(Kernel, E
 }
 
 fn Kernel.run(edit self, task: Size, micros: Size, speed: Speed) {
+  proved require task < @progress.size and @progress[task].spot is not none
+
   // The work that's measured is the work that gets done.
   claim @progress[task].work_left == old @progress[task].work_left - micros * speed
   claim @progress[task].estimator.work == old @progress[task].estimator.work + micros * speed
@@ -438,6 +450,7 @@ fn Kernel.finish_job<E>(edit self, task: Size, spot: Spot, observe: fn(Kernel, E
 // A task whose next job has already arrived keeps its core.
 fn Kernel.start_next_job(edit self, task: Size, spot: Spot) {
   proved require running(@clusters, spot.cluster, spot.core) == task and @in_hand is none
+  proved require @progress[task].work_left <= 0
   claim @in_hand is none and differs_only_at(@clusters, old @clusters, spot)
   claim @progress == (old @progress).with_item_at(task, @progress[task])
   claim @progress[task].estimator == old @progress[task].estimator

@@ -138,6 +138,20 @@ spec fn is_unstarted(task: Task, progress: Progress) -> Bool {
   progress.work_left == 1024 * burst.work
 }
 
+spec fn work_in(bursts: [session.Burst]) -> Int {
+  bursts.sum(burst => 1024 * burst.work * burst.count)
+}
+
+// Whether what's been measured is the work of the task's finished jobs, and the part of its present
+// job that's done.
+spec fn is_measured_truly(task: Task, progress: Progress) -> Bool {
+  measured = progress.estimator.in_all.work
+  burst = task.bursts.get(progress.burst) else return measured == work_in(task.bursts)
+  progress.work_left >= 0
+    and measured + progress.work_left
+      == work_in(task.bursts[..progress.burst]) + 1024 * burst.work * (progress.job + 1)
+}
+
 spec fn is_a_job(tasks: [Task], id: JobId) -> Bool {
   task = tasks.get(id.task) else return false
   task.bursts.get(id.burst) is some(burst) and id.job < burst.count
