@@ -9,7 +9,7 @@ SPEC.md is a short brief, so these were decided here. The owner may want other a
 ## Rules that must always hold
 1. A waking task goes to the core with the lowest predicted cost, among those with room for it.
 2. If no core has room, the task goes to the roomiest one.
-3. The same work measures as the same demand, whether a slow core or a fast one did it.
+3. The same work in a window measures as the same demand, whether a slow core or a fast one did it.
 4. The reported energy is the exact sum over all simulated intervals. No moment is left out or billed twice.
 5. The cores of a cluster share one speed: the slowest that has room for the busiest of them.
 6. Every job in my session is done once, never before it arrives, and every late stroke is counted.
@@ -21,7 +21,8 @@ SPEC.md is a short brief, so these were decided here. The owner may want other a
 - A core runs strokes before fills, and fills before autosaves, and interrupts a less urgent task at once. Within a kind, the task that was placed first runs until it sleeps or is placed again.
 - Tasks that wake together are placed by kind, and then by name. A task whose next job has already arrived keeps its core.
 - Moving a task and changing speed are free and instant. An idle core draws its idle power at any speed.
-- A job takes a whole number of microseconds, rounded up. A time in a file is rounded down to one.
+- A job is done at a whole microsecond, rounded up. The rest of that microsecond goes to the task's next job if that had arrived before it ended. Otherwise it's billed as busy, but isn't measured as demand.
+- A time in a file is rounded down to a microsecond.
 - One task's lines can't overlap: the next may start no earlier than the last job of the one before arrives.
 - Each line counts as one stroke, fill or autosave. The report's delays are for single jobs, from arrival until done.
 - A run lasts until `end`, or until its work is done if that's later. So runs may differ in length, and `end` makes their energy comparable.

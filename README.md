@@ -10,16 +10,16 @@ Build it with `stet build`, which writes tmp/main, and copy that to your PATH as
 
                            energy      run  battery     late    mean    worst    worst    worst
     policy                     nJ        s     life  strokes  dab ms   dab ms  fill ms  save ms
-    energy +10%    51,845,396,940  600.000   11h39m       32   3.102   23.159  121.532   11.968
-    energy +25%    56,118,772,652  600.000   11h35m        8   2.728   15.955  120.250   10.812
-    energy +50%    63,599,535,864  600.000   11h29m        3   2.279    9.086  119.000   11.240
-    energy +100%   77,092,774,884  600.000   11h17m        0   1.769    6.480  118.000    8.572
-    frugal +25%    41,560,253,936  600.000   11h49m       54  11.780  376.438  291.693    8.842
-    fast +25%      61,779,878,114  600.000   11h30m        2   2.222    8.609  120.250    6.800
+    energy +10%    51,839,778,172  600.000   11h39m       32   3.103   23.157  121.532   11.968
+    energy +25%    56,116,442,248  600.000   11h35m        8   2.728   15.954  120.250   10.812
+    energy +50%    63,583,789,258  600.000   11h29m        3   2.284    9.086  119.000   11.240
+    energy +100%   77,092,345,334  600.000   11h17m        0   1.769    6.480  118.000    8.572
+    frugal +25%    41,559,422,542  600.000   11h49m       54  11.774  376.308  291.693    8.842
+    fast +25%      61,777,571,634  600.000   11h30m        2   2.222    8.608  120.250    6.800
     flat-out      113,216,569,922  600.000   10h48m        0   0.943    2.768  118.000    2.279
 
     Best: energy +25%, the least energy with at most 8 late strokes.
-    It spends 14,558,518,716 nJ more than frugal +25%, for 46 fewer late strokes.
+    It spends 14,557,019,706 nJ more than frugal +25%, for 46 fewer late strokes.
 
 `energy` is the scheduler, and the percentage is its *headroom*: how much speed it keeps spare. The other rows are baselines that use only the slowest cluster, only the fastest, or the fastest at its top speed.
 
@@ -57,7 +57,7 @@ A line is `TIME TASK WORK`, where WORK is how long the job takes at full speed (
     30000us total 1968800 nJ
 
 ## The model
-- **Demand** is the work that a task did in an 8 ms window (time × speed), as a speed. The estimate is the latest window or the mean of the last four, whichever is higher.
+- **Demand** is the work that a task did in an 8 ms window (time × speed, less any part of a microsecond that it had no job for), as a speed. The estimate is the latest window or the mean of the last four, whichever is higher.
 - **Speed** is shared by a cluster. It's the slowest that covers the busiest core's demand plus the headroom.
 - **Cost** is the predicted rise in the whole cluster's power, so it includes what a task does to its neighbors. A table gives the price of work for the busiest core's load.
 - **Placement** sends a waking task to the cheapest core with room for it, or else to the roomiest. When a window ends, each overloaded core's running task is placed again.
@@ -73,7 +73,7 @@ Proved:
 - **Prices.** Each lookup gives the slowest speed that leaves the headroom spare, or else the fastest, and that speed's power above idle over the speed, rounded down. The predicted cost is stated from the chip's own numbers, so a wrong table or lookup fails the proof.
 - **Loads.** A core's load is the sum of its tasks' demands, and its queue holds each of those tasks once.
 - **Speed and power.** Whenever time passes, each cluster is at the speed for its busiest core, or its top speed for `flat-out`. The interval is billed at each busy core's power at that speed, plus each other core's idle power.
-- **Demand.** A running task is measured as the time × the speed that its cluster ran at, in the window that it ran in, and a waiting task isn't measured. So the same work measures the same at any speed. When a window is closed, it measures as its work over its length, and the estimate becomes the higher of that and the mean of the last four, both rounded up. That the kernel keeps a task's earlier windows is only tested.
+- **Demand.** A running task is measured as the time × the speed that its cluster ran at, up to the work that it has ready, in the window that it ran in. A waiting task isn't measured. Over a run, each task is measured for exactly the work that the session gave it, on any chip and under any policy. A slower core may spread that work over more windows. When a window is closed, it measures as its work over its length, and the estimate becomes the higher of that and the mean of the last four, both rounded up. That the kernel keeps a task's earlier windows is only tested.
 - **Energy.** A run's energy is the exact sum over the intervals that passed, each billed once, and its length is the sum of theirs. Printing them is only tested.
 - **Jobs.** No task is on a core before its job arrives. A run only stops when the session has ended and the kernel has finished each job once. How long a job takes, and telling the tally of it, are only tested.
 - **Late strokes and delays.** Of the jobs that it's told of, the tally counts each stroke with a late dab once, and has each kind's count, total and worst delay. The mean is the nearest whole microsecond. Carrying those figures into the report is only tested.

@@ -1,5 +1,5 @@
 // Estimates how much of a core a task needs, from the work that it did in recent windows of time.
-import ./chip { Speed, full_speed }
+import ./chip { full_speed }
 
 // Microseconds. Windows are the same for all tasks, and the first begins at time 0.
 pub const window = 8000
@@ -29,14 +29,14 @@ pub fn Estimator.new() -> Estimator {
   Estimator {}
 }
 
-// Counts time on a core by the work that it did, so a slow core doesn't make the task look heavy.
-pub fn Estimator.ran(edit self, micros: Size, speed: Speed) {
-  require micros <= window, @work + micros * speed <= window * full_speed
-  claim @work == old @work + micros * speed and @in_all.work == old @in_all.work + micros * speed
+// It's given work and not time, so a slow core doesn't make the task look heavy.
+pub fn Estimator.add(edit self, work: WindowWork) {
+  require @work + work <= window * full_speed
+  claim @work == old @work + work and @in_all.work == old @in_all.work + work
   claim @recent == old @recent and @demand == old @demand
 
-  @work += micros * speed
-  @in_all = proof_only(Total { work: @in_all.work + micros * speed })
+  @work += work
+  @in_all = proof_only(Total { work: @in_all.work + work })
 }
 
 // The estimate rises at once and falls gradually. A window in which the task didn't run isn't
@@ -67,21 +67,4 @@ pub fn Estimator.close_window(edit self) {
   @recent = [latest, @recent[0], @recent[1], @recent[2]]
   @demand = max(latest, (@recent[0] + @recent[1] + @recent[2] + @recent[3]).ceil_div(4))
   @work = 0
-}
-
-// A time on a core, at one speed.
-pub data Stint { micros: Size, speed: Speed } where micros <= window
-
-// The same work gives the same estimate, however fast the core that did it.
-pub fn speed_is_scaled_out(start: Estimator, slow: Stint, fast: Stint) -> Bool {
-  require start.work == 0, slow.micros * slow.speed == fast.micros * fast.speed
-  claim result
-
-  estimate_after(start, slow).demand == estimate_after(start, fast).demand
-}
-
-fn estimate_after(take estimator: Estimator, stint: Stint) -> Estimator {
-  estimator.ran(stint.micros, stint.speed)
-  estimator.close_window()
-  estimator
 }

@@ -1,8 +1,8 @@
 // Returns the estimate after each window, given the microseconds run in each and the speed.
-fn estimates(speed: Speed, windows: [Size]) -> List<Int> {
+fn estimates(speed: chip.Speed, windows: [Size]) -> List<Int> {
   var estimator = Estimator {}, found = List<Int>()
   for micros in windows {
-    estimator.ran(micros, speed)
+    estimator.add(micros * speed)
     estimator.close_window()
     found.push(estimator.demand)
   }
@@ -17,8 +17,8 @@ test "a quarter of a fast core is all of a core that's a quarter as fast" {
 
 test "a window may be spent at several speeds" {
   var estimator = Estimator {}
-  estimator.ran(4000, 100)
-  estimator.ran(2000, 1000)
+  estimator.add(4000 * 100)
+  estimator.add(2000 * 1000)
   estimator.close_window()
   expect estimator.demand == 300
 }

@@ -7,7 +7,7 @@
 // 4. It sets each cluster's speed.
 part kernel_rules
 
-import ./chip { Chip, Cluster, Level, Milliwatts, Speed }
+import ./chip { Chip, Cluster, Level, Milliwatts }
 import ./demand { Demand, Estimator, window }
 import ./energy_model { Table, right_level }
 import ./meter { Interval, Meter }
@@ -370,7 +370,7 @@ fn Kernel.pass<E>(edit self, interval: Interval, observe: fn(Kernel, Event) fail
   claim if succeeds {
     every task, progress in old @progress {
       @progress[task].estimator.work
-        == progress.estimator.work + work_done(old @clusters, progress.spot, task, interval.micros)
+        == progress.estimator.work + work_done(old self, task, interval.micros)
     }
   }
 
@@ -401,45 +401,68 @@ fn Kernel.run_core<E>(edit self, spot: Spot, micros: Size, observe: fn(Kernel, E
   proved require @in_hand is none
   claim if succeeds { @in_hand is none }
   claim @meter == old @meter and differs_only_at(@clusters, old @clusters, spot)
-  claim every task, progress in old @progress {
-    if running(old @clusters, spot.cluster, spot.core) == task {
-      progress.spot == spot
-        and @progress[task].estimator.work
-          == progress.estimator.work + micros * @clusters[spot.cluster].level.speed
-    } else {
-      @progress[task] == progress
+  claim if succeeds {
+    every task, progress in old @progress {
+      if running(old @clusters, spot.cluster, spot.core) == task {
+        progress.spot == spot
+          and @progress[task].estimator.work
+            == progress.estimator.work + min(
+              micros * @clusters[spot.cluster].level.speed,
+              work_ready(@tasks[task], progress, @meter.now),
+            )
+      } else {
+        @progress[task] == progress
+      }
     }
   }
 
   task = @clusters[spot.cluster].queues[spot.core].peek()?.task else return
   prove turns_of(@clusters[spot.cluster].queues[spot.core], task) > 0
   prove @progress[task].spot == spot
-  @run(task, micros, @clusters[spot.cluster].level.speed)
-  if @progress[task].work_left <= 0 { @finish_job(task, spot, observe) }
+  spare = @run(task, micros * @clusters[spot.cluster].level.speed)
+  if @progress[task].work_left > 0 { return }
+  @finish_job(task, spot, observe)
+
+  // A job that was waiting gets the rest of the last microsecond. Otherwise a task with a backlog
+  // would measure as less than its core's speed, and might never be given more.
+  if @is_waiting(task) { _ = @run(task, spare) }
 }
 
-fn Kernel.run(edit self, task: Size, micros: Size, speed: Speed) {
-  proved require task < @progress.size and @progress[task].spot is not none
+// Whether the job that a task has got to arrived before this moment.
+fn Kernel.is_waiting(self, task: Size) -> Bool {
+  progress = @progress[task]
+  @tasks[task].bursts.get(progress.burst) is some(burst)
+    and burst.arrival(progress.job) < @meter.now
+}
 
-  // The work that's measured is the work that gets done.
-  claim @progress[task].work_left == old @progress[task].work_left - micros * speed
-  claim @progress[task].estimator.work == old @progress[task].estimator.work + micros * speed
+// Does up to that much work on a task's job, and returns what the job didn't need.
+fn Kernel.run(edit self, task: Size, offered: Int) -> Int {
+  proved require task < @progress.size and arrival_of(@tasks[task], @progress[task]) is not none
+  proved require offered >= 0
+  claim result == max(offered - old @progress[task].work_left, 0)
+  claim @progress[task].work_left == old @progress[task].work_left - (offered - result)
+  claim @progress[task].estimator.work == old @progress[task].estimator.work + (offered - result)
+  claim @progress[task].burst == old @progress[task].burst
+    and @progress[task].job == old @progress[task].job
   claim @progress == (old @progress).with_item_at(task, @progress[task])
 
   edit progress = @progress[task]
+  done = min(offered, progress.work_left)
   if progress.estimator.work == 0 { @ran_in_window.push(task) }
-  progress.estimator.ran(micros, speed)
-  progress.work_left -= micros * speed
+  progress.estimator.add(done)
+  progress.work_left -= done
+  offered - done
 }
 
 fn Kernel.finish_job<E>(edit self, task: Size, spot: Spot, observe: fn(Kernel, Event) fails E) {
   proved require running(@clusters, spot.cluster, spot.core) == task
-  proved require @progress[task].work_left <= 0
+  proved require @progress[task].work_left == 0
   proved require @in_hand is none
   claim if succeeds { @in_hand is none }
   claim @meter == old @meter and differs_only_at(@clusters, old @clusters, spot)
   claim @progress == (old @progress).with_item_at(task, @progress[task])
   claim @progress[task].estimator == old @progress[task].estimator
+  claim if succeeds { is_next(@tasks[task], old @progress[task], @progress[task]) }
 
   burst = @progress[task].burst
   arrival = @tasks[task].bursts[burst].arrival(@progress[task].job)
@@ -450,11 +473,11 @@ fn Kernel.finish_job<E>(edit self, task: Size, spot: Spot, observe: fn(Kernel, E
 // A task whose next job has already arrived keeps its core.
 fn Kernel.start_next_job(edit self, task: Size, spot: Spot) {
   proved require running(@clusters, spot.cluster, spot.core) == task and @in_hand is none
-  proved require @progress[task].work_left <= 0
+  proved require @progress[task].work_left == 0
   claim @in_hand is none and differs_only_at(@clusters, old @clusters, spot)
   claim @progress == (old @progress).with_item_at(task, @progress[task])
   claim @progress[task].estimator == old @progress[task].estimator
-  claim is_unstarted(@tasks[task], @progress[task])
+  claim is_next(@tasks[task], old @progress[task], @progress[task])
 
   prove turns_of(@clusters[spot.cluster].queues[spot.core], task) > 0
   prove task < @progress.size and @progress[task].spot == spot

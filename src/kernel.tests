@@ -46,7 +46,7 @@ test "a fill speeds its core up, outgrows it, and wakes on the big core next tim
     "0 fill 128 to 0",
     "16000 fill 400 to 1",
     "21313 fill done",
-    "1000000 fill 681 to 1",
+    "1000000 fill 680 to 1",
     "1001000 fill done",
   ]
 }
@@ -82,7 +82,7 @@ test "flat out runs at top speed from the start" {
 
 // Returns the demand that a stroke wakes with, after it has drawn those dabs on a core of that
 // speed.
-fn demand_after(dabs: Str, speed: Speed) -> Int {
+fn demand_after(dabs: Str, speed: chip.Speed) -> Int {
   hardware =
     chip.parse("battery 1 mWh\nbase 1 mW\ncluster a 1 core idle 0 mW\nspeed {speed} busy 1 mW")
   var latest = 0
@@ -102,6 +102,17 @@ test "2ms of dabs measure as a quarter of a window, on a core of any speed" {
   for dabs in ["1ms x 2 every 4ms", "1us x 2000 every 4us"] {
     expect [352, 416, 1000, 1024].map(speed => demand_after(dabs, speed)) == [256, 256, 256, 256]
   }
+}
+
+test "the rest of a job's last microsecond goes to the next, only if that had arrived" {
+  // At speed 200, each dab takes 5.12us.
+  expect story("0s stroke 1us x 2 every 5us")[1..3] == ["6 stroke done", "11 stroke done"]
+  expect story("0s stroke 1us x 2 every 6us")[1..3] == ["6 stroke done", "12 stroke done"]
+}
+
+test "a backlog of the smallest jobs still outgrows its core" {
+  // It measures as 200, then 400. Had each job wasted the rest of a microsecond, 171 and 342.
+  expect story("0s fill 1us x 10000 every 1us").has("16000 fill 400 to 1")
 }
 
 fn history(hardware: Chip, given: Session, rules: Policy) -> History {

@@ -53,10 +53,35 @@ spec fn power_of(cluster: ClusterState) -> Int {
 }
 
 // The work that a task does in an interval. It does none while it sleeps or waits its turn.
-spec fn work_done(clusters: [ClusterState], place: Spot?, task: Int, micros: Int) -> Int {
-  spot = place else return 0
-  cluster = clusters.get(spot.cluster) else return 0
-  if running(clusters, spot.cluster, spot.core) == task { micros * cluster.level.speed } else { 0 }
+spec fn work_done(start: Kernel, task: Int, micros: Int) -> Int {
+  progress = start.progress.get(task) else return 0
+  spot = progress.spot else return 0
+  if running(start.clusters, spot.cluster, spot.core) != task { return 0 }
+  min(
+    micros * start.clusters[spot.cluster].level.speed,
+    work_ready(start.tasks[task], progress, start.meter.now + micros),
+  )
+}
+
+// The rest of a task's job, and all of its next if that arrives before the moment.
+spec fn work_ready(task: Task, progress: Progress, moment: Int) -> Int {
+  (burst, job) = job_after(task, progress)
+  if task.bursts.get(burst) is some(next) and next.exact_arrival(job) < moment {
+    progress.work_left + 1024 * next.work
+  } else {
+    progress.work_left
+  }
+}
+
+// The positions of the next job's burst, and of that job in it.
+spec fn job_after(task: Task, progress: Progress) -> (Int, Int) {
+  is_last = task.bursts.get(progress.burst)?.count == progress.job + 1
+  if is_last { (progress.burst + 1, 0) } else { (progress.burst, progress.job + 1) }
+}
+
+spec fn is_next(task: Task, before: Progress, now: Progress) -> Bool {
+  (burst, job) = job_after(task, before)
+  now.burst == burst and now.job == job and is_unstarted(task, now)
 }
 
 // Whether all the speeds are the same, and every other core is running the same task.
@@ -88,8 +113,7 @@ spec fn Kernel.has_run_up_to(self, start: Kernel, cluster: Int, core: Int, micro
     and every task, was in start.progress {
       if was.spot is some(spot)
           and (spot.cluster < cluster or (spot.cluster == cluster and spot.core < core)) {
-        @progress[task].estimator.work
-          == was.estimator.work + work_done(start.clusters, spot, task, micros)
+        @progress[task].estimator.work == was.estimator.work + work_done(start, task, micros)
       } else {
         @progress[task] == was
       }

@@ -157,13 +157,18 @@ fn World.tick(edit self) {
 }
 
 fn World.work(edit self, id: Int, speed: Int) {
-  @threads[id].window_work += speed
-  @threads[id].jobs[0].work_left -= speed
+  done = min(speed, @threads[id].jobs[0].work_left)
+  @threads[id].window_work += done
+  @threads[id].jobs[0].work_left -= done
   if @threads[id].jobs[0].work_left > 0 { return }
   job = @threads[id].jobs.remove(0)
   @history.events.push("{@history.micros} finish {id} {job.arrival}")
   @history.jobs.push(Done { task: id, burst: job.burst, delay: @history.micros - job.arrival })
-  if not @has_job(id) { @threads[id].place = none }
+  if not @has_job(id) {
+    @threads[id].place = none
+  } else if @threads[id].jobs[0].arrival < @history.micros {
+    @work(id, speed - done)
+  }
 }
 
 fn World.end_window(edit self) {
