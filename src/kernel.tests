@@ -51,6 +51,14 @@ test "a fill speeds its core up, outgrows it, and wakes on the big core next tim
   ]
 }
 
+test "a core that's just full keeps its task when a window ends, and one that's over doesn't" {
+  // The second job runs at 400. In 6400us that measures as 320, and in 6401us as 321.
+  expect story("0s fill 1500us\n9600us fill 10ms")[2..4]
+    == ["9600 fill 192 to 0", "24000 fill 400 to 1"]
+  expect story("0s fill 1500us\n9599us fill 10ms")[2..4]
+    == ["9599 fill 192 to 0", "16000 fill 321 to 1"]
+}
+
 test "a stroke takes the core from an autosave, and the two speed it up" {
   // Together they need 256, so the dab runs at 400 and the autosave goes back to 200.
   expect story("0s autosave 200us\n100us stroke 100us")[..4]
