@@ -91,6 +91,40 @@ test "trace shows each placing with its reasons, and each interval with its bill
   })
 }
 
+test "trace names each core, counts the busy ones and gives each delay, as in README.md"
+    with scenarios {
+  input = "0ms fill 5ms\n9ms stroke:ink 200us x 2 every 4ms\n30ms end"
+  stdout = """
+    0us place fill on little.0, demand 128 (little.0 costs 20736 uW, big.0 costs 50944 uW)
+    0us spend 8000us x 50 mW = 400000 nJ (1 little at 160)
+    8000us spend 1000us x 72 mW = 72000 nJ (1 little at 224)
+    9000us place stroke:ink on little.1, demand 128 (little.1 costs 27392 uW, big.0 costs 50944 uW)
+    9000us spend 915us x 120 mW = 109800 nJ (2 little at 224)
+    9915us done stroke:ink after 915us
+    9915us spend 3085us x 72 mW = 222120 nJ (1 little at 224)
+    13000us place stroke:ink on little.1, demand 128 (little.1 costs 27392 uW, big.0 costs 50944 uW)
+    13000us spend 915us x 120 mW = 109800 nJ (2 little at 224)
+    13915us done stroke:ink after 915us
+    13915us spend 2085us x 72 mW = 150120 nJ (1 little at 224)
+    16000us spend 7112us x 104 mW = 739648 nJ (1 little at 288)
+    23112us done fill after 23112us
+    23112us spend 6888us x 24 mW = 165312 nJ (idle)
+    30000us total 1968800 nJ
+
+    """
+
+  with_tool(() => {
+    expect run_command("trace", input: input) == CommandResult { stdout }
+  })
+}
+
+test "trace follows its headroom" with scenarios {
+  with_tool(() => {
+    expect run_command("trace dab --chip small --headroom 200").stdout
+      .starts_with("0us place stroke on big.0, demand 128 (little.0 has room for 85, ")
+  })
+}
+
 test "a reader that goes away ends the tool with 141" with scenarios {
   with_tool(() => {
     process = scenarios.start_command("trace dab")
@@ -103,6 +137,38 @@ test "compare reads what sample prints" with scenarios {
   with_tool(() => {
     result = run_command("compare", input: run_command("sample --minutes 1 --seed 5").stdout)
     expect result.exit_code == 0 and result.stdout.count(" 60.000 ") == 7
+  })
+}
+
+test "sample follows its seed" with scenarios {
+  with_tool(() => {
+    expect run_command("sample --minutes 1 --seed 5") != run_command("sample --minutes 1 --seed 6")
+  })
+}
+
+test "with no options, the sample's report is the one in README.md" with scenarios {
+  set_time_limit(120s)
+  stdout = """
+    416 strokes (58,180 dabs), 126 fills and 20 autosaves.
+    A stroke is late if any dab takes over 8ms.
+
+                           energy      run  battery     late    mean    worst    worst    worst
+    policy                     nJ        s     life  strokes  dab ms   dab ms  fill ms  save ms
+    energy +10%    51,839,778,172  600.000   11h39m       32   3.103   23.157  121.532   11.968
+    energy +25%    56,116,442,248  600.000   11h35m        8   2.728   15.954  120.250   10.812
+    energy +50%    63,583,789,258  600.000   11h29m        3   2.284    9.086  119.000   11.240
+    energy +100%   77,092,345,334  600.000   11h17m        0   1.769    6.480  118.000    8.572
+    frugal +25%    41,559,422,542  600.000   11h49m       54  11.774  376.308  291.693    8.842
+    fast +25%      61,777,571,634  600.000   11h30m        2   2.222    8.608  120.250    6.800
+    flat-out      113,216,569,922  600.000   10h48m        0   0.943    2.768  118.000    2.279
+
+    Best: energy +25%, the least energy with at most 8 late strokes.
+    It spends 14,557,019,706 nJ more than frugal +25%, for 46 fewer late strokes.
+
+    """
+
+  with_tool(() => {
+    expect run_command("compare", input: run_command("sample").stdout) == CommandResult { stdout }
   })
 }
 
