@@ -177,6 +177,11 @@ pub fn simulate<E>(
     its_chip == hardware and its_tasks == given.tasks and its_rules == rules
   }
 
+  // The kernel keeps that chip, session and policy for the whole run.
+  claim before Kernel.next_moment(state) {
+    state.hardware == hardware and state.tasks == given.tasks and state.rules == rules
+  }
+
   claim never uses Kernel.occupy except [Kernel.place]
 
   // The meter holds each interval that passed, and no other.
