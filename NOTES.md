@@ -5,6 +5,9 @@ SPEC.md is a short brief, so these were decided here. The owner may want other a
 - **When does a core have room?** When its tasks' demand, plus a headroom, is within its top speed. The headroom also sets the cluster's speed, so it's the knob that trades battery for delay.
 - **When is a stroke late?** A stroke is a run of dabs, one for each pen sample. It's late if any dab takes longer than the deadline, which is 8 ms unless the user gives another.
 - **What does the reported energy cover?** The cores, busy and idle. The screen and the rest of the tablet only count toward battery life.
+- **Should an idle core take a waiting task?** It doesn't: only a task that wakes, or that's running on an overloaded core, is placed. With two 2 s strokes and four 100 ms fills at once, two fills wait behind the strokes for 2 s while every little core idles. Placing waiting tasks again would cut such delays, and change the energy.
+- **Should every policy be billed for the same length of time?** Each is billed until `end`, or until its own work is done. For a 2 s fill with no `end`, `flat-out` shows 5h37m of battery and `frugal` 10h37m, but over the same 5 s they show 8h19m and 10h38m. The alternative is to let each run idle until the slowest has finished.
+- **Should a session with too much work be refused?** None is. Comparing takes about 5 s for each day that a core is busy, so `0s fill 31y` would take over half a day.
 
 ## Rules that must always hold
 1. A waking task goes to the core with the lowest predicted cost, among those with room for it.
@@ -22,11 +25,12 @@ SPEC.md is a short brief, so these were decided here. The owner may want other a
 - Tasks that wake together are placed by kind, and then by name. A task whose next job has already arrived keeps its core.
 - Moving a task and changing speed are free and instant. An idle core draws its idle power at any speed.
 - A job is done at a whole microsecond, rounded up. The rest of that microsecond goes to the task's next job if that had arrived before it ended. Otherwise it's billed as busy, but isn't measured as demand.
-- A time in a file is rounded down to a microsecond.
+- A time in a file is rounded down to a microsecond, and a run's length in the report to a millisecond.
+- A line ends at LF or CR LF. A CR alone doesn't end a line or a comment.
 - One task's lines can't overlap: the next may start no earlier than the last job of the one before arrives.
 - Each line counts as one stroke, fill or autosave. The report's delays are for single jobs, from arrival until done.
 - A run lasts until `end`, or until its work is done if that's later. So runs may differ in length, and `end` makes their energy comparable.
 - In the report, the `frugal` and `fast` baselines always have 25% headroom, and the clusters that they don't use still draw idle power. The number of strokes that may be late is rounded down, and a tie for best goes to the earlier row.
 - A baseline judges clusters by their top speeds, and of two that tie it uses the first in the chip file.
 - A demand is rounded up, and battery life is rounded down to a minute. A mean delay is rounded to the nearest microsecond, or to the even one in a tie.
-- To keep the arithmetic exact, a time is at most 10^15 microseconds (31 years), a power at most 1,000,000 mW, and a battery at most 10^9 mWh. A cluster has at most 1,024 cores.
+- To keep the arithmetic exact, a time is at most 10^15 microseconds (31 years), a power at most 1,000,000 mW, and a battery at most 10^9 mWh. A cluster has at most 1,024 cores, and the base power is at least 1 mW.

@@ -30,7 +30,7 @@ Build it with `stet build`, which writes tmp/main, and copy that to your PATH as
 | `sample` | Makes up a session, from `--minutes` and `--seed`. |
 | `chip` | Prints the built-in chip. Edit it, and pass it to `--chip`. |
 
-The exit code is 1 for a mistake in a file, 2 for a bad option or an unreadable file, and 3 if output was lost. Comparing a 24-hour sample takes about 3 seconds on four cores. The time grows with the number of jobs and with how long the cores are busy.
+The exit code is 1 for a mistake in a file, 2 for a bad option or an unreadable file, and 3 if output was lost, or 141 if its reader went away. Comparing a 24-hour sample takes about 3 seconds on four cores. The time grows with the number of jobs and with how long the cores are busy.
 
 ## Sessions
 A line is `TIME TASK WORK`, where WORK is how long the job takes at full speed (1024). Add `x COUNT every GAP` for a run of jobs, such as a stroke's dabs. TASK is `stroke`, `fill` or `autosave`, and a label, as in `stroke:ink`, makes it a separate task. `TIME end` keeps the tablet on until then. Lines may be in any order, and `#` begins a comment.
