@@ -1,14 +1,14 @@
 // What a run comes to for the artist: its energy, and how long they waited.
 import ./chip { Chip }
 import ./kernel { Finish }
+import ./meter { Meter }
 import ./policy { Policy }
 import ./session { Session }
 import ./tally { Delays, Job, Tally }
 
 pub data Outcome {
   rules: Policy,
-  nanojoules: i128 = 0,
-  micros: Size = 0,
+  meter: Meter,
   late_strokes: Size = 0,
   dabs: Delays = Delays {},
   fills: Delays = Delays {},
@@ -23,9 +23,7 @@ pub fn measure(hardware: Chip, given: Session, rules: Policy, deadline: Int) -> 
   }
 
   claim kernel.simulate.calls.size == 1 and result.rules == rules
-  claim last kernel.simulate returned meter
-    and result.nanojoules == meter.billed.sum(interval => interval.micros * interval.milliwatts)
-    and result.micros == meter.billed.sum(interval => interval.micros)
+  claim last kernel.simulate returned its_meter and identical(result.meter, its_meter)
 
   claim before Tally.new(_, its_deadline) { its_deadline == deadline }
 
@@ -37,8 +35,7 @@ pub fn measure(hardware: Chip, given: Session, rules: Policy, deadline: Int) -> 
 
   Outcome {
     rules,
-    nanojoules: reading.nanojoules,
-    micros: reading.now,
+    meter: reading,
     late_strokes: counted.late_strokes,
     dabs: counted.dabs,
     fills: counted.fills,
@@ -49,22 +46,22 @@ pub fn measure(hardware: Chip, given: Session, rules: Policy, deadline: Int) -> 
 // Returns the whole minutes that a full battery would last at this run's average power, or none if
 // no time passed.
 pub fn Outcome.battery_minutes(self, hardware: Chip) -> Int? {
-  require @nanojoules >= 0, hardware.battery_milliwatt_hours >= 0
-  claim (result is none) == (@micros == 0)
+  require @meter.nanojoules >= 0, hardware.battery_milliwatt_hours >= 0
+  claim (result is none) == (@meter.now == 0)
   claim if result is some(minutes) {
     battery_lasts(hardware, self, minutes) and not battery_lasts(hardware, self, minutes + 1)
   }
 
-  if @micros == 0 { return none }
-  whole_tablet = @nanojoules + i128(hardware.base_power) * @micros
-  Int(i128(hardware.battery_milliwatt_hours) * 60 * @micros / whole_tablet)
+  if @meter.now == 0 { return none }
+  whole_tablet = @meter.nanojoules + i128(hardware.base_power) * @meter.now
+  Int(i128(hardware.battery_milliwatt_hours) * 60 * @meter.now / whole_tablet)
 }
 
 // Whether a full battery holds what the run and the screen use, scaled up to that many minutes.
 // Both sides are nanojoules, multiplied by the run's length.
 spec fn battery_lasts(hardware: Chip, run: Outcome, minutes: Int) -> Bool {
-  (run.nanojoules + hardware.base_power * run.micros) * minutes * 60_000_000
-    <= hardware.battery_milliwatt_hours * 3_600_000_000 * run.micros
+  (run.meter.nanojoules + hardware.base_power * run.meter.now) * minutes * 60_000_000
+    <= hardware.battery_milliwatt_hours * 3_600_000_000 * run.meter.now
 }
 
 // Returns the position of the run that uses the least energy, among those with no more late strokes
@@ -78,16 +75,16 @@ pub fn best(outcomes: [Outcome], allowed_late: Size) -> Size {
 
   claim every other in outcomes {
     if other.late_strokes <= max(outcomes[result].late_strokes, allowed_late) {
-      outcomes[result].nanojoules <= other.nanojoules
+      outcomes[result].meter.nanojoules <= other.meter.nanojoules
     }
   }
 
   // A tie goes to the earlier run, so each earlier one is too late or uses more energy.
   claim every earlier in outcomes[..result] {
     earlier.late_strokes > max(outcomes[result].late_strokes, allowed_late)
-      or earlier.nanojoules > outcomes[result].nanojoules
+      or earlier.meter.nanojoules > outcomes[result].meter.nanojoules
   }
 
-  outcomes.find_min_by(run => (max(run.late_strokes, allowed_late), run.nanojoules))
+  outcomes.find_min_by(run => (max(run.late_strokes, allowed_late), run.meter.nanojoules))
     else panic("there is an outcome")
 }

@@ -52,8 +52,8 @@ fn table_of(hardware: Chip, outcomes: [Outcome]) -> Text {
   for run in outcomes {
     rows.push([
       label(run.rules),
-      run.nanojoules.text().with_commas(),
-      thousandths(run.micros / 1000),
+      run.meter.nanojoules.text().with_commas(),
+      thousandths(run.meter.now / 1000),
       run.battery_minutes(hardware).map(all => "{all / 60}h{(all % 60).zero_pad(2)}m") else "-",
       run.late_strokes.with_commas(),
       run.dabs.mean().map(thousandths) else "-",
@@ -76,9 +76,10 @@ fn verdict(outcomes: [Outcome], allowed_late: Size) -> Text {
     "No policy has {limit}. Nearest: {label(best.rules)}.\n"
   }
 
-  cheapest = outcomes.min_by(run => (run.nanojoules, run.late_strokes)) else panic("there is a run")
-  if cheapest.nanojoules < best.nanojoules {
-    extra = (best.nanojoules - cheapest.nanojoules).text().with_commas()
+  cheapest =
+    outcomes.min_by(run => (run.meter.nanojoules, run.late_strokes)) else panic("there is a run")
+  if cheapest.meter.nanojoules < best.meter.nanojoules {
+    extra = (best.meter.nanojoules - cheapest.meter.nanojoules).text().with_commas()
     saved = counted(cheapest.late_strokes - best.late_strokes, "fewer late stroke")
     text.add("It spends {extra} nJ more than {label(cheapest.rules)}, for {saved}.\n")
   }
