@@ -55,6 +55,77 @@ test "the verdict follows the deadline, and the share of strokes that may be lat
   })
 }
 
+test "a policy isn't called best for having been billed for less time" with scenarios {
+  stdout = """
+    1 stroke (10 dabs), 0 fills and 0 autosaves.
+    A stroke is late if any dab takes over 8ms.
+
+                     energy    run  battery     late    mean   worst    worst    worst
+    policy               nJ      s     life  strokes  dab ms  dab ms  fill ms  save ms
+    energy +10%   1,416,960  0.039   12h08m        0   2.176   3.200        -        -
+    energy +25%   1,440,000  0.039   12h07m        0   1.920   1.920        -        -
+    energy +50%   1,503,744  0.039   12h06m        0   1.701   1.920        -        -
+    energy +100%  1,645,504  0.039   12h04m        0   1.360   1.920        -        -
+    frugal +25%   1,440,000  0.039   12h07m        0   1.920   1.920        -        -
+    fast +25%     2,164,800  0.039   11h57m        0   1.200   1.200        -        -
+    flat-out      5,266,800  0.039   11h14m        0   0.300   0.300        -        -
+
+    Best: energy +10%, the least energy with at most 0 late strokes.
+
+    """
+
+  with_tool(() => {
+    expect run_command("compare", input: "0s stroke 300us x 10 every 4ms\n")
+      == CommandResult { stdout }
+  })
+}
+
+test "with no end, each policy idles until the slowest is done" with scenarios {
+  stdout = """
+    0 strokes (0 dabs), 1 fill and 0 autosaves.
+    A stroke is late if any dab takes over 8ms.
+
+                     energy    run  battery     late    mean   worst    worst    worst
+    policy               nJ      s     life  strokes  dab ms  dab ms  fill ms  save ms
+    energy +10%     320,000  0.006   12h00m        0       -       -    6.400        -
+    energy +25%     320,000  0.006   12h00m        0       -       -    6.400        -
+    energy +50%     373,056  0.006   11h55m        0       -       -    4.572        -
+    energy +100%    438,080  0.006   11h49m        0       -       -    3.556        -
+    frugal +25%     320,000  0.006   12h00m        0       -       -    6.400        -
+    fast +25%       561,600  0.006   11h38m        0       -       -    4.000        -
+    flat-out      1,595,600  0.006   10h20m        0       -       -    1.000        -
+
+    Best: energy +10%, the least energy with at most 0 late strokes.
+
+    """
+
+  with_tool(() => {
+    expect run_command("compare", input: "0s fill 1ms\n") == CommandResult { stdout }
+  })
+}
+
+test "a policy that's done before the end still waits for one that isn't" with scenarios {
+  stdout = """
+    0 strokes (0 dabs), 1 fill and 0 autosaves.
+    A stroke is late if any dab takes over 8ms.
+
+                        energy    run  battery     late    mean   worst      worst    worst
+    policy                  nJ      s     life  strokes  dab ms  dab ms    fill ms  save ms
+    energy +40%  2,991,731,696  4.934    8h18m        0       -       -  2,016.000        -
+    frugal +25%  1,042,760,648  4.934   10h37m        0       -       -  4,934.154        -
+    fast +25%    2,990,692,696  4.934    8h18m        0       -       -  2,016.500        -
+    flat-out     3,002,419,696  4.934    8h17m        0       -       -  2,000.000        -
+
+    Best: frugal +25%, the least energy with at most 0 late strokes.
+
+    """
+
+  with_tool(() => {
+    expect run_command("compare --headroom 40", input: "0s fill 2s\n3s end\n")
+      == CommandResult { stdout }
+  })
+}
+
 test "an autosave that's done in pieces is counted once" with scenarios {
   input = "0s autosave 1ms x 5 every 8ms\n0s fill 1ms\n1s fill 1ms\n0s stroke 1ms x 3 every 4ms"
   with_tool(() => {
@@ -115,6 +186,21 @@ test "trace names each core, counts the busy ones and gives each delay, as in RE
 
   with_tool(() => {
     expect run_command("trace", input: input) == CommandResult { stdout }
+  })
+}
+
+test "trace shows one run alone, and waits for no other policy" with scenarios {
+  stdout = """
+    0us place fill on big.0, demand 128 (big.0 costs 180224 uW)
+    0us spend 1000us x 1466 mW = 1466000 nJ (1 big at 1024)
+    1000us done fill after 1000us
+    1000us total 1466000 nJ
+
+    """
+
+  with_tool(() => {
+    expect run_command("trace --policy flat-out", input: "0s fill 1ms\n")
+      == CommandResult { stdout }
   })
 }
 
