@@ -43,6 +43,10 @@ pub fn measure(hardware: Chip, given: Session, rules: Policy, deadline: Int) -> 
   }
 }
 
+pub spec fn cover_the_same_time(runs: [Outcome]) -> Bool {
+  every run in runs { run.meter.now == runs[0].meter.now }
+}
+
 // Returns the whole minutes that a full battery would last at this run's average power, or none if
 // no time passed.
 pub fn Outcome.battery_minutes(self, hardware: Chip) -> Int? {
@@ -67,6 +71,9 @@ spec fn battery_lasts(hardware: Chip, run: Outcome, minutes: Int) -> Bool {
 // Returns the position of the run that uses the least energy, among those with no more late strokes
 // than are allowed. If all have more, it's among those with the fewest.
 pub fn best(outcomes: [Outcome], allowed_late: Size) -> Size {
+  // The harm: no run wins by having been billed for less time than another.
+  proved require cover_the_same_time(outcomes)
+
   require not outcomes.is_empty()
   claim result < outcomes.size
   claim every other in outcomes {

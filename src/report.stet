@@ -44,6 +44,8 @@ fn introduction(given: Session, dabs: Int, deadline: Duration) -> Text {
 }
 
 fn table_of(hardware: Chip, outcomes: [Outcome]) -> Text {
+  proved require outcome.cover_the_same_time(outcomes)
+
   var rows: List<List<Text>> = [
     ["", "energy", "run", "battery", "late", "mean", "worst", "worst", "worst"],
     ["policy", "nJ", "s", "life", "strokes", "dab ms", "dab ms", "fill ms", "save ms"],
@@ -68,6 +70,8 @@ fn table_of(hardware: Chip, outcomes: [Outcome]) -> Text {
 
 // Names the best run, and says what it pays for being more punctual than the most frugal one.
 fn verdict(outcomes: [Outcome], allowed_late: Size) -> Text {
+  proved require outcome.cover_the_same_time(outcomes)
+
   best = outcomes[outcome.best(outcomes, allowed_late)]
   limit = "at most {counted(allowed_late, "late stroke")}"
   var text = if best.late_strokes <= allowed_late {

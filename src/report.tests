@@ -71,12 +71,17 @@ test "every figure and the verdict match the plain model" (seed: u32) {
   // The deadline is at or just below some dab's delay, where a slip would show.
   dabs = delays_of(given, model.run(hardware, given, Policy { strategy: :fast }), :stroke)
   deadline = (rng.choice(dabs) else 1000) - rng.below(2)
-  rows = [
-    row_of("energy +{headroom}%", hardware, given, Policy { headroom }, deadline),
-    row_of("frugal +25%", hardware, given, Policy { strategy: :frugal, headroom: 25 }, deadline),
-    row_of("fast +25%", hardware, given, Policy { strategy: :fast, headroom: 25 }, deadline),
-    row_of("flat-out", hardware, given, Policy { strategy: :flat_out, headroom: 25 }, deadline),
+  policies: List<(Text, Policy)> = [
+    ("energy +{headroom}%", Policy { headroom }),
+    ("frugal +25%", Policy { strategy: :frugal, headroom: 25 }),
+    ("fast +25%", Policy { strategy: :fast, headroom: 25 }),
+    ("flat-out", Policy { strategy: :flat_out, headroom: 25 }),
   ]
+
+  // In every row, the model's tablet stays on until the end, or until the last job of any is done.
+  end = policies.map(((_, rules)) => model.run(hardware, given, rules).micros).max() else given.end
+  kept_on = Session { ..given, end }
+  rows = policies.map(((name, rules)) => row_of(name, hardware, kept_on, rules, deadline))
 
   strokes = given.tasks.filter(task => task.kind is :stroke).flat_map(task => task.bursts).size
   terms = Terms { headrooms: [headroom], deadline: 1us * deadline, allow_late }
