@@ -6,16 +6,16 @@ SPEC.md is a short brief, so these were decided here. The owner may want other a
 - **When is a stroke late?** A stroke is a run of dabs, one for each pen sample. It's late if any dab takes longer than the deadline, which is 8 ms unless the user gives another.
 - **What does the reported energy cover?** The cores, busy and idle. The screen and the rest of the tablet only count toward battery life.
 - **Should an idle core take a waiting task?** It doesn't: only a task that wakes, or that's running on an overloaded core, is placed. With two 2 s strokes and four 100 ms fills at once, two fills wait behind the strokes for 2 s while every little core idles. Placing waiting tasks again would cut such delays, and change the energy.
-- **Should every policy be billed for the same length of time?** Each is billed until `end`, or until its own work is done. For a 2 s fill with no `end`, `flat-out` shows 5h37m of battery and `frugal` 10h37m, but over the same 5 s they show 8h19m and 10h38m. The alternative is to let each run idle until the slowest has finished.
 - **Should a session with too much work be refused?** None is. Comparing takes about 5 s for each day that a core is busy, so `0s fill 31y` would take over half a day.
 
 ## Rules that must always hold
 1. A waking task goes to the core with the lowest predicted cost, among those with room for it.
 2. If no core has room, the task goes to the roomiest one.
 3. The same work in a window measures as the same demand, whether a slow core or a fast one did it.
-4. The reported energy is the exact sum over all simulated intervals. No moment is left out or billed twice.
+4. The reported energy is the exact sum over all simulated intervals, a row's closing idle time included. No moment is left out or billed twice.
 5. The cores of a cluster share one speed: the slowest that has room for the busiest of them.
 6. Every job in my session is done once, never before it arrives, and every late stroke is counted.
+7. All the rows of a report are billed for the same length of time, which is the shortest that covers the session's `end` and every row's work.
 
 ## Other rules
 - The roomiest core is the one with the most room left, after the headroom. Equal costs go to the roomier core, and any other tie to the first in the chip file.
@@ -29,7 +29,6 @@ SPEC.md is a short brief, so these were decided here. The owner may want other a
 - A line ends at LF or CR LF. A CR alone doesn't end a line or a comment.
 - One task's lines can't overlap: the next may start no earlier than the last job of the one before arrives.
 - Each line counts as one stroke, fill or autosave. The report's delays are for single jobs, from arrival until done.
-- A run lasts until `end`, or until its work is done if that's later. So runs may differ in length, and `end` makes their energy comparable.
 - In the report, the `frugal` and `fast` baselines always have 25% headroom, and the clusters that they don't use still draw idle power. The number of strokes that may be late is rounded down, and a tie for best goes to the earlier row.
 - A baseline judges clusters by their top speeds, and of two that tie it uses the first in the chip file.
 - A demand is rounded up, and battery life is rounded down to a minute. A mean delay is rounded to the nearest microsecond, or to the even one in a tie.

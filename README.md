@@ -23,6 +23,8 @@ Build it with `stet build`, which writes tmp/main, and copy that to your PATH as
 
 `energy` is the scheduler, and the percentage is its *headroom*: how much speed it keeps spare. The other rows are baselines that use only the slowest cluster, only the fastest, or the fastest at its top speed.
 
+Every row covers the same time: until the session's `end`, or until the last job is done in any row, if that's later. A policy that finishes sooner idles until then, with every core drawing its idle power. So adding a slower row with `--headroom` can change the others' energy and battery life.
+
 | Command | What it does |
 |-|-|
 | `compare [SESSION]` | Prints the report. It takes `--chip FILE`, `--headroom 40` (as often as you like), `--deadline 8ms` and `--allow-late 2`, the percentage of strokes that the best policy may have late. |
@@ -56,6 +58,8 @@ A line is `TIME TASK WORK`, where WORK is how long the job takes at full speed (
     23112us spend 6888us x 24 mW = 165312 nJ (idle)
     30000us total 1968800 nJ
 
+A trace shows one run alone, and stops at `end`, or when its own work is done if that's later. So its total is less than that policy's row in a report when another row finishes later still, since the row is also billed for idling until then (unless the idle power is 0). For `0s fill 1ms`, `flat-out` traces 1,466,000 nJ in 1,000us. Its row adds 5,400us at 24 mW, and shows 1,595,600 nJ.
+
 ## The model
 - **Demand** is the work that a task did in an 8 ms window (time × speed, less any part of a microsecond that it had no job for), as a speed. The estimate is the latest window or the mean of the last four, whichever is higher.
 - **Speed** is shared by a cluster. It's the slowest that covers the busiest core's demand plus the headroom.
@@ -75,6 +79,7 @@ Proved:
 - **Speed and power.** Whenever time passes, each cluster is at the speed for its busiest core, or its top speed for `flat-out`. The interval is billed at each busy core's power at that speed, plus each other core's idle power.
 - **Demand.** A running task is measured as the time × the speed that its cluster ran at, up to the work that it has ready, in the window that it ran in. A waiting task isn't measured. Over a run, each task is measured for exactly the work that the session gave it, on any chip and under any policy. A slower core may spread that work over more windows. When a window is closed, it measures as its work over its length, and the estimate becomes the higher of that and the mean of the last four, both rounded up. That the kernel keeps a task's earlier windows is only tested.
 - **Energy.** A run's energy is the exact sum over the intervals that passed, each billed once, and its length is the sum of theirs. Printing them is only tested.
+- **The same time.** The runs in a report's table and verdict are all of one length. Evening them out takes each to the length of the longest, bills the added time at every core's idle power, and changes no delay or count. That a run stops as soon as its work and the session are over, and that the report evens out the right runs on the right chip, are only tested.
 - **Jobs.** No task is on a core before its job arrives. A run only stops when the session has ended and the kernel has finished each job once. How long a job takes, and telling the tally of it, are only tested.
 - **Late strokes and delays.** Of the jobs that it's told of, the tally counts each stroke with a late dab once, and has each kind's count, total and worst delay. The mean is the nearest whole microsecond. Carrying those figures into the report is only tested.
 - **Battery life** is the most whole minutes that the battery covers, at a run's average power plus the screen's.

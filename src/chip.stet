@@ -29,6 +29,11 @@ pub data Chip {
   clusters: List<Cluster>,
 }
 
+// What the cores draw between them when none is busy, in milliwatts.
+pub fn Chip.idle_power(self) -> Size {
+  @clusters.sum(cluster => cluster.core_count * cluster.idle_power)
+}
+
 pub const built_in: Str = """
   # A drawing tablet. Power is for one core, and speed is out of 1024.
   battery 15000 mWh

@@ -1,7 +1,7 @@
 // What a run comes to for the artist: its energy, and how long they waited.
 import ./chip { Chip }
 import ./kernel { Finish }
-import ./meter { Meter }
+import ./meter { Interval, Meter }
 import ./policy { Policy }
 import ./session { Session }
 import ./tally { Delays, Job, Tally }
@@ -24,6 +24,7 @@ pub fn measure(hardware: Chip, given: Session, rules: Policy, deadline: Int) -> 
 
   claim kernel.simulate.calls.size == 1 and result.rules == rules
   claim last kernel.simulate returned its_meter and identical(result.meter, its_meter)
+  claim result.meter.now >= given.end
 
   claim before Tally.new(_, its_deadline) { its_deadline == deadline }
 
@@ -43,8 +44,33 @@ pub fn measure(hardware: Chip, given: Session, rules: Policy, deadline: Int) -> 
   }
 }
 
+// Lets each run idle until the longest is over, so that they can be compared.
+pub fn over_the_same_time(runs: [Outcome], hardware: Chip) -> List<Outcome> {
+  claim result.size == runs.size and cover_the_same_time(result)
+  claim every at, run in result { run.only_adds_idling(runs[at], hardware) }
+
+  // No shorter time would do, since one of the runs takes all of it.
+  claim runs.is_empty() or any run in runs { run.meter.now == result[0].meter.now }
+
+  longest = runs.max_by(run => run.meter.now) else return []
+  runs.map(run => run.idled_until(longest.meter.now, hardware))
+}
+
+fn Outcome.idled_until(take self, end: Size, hardware: Chip) -> Outcome {
+  @meter.advance(Interval { micros: end - @meter.now, milliwatts: hardware.idle_power() })
+  self
+}
+
 pub spec fn cover_the_same_time(runs: [Outcome]) -> Bool {
   every run in runs { run.meter.now == runs[0].meter.now }
+}
+
+// Whether this is all of the run `alone`, and then any further time at every core's idle power.
+spec fn Outcome.only_adds_idling(self, alone: Outcome, hardware: Chip) -> Bool {
+  idle_power = hardware.clusters.sum(cluster => cluster.core_count * cluster.idle_power)
+  identical(self, Outcome { ..alone, meter: @meter })
+    and @meter.now >= alone.meter.now
+    and @meter.nanojoules == alone.meter.nanojoules + (@meter.now - alone.meter.now) * idle_power
 }
 
 // Returns the whole minutes that a full battery would last at this run's average power, or none if

@@ -24,11 +24,12 @@ pub fn compare(hardware: Chip, given: Session, terms: Terms) -> Text {
     Policy { strategy: :fast },
     Policy { strategy: :flat_out },
   ])
-  outcomes = parallel.map(
+  runs = parallel.map(
     policies,
     rules => outcome.measure(hardware, given, rules, terms.deadline.micros()),
   )
 
+  outcomes = outcome.over_the_same_time(runs, hardware)
   allowed_late = given.count(:stroke) * terms.allow_late / 100
   [
     introduction(given, outcomes[0].dabs.count, terms.deadline),

@@ -24,7 +24,7 @@ pub fn write<E>(minutes: Minutes, seed: Int, add: fn([u8]) fails E) {
     add("{second}s autosave {rng.between(600, 2400)}us x {rng.between(100, 300)} every 8ms\n")
   }
 
-  // Nothing starts in the last seconds, so that every policy finishes and is billed for as long.
+  // Nothing starts in the last seconds, so that every policy finishes by the end.
   last_start_ms = minutes * 60_000 - 5000
   while now_ms < last_start_ms {
     now_ms = if rng.below(4) == 0 {

@@ -6,10 +6,11 @@ set -eu
 "$PROGRAM" sample --minutes 1440 | "$PROGRAM" compare > report.txt
 [ "$(grep -c ' 86,400\.000 ' report.txt)" = 7 ]
 
-# 100,000 tasks that wake together. Two big cores at top speed share their 100 s of work.
+# 100,000 tasks that wake together. Two big cores at top speed share their 100 s of work, for
+# 145,400,000,000 nJ. Then the chip idles at 24 mW for 11,551,911us, until frugal is done.
 awk 'BEGIN { for (i = 0; i < 100000; i++) print "0s fill:t" i " 1ms" }' > crowd.txt
 "$PROGRAM" compare crowd.txt > report.txt
-grep -Eq '^flat-out +145,400,000,000 +50\.000 ' report.txt
+grep -Eq '^flat-out +145,677,245,864 +61\.551 ' report.txt
 
 # The largest cluster at the highest power, for the longest time: 1024 * 10^6 mW * 10^15 us.
 awk 'BEGIN {
