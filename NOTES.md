@@ -16,6 +16,7 @@ SPEC.md is a short brief, so these were decided here. The owner may want other a
 5. The cores of a cluster share one speed: the slowest that has room for the busiest of them.
 6. Every job in my session is done once, never before it arrives, and every late stroke is counted.
 7. All the rows of a report are billed for the same length of time, which is the shortest that covers the session's `end` and every row's work.
+8. A file gives the same answer, or the same error at the same line, whichever line endings it has.
 
 ## Other rules
 - The roomiest core is the one with the most room left, after the headroom. Equal costs go to the roomier core, and any other tie to the first in the chip file.
@@ -26,7 +27,6 @@ SPEC.md is a short brief, so these were decided here. The owner may want other a
 - Moving a task and changing speed are free and instant. An idle core draws its idle power at any speed.
 - A job is done at a whole microsecond, rounded up. The rest of that microsecond goes to the task's next job if that had arrived before it ended. Otherwise it's billed as busy, but isn't measured as demand.
 - A time in a file is rounded down to a microsecond, and a run's length in the report to a millisecond.
-- A line ends at LF or CR LF. A CR alone doesn't end a line or a comment.
 - One task's lines can't overlap: the next may start no earlier than the last job of the one before arrives.
 - Each line counts as one stroke, fill or autosave. The report's delays are for single jobs, from arrival until done.
 - In the report, the `frugal` and `fast` baselines always have 25% headroom, and the clusters that they don't use still draw idle power. The number of strokes that may be late is rounded down, and a tie for best goes to the earlier row.

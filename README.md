@@ -35,7 +35,7 @@ Every row covers the same time: until the session's `end`, or until the last job
 The exit code is 1 for a mistake in a file, 2 for a bad option or an unreadable file, and 3 if output was lost, or 141 if its reader went away. Comparing a 24-hour sample takes about 3 seconds on four cores. The time grows with the number of jobs and with how long the cores are busy.
 
 ## Sessions
-A line is `TIME TASK WORK`, where WORK is how long the job takes at full speed (1024). Add `x COUNT every GAP` for a run of jobs, such as a stroke's dabs. TASK is `stroke`, `fill` or `autosave`, and a label, as in `stroke:ink`, makes it a separate task. `TIME end` keeps the tablet on until then. Lines may be in any order, and `#` begins a comment.
+A line is `TIME TASK WORK`, where WORK is how long the job takes at full speed (1024). Add `x COUNT every GAP` for a run of jobs, such as a stroke's dabs. TASK is `stroke`, `fill` or `autosave`, and a label, as in `stroke:ink`, makes it a separate task. `TIME end` keeps the tablet on until then. Lines may be in any order, and `#` begins a comment. In a session or a chip file, a line and its comment end at LF, at CR LF or at a CR alone, and one file may mix them.
 
     $ cat page.txt
     0ms  fill        5ms
@@ -88,7 +88,7 @@ Proved:
 Only tested:
 - The kernel's timing and order: that a task wakes as soon as its job arrives, which task a core runs first, the moment that a job is done, and which tasks are placed again when a window ends. All four policies are compared with a plain model that steps one microsecond at a time, on random sessions. That's done on the built-in chip, and on random ones with up to five cores in a cluster.
 - The report. Each figure in its table, and its verdict, is compared with one worked out from that model.
-- Reading files, the sample and the trace. A script adds up a trace's intervals and compares them with the report.
+- Reading files, the sample and the trace. Lines are read back, with their numbers, from random files with mixed line endings. A script adds up a trace's intervals and compares them with the report.
 
 Checked at run time, where they aren't proved safe:
 - A cluster's speeds rise, and none draws less than idle. The proofs of speeds and prices rely on this.

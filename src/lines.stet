@@ -5,13 +5,17 @@ pub data Mistake { line_number: Int?, message: Text }
 
 pub fn mistake(line_number: Int?, message: Str) -> Mistake { Mistake { line_number, message } }
 
-// Calls `handle` with the number and the words of each line that has any.
+// Calls `handle` with the number and the words of each line that has any. A line ends at LF, at
+// CR LF or at a CR alone.
 pub fn each<E>(text: Str, handle: fn(Int, [Str]) fails E) {
-  var words = List<Str>()
-  for index, line in text.trim_prefix("\u{feff}").lines() {
-    words.clear()
-    for word in line.cut('#').0.words() { words.push(word) }
-    if not words.is_empty() { handle(index + 1, words) }
+  var words = List<Str>(), line_number = 0
+  for up_to_lf in text.trim_prefix("\u{feff}").lines() {
+    for line in up_to_lf.split('\r') {
+      line_number += 1
+      words.clear()
+      for word in line.cut('#').0.words() { words.push(word) }
+      if not words.is_empty() { handle(line_number, words) }
+    }
   }
 }
 
