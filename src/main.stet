@@ -99,6 +99,14 @@ fn complain(exit_code: u8, message: Str) -> u8 {
 }
 
 fn main() -> u8 {
+  // All output goes through the call that reports its loss. The two in cli only print help.
+  claim never uses Stdout except [io.with_stdout, cli.read, cli.report]
+  claim before cli.read<Command>(_, _, _, _, prints_help) { not prints_help }
+  claim before cli.report(e) { e.reason is not :help }
+
+  // The harm: a command that failed, or whose output was lost, never passes for one that worked.
+  claim if result == 0 { io.with_stdout never failed }
+
   command = cli.read<Command>("biglittle") catch e { return cli.report(e) }
   io.with_stdout(add => run(command, add)) catch e {
     return match e {
