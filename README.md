@@ -32,7 +32,7 @@ Every row covers the same time: until the session's `end`, or until the last job
 | `sample` | Makes up a session, from `--minutes` and `--seed`. |
 | `chip` | Prints the built-in chip. Edit it, and pass it to `--chip`. |
 
-The exit code is 1 for a mistake in a file, 2 for a bad option or an unreadable file, and 3 if output was lost, or 141 if its reader went away. Comparing a 24-hour sample takes about 3 seconds on four cores. The time grows with the number of jobs and with how long the cores are busy.
+The exit code is 1 for a mistake in a file, 2 for a bad option or an unreadable file, and 3 if any output was lost, help included, or 141 if its reader went away. Comparing a 24-hour sample takes about 3 seconds on four cores. The time grows with the number of jobs and with how long the cores are busy.
 
 ## Sessions
 A line is `TIME TASK WORK`, where WORK is how long the job takes at full speed (1024). Add `x COUNT every GAP` for a run of jobs, such as a stroke's dabs. TASK is `stroke`, `fill` or `autosave`, and a label, as in `stroke:ink`, makes it a separate task. `TIME end` keeps the tablet on until then. Lines may be in any order, and `#` begins a comment. In a session or a chip file, a line and its comment end at LF, at CR LF or at a CR alone, and one file may mix them.
@@ -84,6 +84,7 @@ Proved:
 - **Late strokes and delays.** Of the jobs that it's told of, the tally counts each stroke with a late dab once, and has each kind's count, total and worst delay. The mean is the nearest whole microsecond. Carrying those figures into the report is only tested.
 - **Battery life** is the most whole minutes that the battery covers, at a run's average power plus the screen's.
 - **The best run** uses the least energy of those within the limit on late strokes, or else of those with the fewest, and is the earliest in a tie. Working out that limit is only tested.
+- **Output.** Everything on standard output, help included, is written by one call that notices a loss, and the exit code is never 0 if that call fails. That the code is 3, with a message, is only tested.
 
 Only tested:
 - The kernel's timing and order: that a task wakes as soon as its job arrives, which task a core runs first, the moment that a job is done, and which tasks are placed again when a window ends. All four policies are compared with a plain model that steps one microsecond at a time, on random sessions. That's done on the built-in chip, and on random ones with up to five cores in a cluster.

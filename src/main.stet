@@ -98,6 +98,19 @@ fn complain(exit_code: u8, message: Str) -> u8 {
   io.report(exit_code, "biglittle: {system.unquoted_line(message)}")
 }
 
+// Prints all that `fill` adds, and returns the exit code.
+fn print(fill: fn(fn([u8]) fails io.Error) fails InputError | io.Error) -> u8 {
+  io.with_stdout(fill) catch e {
+    return match e {
+      InputError(:mistaken(message)) => complain(1, message)
+      InputError(:unreadable(message)) => complain(2, message)
+      io.Error(reason) => complain(3, "the output is incomplete: {reason}")
+    }
+  }
+
+  0
+}
+
 fn main() -> u8 {
   // All output goes through the call that reports its loss. The two in cli only print help.
   claim never uses Stdout except [io.with_stdout, cli.read, cli.report]
@@ -107,14 +120,10 @@ fn main() -> u8 {
   // The harm: a command that failed, or whose output was lost, never passes for one that worked.
   claim if result == 0 { io.with_stdout never failed }
 
-  command = cli.read<Command>("biglittle") catch e { return cli.report(e) }
-  io.with_stdout(add => run(command, add)) catch e {
-    return match e {
-      InputError(:mistaken(message)) => complain(1, message)
-      InputError(:unreadable(message)) => complain(2, message)
-      io.Error(reason) => complain(3, "the output is incomplete: {reason}")
-    }
+  command = cli.read<Command>("biglittle", prints_help: false) catch e {
+    if e.reason is not :help { return cli.report(e) }
+    return print(add => for line in e.help { add("{line}\n") })
   }
 
-  0
+  print(add => run(command, add))
 }

@@ -213,7 +213,7 @@ test "trace follows its headroom" with scenarios {
 
 test "a reader that goes away ends the tool with 141" with scenarios {
   with_tool(() => {
-    process = scenarios.start_command("trace dab")
+    process = scenarios.start_command(each("trace dab", "--help"))
     process.close_output()
     expect process.wait_for_exit(1m) == 141
   })
@@ -261,6 +261,26 @@ test "with no options, the sample's report is the one in README.md" with scenari
 test "chip prints the built-in chip" with scenarios {
   with_tool(() => {
     expect run_command("chip") == CommandResult { stdout: chip.built_in }
+  })
+}
+
+test "help lists the commands, and each has its own" with scenarios {
+  stdout = """
+    usage: biglittle COMMAND
+    Simulates a drawing tablet's fast and frugal cores, and weighs late strokes against battery use.
+      compare [SESSION]  report each policy's energy and stroke delay
+      trace [SESSION]    list every placing and interval of one run
+      sample             make up a colorist's session
+      chip               print the built-in chip, to edit into your own
+      -h, --help
+
+    """
+
+  with_tool(() => {
+    expect run_command("--help") == CommandResult { stdout }
+    for name in ["compare", "trace", "sample", "chip"] {
+      expect run_command("{name} --help").stdout.starts_with("usage: biglittle {name}")
+    }
   })
 }
 
