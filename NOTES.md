@@ -1,12 +1,7 @@
 # Notes
 
 ## Open questions
-SPEC.md is a short brief, so these were decided here. The owner may want other answers.
-- **When does a core have room?** When its tasks' demand, plus a headroom, is within its top speed. The headroom also sets the cluster's speed, so it's the knob that trades battery for delay.
-- **When is a stroke late?** A stroke is a run of dabs, one for each pen sample. It's late if any dab takes longer than the deadline, which is 8 ms unless the user gives another.
-- **What does the reported energy cover?** The cores, busy and idle. The screen and the rest of the tablet only count toward battery life.
-- **Should an idle core take a waiting task?** It doesn't: only a task that wakes, or that's running on an overloaded core, is placed. With two 2 s strokes and four 100 ms fills at once, two fills wait behind the strokes for 2 s while every little core idles. Placing waiting tasks again would cut such delays, and change the energy.
-- **Should a session with too much work be refused?** None is. Comparing takes about 5 s for each day that a core is busy, so `0s fill 31y` would take over half a day.
+None.
 
 ## Rules that must always hold
 1. A waking task goes to the core with the lowest predicted cost, among those with room for it.
@@ -19,6 +14,11 @@ SPEC.md is a short brief, so these were decided here. The owner may want other a
 8. A file gives the same answer, or the same error at the same line, whichever line endings it has.
 
 ## Other rules
+- A core has room when its tasks' demand, plus the headroom, is within its top speed. The headroom also sets the cluster's speed, so it's the knob that trades battery for delay.
+- A stroke is a run of dabs, one for each pen sample. It's late if any dab takes longer than the deadline, which is 8 ms unless the user gives another.
+- The reported energy covers the cores, busy and idle. The screen and the rest of the tablet only count toward battery life.
+- An idle core doesn't take a waiting task. Only a task that wakes, or that's running on an overloaded core, is placed.
+- No session is refused for having too much work.
 - The roomiest core is the one with the most room left, after the headroom. Equal costs go to the roomier core, and any other tie to the first in the chip file.
 - A price is a level's power above idle over its speed, in whole microwatts, rounded down. A prediction counts no more load on a core than its top speed.
 - A new task's demand is taken to be 128. A window in which a task didn't run doesn't change its estimate.

@@ -32,7 +32,9 @@ Every row covers the same time: until the session's `end`, or until the last job
 | `sample` | Makes up a session, from `--minutes` and `--seed`. |
 | `chip` | Prints the built-in chip. Edit it, and pass it to `--chip`. |
 
-The exit code is 1 for a mistake in a file, 2 for a bad option or an unreadable file, and 3 if any output was lost, help included, or 141 if its reader went away. Comparing a 24-hour sample takes about 3 seconds on four cores. The time grows with the number of jobs and with how long the cores are busy.
+The exit code is 1 for a mistake in a file, 2 for a bad option or an unreadable file, and 3 if any output was lost, help included, or 141 if its reader went away.
+
+Comparing a 24-hour sample takes 3 to 5 seconds on four cores. The time grows with the number of jobs, and by about 5 seconds for each day that a core is busy, as in `0s fill 24h`. No session is refused for having too much work, so `0s fill 31y` would take over half a day.
 
 ## Sessions
 A line is `TIME TASK WORK`, where WORK is how long the job takes at full speed (1024). Add `x COUNT every GAP` for a run of jobs, such as a stroke's dabs. TASK is `stroke`, `fill` or `autosave`, and a label, as in `stroke:ink`, makes it a separate task. `TIME end` keeps the tablet on until then. Lines may be in any order, and `#` begins a comment. In a session or a chip file, a line and its comment end at LF, at CR LF or at a CR alone, and one file may mix them.
@@ -64,7 +66,7 @@ A trace shows one run alone, and stops at `end`, or when its own work is done if
 - **Demand** is the work that a task did in an 8 ms window (time × speed, less any part of a microsecond that it had no job for), as a speed. The estimate is the latest window or the mean of the last four, whichever is higher.
 - **Speed** is shared by a cluster. It's the slowest that covers the busiest core's demand plus the headroom.
 - **Cost** is the predicted rise in the whole cluster's power, so it includes what a task does to its neighbors. A table gives the price of work for the busiest core's load.
-- **Placement** sends a waking task to the cheapest core with room for it, or else to the roomiest. When a window ends, each overloaded core's running task is placed again.
+- **Placement** sends a waking task to the cheapest core with room for it, or else to the roomiest. When a window ends, each overloaded core's running task is placed again. An idle core doesn't take a waiting task, so in a crowded session a fill or an autosave can wait while a core idles.
 - **Energy** is milliwatts × microseconds, added up over every interval with no rounding.
 
 NOTES.md has the finer rules.
