@@ -4,20 +4,27 @@
 None.
 
 ## Rules that must always hold
-1. A waking task goes to the core with the lowest predicted cost, among those with room for it.
+1. A waking task goes to the core with the lowest predicted cost, among those with room for its request.
 2. If no core has room, the task goes to the roomiest one.
-3. The same work in a window measures as the same demand, whether a slow core or a fast one did it.
+3. The same work in a window measures as the same demand, whether a slow core or a fast one did it. Hints change what a task asks for, never how it's measured.
 4. The reported energy is the exact sum over all simulated intervals, a row's closing idle time included. No moment is left out or billed twice.
 5. The cores of a cluster share one speed: the slowest that has room for the busiest of them.
 6. Every job in my session is done once, never before it arrives, and every late stroke is counted.
 7. All the rows of a report are billed for the same length of time, which is the shortest that covers the session's `end` and every row's work.
 8. A file gives the same answer, or the same error at the same line, whichever line endings it has.
+9. A request is never below its kind's floor, and is above its cap only while the task is boosted. With no hints, it's the demand.
+10. A boost lasts exactly its time, and raises no other task's request.
 
 ## Other rules
-- A core has room when its tasks' demand, plus the headroom, is within its top speed. The headroom also sets the cluster's speed, so it's the knob that trades battery for delay.
+- A core has room when the sum of its tasks' requests, plus the headroom, is within its top speed. The headroom also sets the cluster's speed, so it's the knob that trades battery for delay.
 - A stroke is a run of dabs, one for each pen sample. It's late if any dab takes longer than the deadline, which is 8 ms unless the user gives another.
 - The reported energy covers the cores, busy and idle. The screen and the rest of the tablet only count toward battery life.
 - An idle core doesn't take a waiting task. Only a task that wakes, or that's running on an overloaded core, is placed.
+- A boost that begins or ends changes its core's load at that microsecond, before any placing. That alone moves no task, but if a window ends then too, overload is judged by the new load.
+- A boost's start or end begins a new interval only if it changes the request of a task that's on a core. So a stroke that starts just as its task's boost ends begins none, and no boost prolongs a run.
+- A hint that changes no request, such as `--cap fill=1024`, still counts as a hint: it adds the `hinted` rows, and a baseline's trace refuses it.
+- A row that's ruled out for a slow fill still counts toward the report's length of time. A fill that takes just the deadline is within it, and so is a row with no fills.
+- `--boost`, `--boost-for` and `--fill-deadline` use their last value if they're given twice, as `--deadline` does.
 - No session is refused for having too much work.
 - The roomiest core is the one with the most room left, after the headroom. Equal costs go to the roomier core, and any other tie to the first in the chip file.
 - A price is a level's power above idle over its speed, in whole microwatts, rounded down. A prediction counts no more load on a core than its top speed.
@@ -32,4 +39,4 @@ None.
 - In the report, the `frugal` and `fast` baselines always have 25% headroom, and the clusters that they don't use still draw idle power. The number of strokes that may be late is rounded down, and a tie for best goes to the earlier row.
 - A baseline judges clusters by their top speeds, and of two that tie it uses the first in the chip file.
 - A demand is rounded up, and battery life is rounded down to a minute. A mean delay is rounded to the nearest microsecond, or to the even one in a tie.
-- To keep the arithmetic exact, a time is at most 10^15 microseconds (31 years), a power at most 1,000,000 mW, and a battery at most 10^9 mWh. A cluster has at most 1,024 cores, and the base power is at least 1 mW.
+- To keep the arithmetic exact, a time in a file or in `--boost-for` is at most 10^15 microseconds (31 years), a power at most 1,000,000 mW, and a battery at most 10^9 mWh. A cluster has at most 1,024 cores, and the base power is at least 1 mW.
