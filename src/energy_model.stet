@@ -1,5 +1,5 @@
 // The lookup tables for one cluster: which speed a load calls for, and what work costs there.
-// A core's load is the sum of the demands of the tasks that are awake on it.
+// A core's load is the sum of the requests of the tasks that are awake on it.
 import ./chip { Cluster, Level, Speed, full_speed }
 
 // The share of speed that's kept spare, as a percentage of the load. It can't be 0, since a task

@@ -10,6 +10,7 @@ part kernel_rules
 import ./chip { Chip, Cluster, Level, Milliwatts }
 import ./demand { Demand, Estimator, window }
 import ./energy_model { Table, right_level }
+import ./hints { Hints }
 import ./meter { Interval, Meter }
 import ./placement { Domain, Spot }
 import ./policy { Policy, Span }
@@ -17,7 +18,7 @@ import ./session { Session, Task }
 
 // `task` is a position in the session's tasks, and `burst` one in that task's bursts.
 pub data Finish { task: Size, burst: Size, arrival: Int }
-pub data Placing { task: Size, needed: Demand, spot: Spot }
+pub data Placing { task: Size, demand: Demand, request: Demand, spot: Spot }
 
 // An observer sees a placing before its load is added, and an interval before the clock advances.
 pub type Event = placed(Placing) | passed(Interval) | finished(Finish)
@@ -29,6 +30,13 @@ type Progress {
   work_left: Int,
   spot: Spot? = none,  // It's none while the task sleeps.
   estimator: Estimator = Estimator(),
+  request: Demand,
+}
+
+// Changes a task's request, and the load of any core that it's on.
+fn Progress.ask_for(edit self, request: Demand, edit domains: [Domain]) {
+  if @spot is some(spot) { domains[spot.cluster].loads[spot.core] += request - @request }
+  @request = request
 }
 
 // A core runs its most urgent kind of task, and among those the one that was placed first.
@@ -85,6 +93,7 @@ pub type Kernel {
   pub readonly clusters: List<ClusterState>,
   pub readonly usable: Span,
   tasks: [Task],
+  hints: Hints,
   progress: List<Progress>,
   alarms: Heap<Alarm>,
   ran_in_window: List<Size> = [],
@@ -106,10 +115,16 @@ pub type Kernel {
   }
 
   claim @rules.allows_just(@hardware, @usable)
+  claim @hints == (@rules.hints else Hints {})
 
-  // A core's load is the sum of its tasks' demands.
+  // A task asks for what the hints make of its demand.
+  claim every task, progress in @progress {
+    progress.request == @hints.right_request(@tasks[task].kind, progress.estimator.demand)
+  }
+
+  // A core's load is the sum of its tasks' requests.
   claim every cluster, domain in @domains {
-    every core, load in domain.loads { load == demand_on(@progress, cluster, core) }
+    every core, load in domain.loads { load == requested_on(@progress, cluster, core) }
   }
 
   // A core's queue holds each of its tasks once, and no other.
@@ -227,6 +242,7 @@ fn Kernel.new(hardware: Chip, tasks: [Task], rules: Policy) -> Kernel {
   claim result.meter.billed.is_empty() and result.in_hand is none
   claim every task, progress in result.progress { is_unstarted(tasks[task], progress) }
 
+  hints = rules.hints else Hints {}
   alarms = List.filled_by(tasks.size, task => Alarm { at: tasks[task].bursts[0].start, task })
   Kernel {
     domains: hardware.clusters.map(cluster => Domain {
@@ -236,7 +252,11 @@ fn Kernel.new(hardware: Chip, tasks: [Task], rules: Policy) -> Kernel {
     clusters: hardware.clusters.map(cluster => ClusterState(cluster)),
     usable: rules.usable(hardware),
     tasks,
-    progress: tasks.map(task => Progress { work_left: task.bursts[0].work * chip.full_speed }),
+    hints,
+    progress: tasks.map(task => Progress {
+      work_left: task.bursts[0].work * chip.full_speed,
+      request: hints.request(task.kind, Estimator().demand),
+    }),
     alarms: Heap.of(alarms, rings_first),
     hardware: proof_only(hardware),
     rules: proof_only(rules),
@@ -263,19 +283,17 @@ fn Kernel.place<E>(edit self, task: Size, observe: fn(Kernel, Event) fails E) {
   claim @meter == old @meter and has_same_estimators(@progress, old @progress)
   claim if succeeds { @in_hand is none }
 
-  // The task goes where `choose` says, given its demand and the clusters that the policy may use.
+  // The task goes where `choose` says, given its request and the clusters that the policy may use.
   claim if succeeds {
-    chosen = placement.choose(
-      (old @domains)[@usable.first..@usable.end],
-      old @progress[task].estimator.demand,
-    )
+    chosen =
+      placement.choose((old @domains)[@usable.first..@usable.end], old @progress[task].request)
     is_on(@progress[task], @usable.first + chosen.cluster, chosen.core)
   }
 
-  needed = @progress[task].estimator.demand
-  chosen = placement.choose(@domains[@usable.first..@usable.end], needed)
+  request = @progress[task].request
+  chosen = placement.choose(@domains[@usable.first..@usable.end], request)
   spot = Spot { ..chosen, cluster: @usable.first + chosen.cluster }
-  observe(self, :placed(Placing { task, needed, spot }))
+  observe(self, :placed(Placing { task, demand: @progress[task].estimator.demand, request, spot }))
   @occupy(task, spot)
 }
 
@@ -288,7 +306,7 @@ fn Kernel.occupy(edit self, task: Size, spot: Spot) {
   turn = Turn { urgency: Int(@tasks[task].kind), ticket: @next_ticket, task }
   @next_ticket += 1
   @clusters[spot.cluster].enqueue(spot.core, turn)
-  @domains[spot.cluster].loads[spot.core] += @progress[task].estimator.demand
+  @domains[spot.cluster].loads[spot.core] += @progress[task].request
   @progress[task].spot = spot
   @in_hand = proof_only(none)
 }
@@ -304,12 +322,12 @@ fn Kernel.vacate(edit self, spot: Spot) {
 
   turn = @clusters[spot.cluster].dequeue(spot.core)
 
-  // The task was in this core's queue, so its demand is part of this core's load.
+  // The task was in this core's queue, so its request is part of this core's load.
   prove turn.task < @progress.size and is_on(@progress[turn.task], spot.cluster, spot.core) by {
     prove turns_of((old @clusters)[spot.cluster].queues[spot.core], turn.task) > 0
   }
 
-  @domains[spot.cluster].loads[spot.core] -= @progress[turn.task].estimator.demand
+  @domains[spot.cluster].loads[spot.core] -= @progress[turn.task].request
   @progress[turn.task].spot = none
   @in_hand = proof_only(turn.task)
 }
@@ -520,11 +538,8 @@ fn Kernel.update_demands(edit self) {
     }
 
     edit progress = @progress[task]
-    before = progress.estimator.demand
     progress.estimator.close_window()
-    if progress.spot is some(spot) {
-      @domains[spot.cluster].loads[spot.core] += progress.estimator.demand - before
-    }
+    progress.ask_for(@hints.request(@tasks[task].kind, progress.estimator.demand), edit @domains)
   }
 
   @ran_in_window.clear()

@@ -1,5 +1,6 @@
 import random
-import ./made_up { random_chip, random_policy, random_session }
+import ./hints { Bounds }
+import ./made_up { random_chip, random_hints, random_policy, random_session }
 import ./model { Done, History }
 
 // At 25% headroom the little core has room for 320, and 160 at its lower speed.
@@ -14,13 +15,18 @@ const two_cores = """
   """
 
 // Returns each placing and finish as text, and then the meter's reading.
-fn story(session_text: Str, strategy: policy.Strategy = :energy) -> List<Text> {
+fn story(
+  session_text: Str,
+  strategy: policy.Strategy = :energy,
+  hints: Hints? = none,
+) -> List<Text> {
   given = session.parse(session_text)
   var told = List<Text>()
-  reading = simulate(chip.parse(two_cores), given, Policy { strategy }, (kernel, event) => {
+  reading = simulate(chip.parse(two_cores), given, Policy { strategy, hints }, (kernel, event) => {
     now = kernel.meter.now
     match event {
-      :placed(it) => told.push("{now} {given.tasks[it.task].name} {it.needed} to {it.spot.cluster}")
+      :placed(it) =>
+        told.push("{now} {given.tasks[it.task].name} {it.request} to {it.spot.cluster}")
       :finished(it) => told.push("{now} {given.tasks[it.task].name} done")
       :passed(_) => {}
     }
@@ -99,7 +105,7 @@ fn demand_after(dabs: Str, speed: chip.Speed) -> Int {
     session.parse("0s stroke {dabs}\n1s stroke 1us"),
     Policy {},
     (_, event) => {
-      if event is :placed(it) { latest = it.needed }
+      if event is :placed(it) { latest = it.demand }
     },
   )
 
@@ -123,13 +129,27 @@ test "a backlog of the smallest jobs still outgrows its core" {
   expect story("0s fill 1us x 10000 every 1us").has("16000 fill 400 to 1")
 }
 
+test "a floor sends every label of its kind to the big core, and no other kind" {
+  hints = Hints { fill: Bounds { floor: 321 } }
+  expect story("0s fill:a 1ms\n0s fill:b 1ms\n0s autosave 1ms", hints: hints)[..3]
+    == ["0 fill:a 321 to 1", "0 fill:b 321 to 1", "0 autosave 128 to 0"]
+}
+
+test "a capped fill neither speeds its core up nor outgrows it, and runs at the core's speed" {
+  // 10ms at speed 1024 is 51.2ms at speed 200.
+  expect story("0s fill 10ms", hints: Hints { fill: Bounds { cap: 100 } })
+    == ["0 fill 100 to 0", "51200 fill done", "{51_200 * 12} nJ in 51200"]
+}
+
 fn history(hardware: Chip, given: Session, rules: Policy) -> History {
   var events = List<Text>(), jobs = List<Done>()
   reading = simulate(hardware, given, rules, (kernel, event) => {
     now = kernel.meter.now
     match event {
-      :placed(it) =>
-        events.push("{now} place {it.task} {it.needed} {it.spot.cluster} {it.spot.core}")
+      :placed(it) => {
+        asked = if it.request == it.demand { "{it.demand}" } else { "{it.demand} as {it.request}" }
+        events.push("{now} place {it.task} {asked} {it.spot.cluster} {it.spot.core}")
+      }
       :finished(it) => {
         events.push("{now} finish {it.task} {it.arrival}")
         jobs.push(Done { task: it.task, burst: it.burst, delay: now - it.arrival })
@@ -155,6 +175,15 @@ test "every placing, finish and nanojoule matches the plain model" (seed: u32) {
   hardware = random_chip(edit rng)
   given = random_session(edit rng)
   rules = random_policy(edit rng, :energy)
+  expect history(hardware, given, rules) == model.run(hardware, given, rules)
+}
+
+test "a run with hints matches the plain model" (seed: u32) {
+  set_time_limit(120s)
+  var rng = random.new(seed)
+  hardware = random_chip(edit rng)
+  given = random_session(edit rng)
+  rules = Policy { ..random_policy(edit rng, :energy), hints: random_hints(edit rng) }
   expect history(hardware, given, rules) == model.run(hardware, given, rules)
 }
 

@@ -5,8 +5,8 @@ spec fn is_on(task: Progress, cluster: Int, core: Int) -> Bool {
   task.spot is some(spot) and spot.cluster == cluster and spot.core == core
 }
 
-spec fn demand_on(progress: [Progress], cluster: Int, core: Int) -> Int {
-  progress.sum(task => if is_on(task, cluster, core) { task.estimator.demand } else { 0 })
+spec fn requested_on(progress: [Progress], cluster: Int, core: Int) -> Int {
+  progress.sum(task => if is_on(task, cluster, core) { task.request } else { 0 })
 }
 
 spec fn turns_of(queue: Heap<Turn>, task: Int) -> Int {

@@ -1,6 +1,7 @@
-// Small random chips, sessions and policies for the tests.
+// Small random chips, sessions, policies and hints for the tests.
 import random { Rng }
 import ./chip { Chip }
+import ./hints { Bounds, Hints }
 import ./policy { Policy, Strategy }
 import ./session { Session }
 
@@ -42,4 +43,17 @@ pub fn random_session(edit rng: Rng, fewest_tasks: Int = 1, most_tasks: Int = 5)
 
 pub fn random_policy(edit rng: Rng, strategy: Strategy) -> Policy {
   Policy { strategy, headroom: [1, 25, 60, 300][rng.below(4)] }
+}
+
+fn random_bounds(edit rng: Rng) -> Bounds {
+  floor = if rng.chance(0.5) { 1 } else { rng.between(1, 600) }
+  Bounds { floor, cap: if rng.chance(0.5) { 1024 } else { floor + rng.below(300) } }
+}
+
+pub fn random_hints(edit rng: Rng) -> Hints {
+  Hints {
+    stroke: random_bounds(edit rng),
+    fill: random_bounds(edit rng),
+    autosave: random_bounds(edit rng),
+  }
 }

@@ -1,6 +1,7 @@
 // A slow, plain kernel that the real one is compared with. It steps one microsecond at a time, has
 // no lookup tables, heaps or running totals, and calls none of the real code.
 import ./chip { Chip, Cluster }
+import ./hints { Bounds, Hints }
 import ./policy { Policy, Strategy }
 import ./session { Session }
 
@@ -13,6 +14,7 @@ data Job { burst: Int, arrival: Int, work_left: Int }
 
 data Thread {
   urgency: Int,
+  bounds: Bounds,
   jobs: List<Job>,
   place: (Int, Int)? = none,  // A cluster and a core in it.
   ticket: Int = 0,
@@ -31,8 +33,8 @@ data World {
 }
 
 pub fn run(hardware: Chip, given: Session, rules: Policy) -> History {
-  threads = given.tasks.map(task => Thread { urgency: Int(task.kind), jobs: jobs_of(task) })
-  Policy { strategy, headroom } = rules
+  Policy { strategy, headroom, .. } = rules
+  threads = given.tasks.map(task => thread_of(task, rules.hints else Hints {}))
   var world = World { clusters: hardware.clusters, strategy, headroom, threads }
   while world.history.micros < given.end or world.threads.any(each => each.jobs.size > 0) {
     for id in 0..world.threads.size {
@@ -44,6 +46,11 @@ pub fn run(hardware: Chip, given: Session, rules: Policy) -> History {
   }
 
   world.history
+}
+
+fn thread_of(task: session.Task, hints: Hints) -> Thread {
+  bounds = [hints.stroke, hints.fill, hints.autosave][Int(task.kind)]
+  Thread { urgency: Int(task.kind), bounds, jobs: jobs_of(task) }
 }
 
 fn jobs_of(task: session.Task) -> List<Job> {
@@ -62,8 +69,12 @@ fn World.has_job(self, id: Int) -> Bool {
   @threads[id].jobs.first() is some(job) and job.arrival <= @history.micros
 }
 
+fn World.request(self, thread: Thread) -> Int {
+  min(max(thread.demand, thread.bounds.floor), thread.bounds.cap)
+}
+
 fn World.load(self, cluster: Int, core: Int) -> Int {
-  @threads.sum(each => if each.place == (cluster, core) { each.demand } else { 0 })
+  @threads.sum(each => if each.place == (cluster, core) { @request(each) } else { 0 })
 }
 
 fn World.running(self, cluster: Int, core: Int) -> Int? {
@@ -138,7 +149,9 @@ fn World.place(edit self, id: Int) {
   @threads[id].place = chosen
   @threads[id].ticket = @tickets
   @tickets += 1
-  @history.events.push("{@history.micros} place {id} {@threads[id].demand} {chosen.0} {chosen.1}")
+  (measured, request) = (@threads[id].demand, @request(@threads[id]))
+  asked = if request == measured { "{measured}" } else { "{measured} as {request}" }
+  @history.events.push("{@history.micros} place {id} {asked} {chosen.0} {chosen.1}")
 }
 
 fn World.tick(edit self) {

@@ -1,6 +1,7 @@
 // The ways of running the chip that a report compares.
 import ./chip { Chip, Cluster }
 import ./energy_model { Headroom }
+import ./hints { Hints }
 
 // `energy` is the real scheduler. The others are baselines, which use one cluster and leave the
 // rest idle: the slowest, the fastest, or the fastest held at its top speed.
@@ -8,7 +9,11 @@ pub type Strategy = energy | frugal | fast | flat_out
 
 pub const usual_headroom = 25
 
-pub data Policy { strategy: Strategy = :energy, headroom: Headroom = usual_headroom }
+pub data Policy {
+  strategy: Strategy = :energy,
+  headroom: Headroom = usual_headroom,
+  hints: Hints? = none,
+}
 
 // The clusters from `first` up to but not including `end`.
 pub data Span { first: Size, end: Size }

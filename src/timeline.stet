@@ -18,7 +18,8 @@ fn describe(hardware: Chip, given: Session, state: Kernel, event: Event) -> Text
   match event {
     :placed(it) => {
       choice = "{given.tasks[it.task].name} on {core_name(hardware, it.spot)}"
-      "place {choice}, demand {it.needed} ({offers(hardware, state, it.needed)})"
+      asked = if it.request == it.demand { "{it.demand}" } else { "{it.demand} as {it.request}" }
+      "place {choice}, demand {asked} ({offers(hardware, state, it.request)})"
     }
     :passed(it) => {
       bill = "{it.micros}us x {it.milliwatts} mW = {i128(it.micros) * it.milliwatts} nJ"
