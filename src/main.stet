@@ -2,21 +2,22 @@
 import cli
 import io
 import system
-import ./chip { Chip }
+import ./chip { Chip, Speed }
 import ./energy_model { Headroom }
+import ./hints { Bounds, Hints }
 import ./lines { Mistake }
 import ./policy { Policy, Strategy }
 import ./report { Percent, Terms }
 import ./sample
-import ./session
+import ./session { Kind }
 import ./timeline
 
 // Simulates a drawing tablet's fast and frugal cores, and weighs late strokes against battery use.
 type Command =
-  | compare(Compare)  // report each policy's energy and stroke delay
-  | trace(Trace)      // list every placing and interval of one run
-  | sample(Sample)    // make up a colorist's session
-  | chip              // print the built-in chip, to edit into your own
+  | compare(Compare)           // report each policy's energy and stroke delay
+  | trace(Trace, HintOptions)  // list every placing and interval of one run
+  | sample(Sample)             // make up a colorist's session
+  | chip                       // print the built-in chip, to edit into your own
 
 data Compare {
   session: cli.File?,        // the session, or else standard input
@@ -31,6 +32,12 @@ data Trace {
   chip: cli.File?,                             // a chip to use in place of the built-in one
   policy: Strategy = :energy,                  // how to place tasks
   headroom: Headroom = policy.usual_headroom,  // spare speed
+}
+
+data HintOptions {
+  // the least speed, 1 to 1024, that a stroke, fill or autosave asks for
+  floor: List<(Kind, Speed)>,
+  cap: List<(Kind, Speed)>,  // the most that it asks for
 }
 
 data Sample {
@@ -51,10 +58,43 @@ Trace is cli.Cli {
   session as "SESSION", policy as "--policy", headroom as "--headroom PERCENT"
 }
 
+HintOptions is cli.Cli { floor as "--floor KIND=SPEED", cap as "--cap KIND=SPEED" }
+
 const default_headrooms: List<Headroom> = [10, 25, 50, 100]
 
 // Each holds the message for the user.
-type InputError = mistaken(Text) | unreadable(Text)
+type InputError = mistaken(Text) | unreadable(Text) | bad_option(Text)
+
+// Names a hint that was given, if any was.
+fn HintOptions.first_given(self) -> Str? {
+  if not @floor.is_empty() { return "--floor" }
+  if not @cap.is_empty() { return "--cap" }
+  none
+}
+
+fn HintOptions.hints(self) -> Hints? {
+  if @first_given() is none { return none }
+  Hints { stroke: @bounds(:stroke), fill: @bounds(:fill), autosave: @bounds(:autosave) }
+}
+
+fn HintOptions.bounds(self, kind: Kind) -> Bounds {
+  floor = speed_for(kind, "--floor", @floor) else Bounds {}.floor
+  cap = speed_for(kind, "--cap", @cap) else Bounds {}.cap
+  if floor > cap {
+    fail InputError.bad_option("--floor is above --cap for {kind.name}")
+  }
+
+  Bounds { floor, cap }
+}
+
+fn speed_for(kind: Kind, option: Str, given: [(Kind, Speed)]) -> Speed? {
+  found = given.filter(((its_kind, _)) => its_kind == kind)
+  if found.size > 1 {
+    fail InputError.bad_option("{option} was given twice for {kind.name}")
+  }
+
+  (try found.first()).1
+}
 
 // Reads and parses a file, or standard input if there's none.
 fn load<T: Owned>(file: cli.File?, parse: fn(Str) -> T fails Mistake) -> T {
@@ -84,9 +124,13 @@ fn run(command: Command, add: fn([u8]) fails io.Error) {
       terms = Terms { headrooms, deadline: options.deadline, allow_late: options.allow_late }
       add(report.compare(hardware, given, terms))
     }
-    :trace(options) => {
+    :trace(options, hinted) => {
+      if options.policy is not :energy and hinted.first_given() is some(option) {
+        fail InputError.bad_option("{option} is only for --policy energy")
+      }
+
+      rules = Policy { strategy: options.policy, headroom: options.headroom, hints: hinted.hints() }
       hardware = load_chip(options.chip)
-      rules = Policy { strategy: options.policy, headroom: options.headroom }
       timeline.write(hardware, load(options.session, session.parse), rules, add)
     }
     :sample(options) => sample.write(options.minutes, options.seed, add)
@@ -103,7 +147,7 @@ fn print(fill: fn(fn([u8]) fails io.Error) fails InputError | io.Error) -> u8 {
   io.with_stdout(fill) catch e {
     return match e {
       InputError(:mistaken(message)) => complain(1, message)
-      InputError(:unreadable(message)) => complain(2, message)
+      InputError(:unreadable(message) | :bad_option(message)) => complain(2, message)
       io.Error(reason) => complain(3, "the output is incomplete: {reason}")
     }
   }

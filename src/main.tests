@@ -211,6 +211,30 @@ test "trace follows its headroom" with scenarios {
   })
 }
 
+test "trace shows a request beside its demand, where a floor or a cap makes them differ"
+    with scenarios {
+  input = "0s fill 5ms\n10ms autosave:page 1ms\n"
+  stdout = """
+    0us place fill on little.0, demand 128 (little.0 costs 20736 uW, big.0 costs 50944 uW)
+    0us spend 8000us x 50 mW = 400000 nJ (1 little at 160)
+    8000us spend 2000us x 72 mW = 144000 nJ (1 little at 224)
+    10000us place autosave:page on big.0, demand 128 as 320 (little.1 costs 179870 uW, big.0 costs 162880 uW)
+    10000us spend 2462us x 284 mW = 699208 nJ (1 little at 224, 1 big at 416)
+    12462us done autosave:page after 2462us
+    12462us spend 3538us x 72 mW = 254736 nJ (1 little at 224)
+    16000us spend 8000us x 72 mW = 576000 nJ (1 little at 224)
+    24000us spend 1143us x 72 mW = 82296 nJ (1 little at 224)
+    25143us done fill after 25143us
+    25143us total 2156240 nJ
+
+    """
+
+  with_tool(() => {
+    expect run_command("trace --floor autosave=320 --cap fill=150", input: input)
+      == CommandResult { stdout }
+  })
+}
+
 test "a reader that goes away ends the tool with 141" with scenarios {
   with_tool(() => {
     process = scenarios.start_command(each("trace dab", "--help"))
@@ -365,6 +389,51 @@ test "a missing file or a bad option exits with 2" with scenarios {
     expect run_command("compare x") == refused(2, "\"x\": no such file or folder")
     for option in ["--headroom 0", "--deadline 0s", "--allow-late 101"] {
       expect run_command("compare dab {option}").exit_code == 2
+    }
+  })
+}
+
+// The session doesn't exist, so these also show that options are refused before any file is read.
+fn expect_refusal(command: Str, option: Str) {
+  result = run_command("{command} missing")
+  expect result.exit_code == 2 and result.stdout == "" and result.stderr.contains(option)
+}
+
+test "a floor or a cap is refused unless it's a kind and a speed" with scenarios {
+  with_tool(() => {
+    for option in ["--floor", "--cap"] {
+      for value in ["fill", "fill=", "=5", "fill=0", "fill=1025", "fill=1.5", "stroke:ink=5"] {
+        expect_refusal("trace {option} {value}", option)
+      }
+
+      expect run_command("trace dab {option} stroke=1 {option} fill=1024").exit_code == 0
+    }
+  })
+}
+
+test "a kind has one floor and one cap, and the floor isn't above the cap" with scenarios {
+  with_tool(() => {
+    for kind in ["stroke", "fill", "autosave"] {
+      for option in ["--floor", "--cap"] {
+        expect run_command("trace dab {option} {kind}=5 {option} {kind}=5")
+          == refused(2, "{option} was given twice for {kind}")
+      }
+
+      expect run_command("trace dab --cap {kind}=300 --floor {kind}=301")
+        == refused(2, "--floor is above --cap for {kind}")
+      expect run_command("trace dab --cap {kind}=300 --floor {kind}=300").exit_code == 0
+    }
+
+    expect run_command("trace dab --cap fill=300 --floor stroke=301").exit_code == 0
+  })
+}
+
+test "a baseline's trace takes no hint, even one that would change nothing" with scenarios {
+  with_tool(() => {
+    for name in ["frugal", "fast", "flat-out"] {
+      for (option, value) in [("--floor", "fill=1"), ("--cap", "fill=1024")] {
+        expect_refusal("trace --policy {name} {option} {value}", option)
+      }
     }
   })
 }
