@@ -2,11 +2,13 @@
 // time costs nothing to simulate. At each such moment it does these things, in this order:
 //
 // 1. It retires the jobs that are done. A task whose next job hasn't arrived goes to sleep.
-// 2. If a window has ended, it updates demands, and relieves the cores that are overloaded.
-// 3. It places the tasks that wake, most urgent first.
-// 4. It sets each cluster's speed.
+// 2. It updates the requests of the tasks whose boosts have begun or ended.
+// 3. If a window has ended, it updates demands, and relieves the cores that are overloaded.
+// 4. It places the tasks that wake, most urgent first.
+// 5. It sets each cluster's speed.
 part kernel_rules
 
+import ./boosts { Schedule }
 import ./chip { Chip, Cluster, Level, Milliwatts }
 import ./demand { Demand, Estimator, window }
 import ./energy_model { Table, right_level }
@@ -14,7 +16,7 @@ import ./hints { Hints }
 import ./meter { Interval, Meter }
 import ./placement { Domain, Spot }
 import ./policy { Policy, Span }
-import ./session { Session, Task }
+import ./session { Kind, Session, Task }
 
 // `task` is a position in the session's tasks, and `burst` one in that task's bursts.
 pub data Finish { task: Size, burst: Size, arrival: Int }
@@ -33,8 +35,15 @@ type Progress {
   request: Demand,
 }
 
-// Changes a task's request, and the load of any core that it's on.
-fn Progress.ask_for(edit self, request: Demand, edit domains: [Domain]) {
+// Brings a task's request up to date, and the load of any core that it's on.
+fn Progress.update_request(
+  edit self,
+  hints: Hints,
+  kind: Kind,
+  is_boosted: Bool,
+  edit domains: [Domain],
+) {
+  request = hints.request(kind, @estimator.demand, is_boosted)
   if @spot is some(spot) { domains[spot.cluster].loads[spot.core] += request - @request }
   @request = request
 }
@@ -94,6 +103,7 @@ pub type Kernel {
   pub readonly usable: Span,
   tasks: [Task],
   hints: Hints,
+  boosts: Schedule,
   progress: List<Progress>,
   alarms: Heap<Alarm>,
   ran_in_window: List<Size> = [],
@@ -104,6 +114,7 @@ pub type Kernel {
   finished: ProofOnly<List<JobId>> = proof_only([]),
 }
   claim @clusters.size == @domains.size and @progress.size == @tasks.size
+  claim @boosts.is_on.size == @tasks.size
   claim every index, cluster in @clusters { cluster.queues.size == @domains[index].loads.size }
 
   // The tables and the cores are those of the chip, under the policy.
@@ -119,7 +130,8 @@ pub type Kernel {
 
   // A task asks for what the hints make of its demand.
   claim every task, progress in @progress {
-    progress.request == @hints.right_request(@tasks[task].kind, progress.estimator.demand)
+    progress.request
+      == @hints.right_request(@tasks[task].kind, progress.estimator.demand, @boosts.is_on[task])
   }
 
   // A core's load is the sum of its tasks' requests.
@@ -216,6 +228,7 @@ pub fn simulate<E>(
   }
 
   var kernel = Kernel(hardware, given.tasks, rules)
+  kernel.follow_boosts()
   loop {
     invariant kernel.meter.billed.size == Kernel.pass.calls.size
     invariant kernel.meter.now % window != 0 or kernel.is_all_measured()
@@ -229,6 +242,7 @@ pub fn simulate<E>(
     interval = Interval { micros: until - kernel.meter.now, milliwatts }
     observe(kernel, :passed(interval))
     kernel.pass(interval, observe)
+    kernel.follow_boosts()
     if until % window == 0 {
       kernel.update_demands()
       kernel.relieve_cores(observe)
@@ -253,9 +267,10 @@ fn Kernel.new(hardware: Chip, tasks: [Task], rules: Policy) -> Kernel {
     usable: rules.usable(hardware),
     tasks,
     hints,
+    boosts: Schedule(tasks, hints.boost?.micros else 0),
     progress: tasks.map(task => Progress {
       work_left: task.bursts[0].work * chip.full_speed,
-      request: hints.request(task.kind, Estimator().demand),
+      request: hints.request(task.kind, Estimator().demand, false),
     }),
     alarms: Heap.of(alarms, rings_first),
     hardware: proof_only(hardware),
@@ -348,8 +363,8 @@ fn Kernel.set_speeds(edit self) -> Size {
   milliwatts
 }
 
-// Returns when a job next arrives or is done, or a window with work in it ends. It's none once all
-// the work is done.
+// Returns when a job next arrives or is done, a window with work in it ends, or a boost changes a
+// core's load. It's none once all the work is done.
 fn Kernel.next_moment(self) -> Int? {
   claim if result is some(moment) {
     @stays_in_window(moment)
@@ -373,7 +388,23 @@ fn Kernel.next_moment(self) -> Int? {
     }
   }
 
-  next
+  @boosts.next_change(next, task => @boost_changes_load(task))
+}
+
+fn Kernel.boost_changes_load(self, task: Size) -> Bool {
+  @progress[task].spot is not none and @request(task, true) != @request(task, false)
+}
+
+fn Kernel.request(self, task: Size, is_boosted: Bool) -> Demand {
+  @hints.request(@tasks[task].kind, @progress[task].estimator.demand, is_boosted)
+}
+
+// Some of these boosts may have begun or ended during the last interval, if that changed no load.
+fn Kernel.follow_boosts(edit self) {
+  while @boosts.follow(@meter.now) is some(task) {
+    edit progress = @progress[task]
+    progress.update_request(@hints, @tasks[task].kind, @boosts.is_on[task], edit @domains)
+  }
 }
 
 fn Kernel.pass<E>(edit self, interval: Interval, observe: fn(Kernel, Event) fails E) {
@@ -539,7 +570,7 @@ fn Kernel.update_demands(edit self) {
 
     edit progress = @progress[task]
     progress.estimator.close_window()
-    progress.ask_for(@hints.request(@tasks[task].kind, progress.estimator.demand), edit @domains)
+    progress.update_request(@hints, @tasks[task].kind, @boosts.is_on[task], edit @domains)
   }
 
   @ran_in_window.clear()

@@ -1,5 +1,5 @@
 import random
-import ./hints { Bounds }
+import ./hints { Boost, Bounds }
 import ./made_up { random_chip, random_hints, random_policy, random_session }
 import ./model { Done, History }
 
@@ -139,6 +139,67 @@ test "a capped fill neither speeds its core up nor outgrows it, and runs at the 
   // 10ms at speed 1024 is 51.2ms at speed 200.
   expect story("0s fill 10ms", hints: Hints { fill: Bounds { cap: 100 } })
     == ["0 fill 100 to 0", "51200 fill done", "{51_200 * 12} nJ in 51200"]
+}
+
+fn boost(speed: chip.Speed, micros: session.Micros) -> Hints {
+  Hints { boost: Boost { speed, micros } }
+}
+
+test "a boost's end slows its core at once, and the next stroke speeds it up, backlog or not" {
+  // Of 307,200 units, it does 40,000 at speed 400, 180,000 at 200, 40,000 at 400 and the rest
+  // at 200.
+  expect story("0s stroke 300us\n1ms stroke 1us", hints: boost(300, 100))[..2]
+    == ["0 stroke 300 to 0", "1336 stroke done"]
+}
+
+test "a boost moves a task only if it overloads the core just as a window ends" {
+  // The caps leave room for both tasks on the little core, except during a boost.
+  hints = Hints { ..boost(300, 1000), stroke: Bounds { cap: 100 }, fill: Bounds { cap: 100 } }
+  for (start, is_placed) in [(7000, false), (7001, true), (8000, true), (8001, false)] {
+    told = story("0s stroke 3ms\n2ms fill 1ms\n{start}us stroke 1us", hints: hints)
+    expect told[..2] == ["0 stroke 300 to 0", "2000 fill 100 to 0"]
+    expect told.filter(event => event.contains(" to "))[2..]
+      == List.filled(Int(is_placed), "8000 stroke 300 to 1")
+  }
+}
+
+test "a boost doesn't prolong a run" {
+  expect story("0s stroke 100us", hints: boost(300, session.max_micros))
+    == ["0 stroke 300 to 0", "256 stroke done", "{256 * 42} nJ in 256"]
+}
+
+// Returns the moments at which intervals begin.
+fn interval_starts(session_text: Str, hints: Hints) -> List<Int> {
+  var starts = List<Int>()
+  _ = simulate(
+    chip.parse(two_cores),
+    session.parse(session_text),
+    Policy { hints },
+    (kernel, event) => {
+      if event is :passed(_) { starts.push(kernel.meter.now) }
+    },
+  )
+
+  starts
+}
+
+test "a boost begins an interval only if it changes the request of a task that's on a core" {
+  // The request changes, though the speed doesn't.
+  expect interval_starts("0s stroke 100us", boost(129, 50)) == [0, 50]
+  expect interval_starts("0s stroke 100us", boost(128, 50)) == [0]
+
+  // The boost is restarted as it ends, or just after.
+  expect interval_starts("0s stroke 100us\n50us stroke 100us", boost(129, 50)) == [0, 100, 512]
+  expect interval_starts("0s stroke 100us\n51us stroke 100us", boost(129, 50))
+    == [0, 50, 51, 101, 512]
+
+  // Its task is asleep, on an idle chip or beside a fill.
+  expect interval_starts("0s stroke 100us\n1ms end", boost(129, 600)) == [0, 512]
+  expect interval_starts("0s stroke 100us\n0s fill 100us", boost(129, 600)) == [0, 256]
+
+  // Its task is waiting behind another.
+  expect interval_starts("0s stroke:a 100us\n10us stroke:b 100us", boost(129, 50))[..4]
+    == [0, 10, 50, 60]
 }
 
 fn history(hardware: Chip, given: Session, rules: Policy) -> History {

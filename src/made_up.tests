@@ -1,7 +1,7 @@
 // Small random chips, sessions, policies and hints for the tests.
 import random { Rng }
 import ./chip { Chip }
-import ./hints { Bounds, Hints }
+import ./hints { Boost, Bounds, Hints }
 import ./policy { Policy, Strategy }
 import ./session { Session }
 
@@ -50,10 +50,17 @@ fn random_bounds(edit rng: Rng) -> Bounds {
   Bounds { floor, cap: if rng.chance(0.5) { 1024 } else { floor + rng.below(300) } }
 }
 
+// Most last whole milliseconds, so that they often end as a job arrives or a window ends.
+fn random_boost(edit rng: Rng) -> Boost {
+  micros = if rng.chance(0.7) { 1000 * rng.between(1, 8) } else { rng.between(1, 3000) }
+  Boost { speed: rng.between(1, 1024), micros }
+}
+
 pub fn random_hints(edit rng: Rng) -> Hints {
   Hints {
     stroke: random_bounds(edit rng),
     fill: random_bounds(edit rng),
     autosave: random_bounds(edit rng),
+    boost: if rng.chance(0.85) { random_boost(edit rng) } else { none },
   }
 }

@@ -1,7 +1,7 @@
 // A slow, plain kernel that the real one is compared with. It steps one microsecond at a time, has
 // no lookup tables, heaps or running totals, and calls none of the real code.
 import ./chip { Chip, Cluster }
-import ./hints { Bounds, Hints }
+import ./hints { Boost, Bounds, Hints }
 import ./policy { Policy, Strategy }
 import ./session { Session }
 
@@ -15,6 +15,7 @@ data Job { burst: Int, arrival: Int, work_left: Int }
 data Thread {
   urgency: Int,
   bounds: Bounds,
+  strokes: List<Int>,  // When each one's first dab arrives.
   jobs: List<Job>,
   place: (Int, Int)? = none,  // A cluster and a core in it.
   ticket: Int = 0,
@@ -27,6 +28,7 @@ data World {
   clusters: List<Cluster>,
   strategy: Strategy,
   headroom: Int,
+  boost: Boost?,
   threads: List<Thread>,
   tickets: Int = 0,
   history: History = History { events: [], jobs: [], nanojoules: 0, micros: 0 },
@@ -34,8 +36,9 @@ data World {
 
 pub fn run(hardware: Chip, given: Session, rules: Policy) -> History {
   Policy { strategy, headroom, .. } = rules
-  threads = given.tasks.map(task => thread_of(task, rules.hints else Hints {}))
-  var world = World { clusters: hardware.clusters, strategy, headroom, threads }
+  hints = rules.hints else Hints {}
+  threads = given.tasks.map(task => thread_of(task, hints))
+  var world = World { clusters: hardware.clusters, strategy, headroom, boost: hints.boost, threads }
   while world.history.micros < given.end or world.threads.any(each => each.jobs.size > 0) {
     for id in 0..world.threads.size {
       if world.threads[id].place is none and world.has_job(id) { world.place(id) }
@@ -50,7 +53,8 @@ pub fn run(hardware: Chip, given: Session, rules: Policy) -> History {
 
 fn thread_of(task: session.Task, hints: Hints) -> Thread {
   bounds = [hints.stroke, hints.fill, hints.autosave][Int(task.kind)]
-  Thread { urgency: Int(task.kind), bounds, jobs: jobs_of(task) }
+  strokes = task.bursts.filter(_ => task.kind is :stroke).map(burst => burst.start)
+  Thread { urgency: Int(task.kind), bounds, strokes, jobs: jobs_of(task) }
 }
 
 fn jobs_of(task: session.Task) -> List<Job> {
@@ -70,7 +74,10 @@ fn World.has_job(self, id: Int) -> Bool {
 }
 
 fn World.request(self, thread: Thread) -> Int {
-  min(max(thread.demand, thread.bounds.floor), thread.bounds.cap)
+  usual = min(max(thread.demand, thread.bounds.floor), thread.bounds.cap)
+  boost = @boost else return usual
+  latest = thread.strokes.last_where(start => start <= @history.micros) else return usual
+  if @history.micros - latest < boost.micros { max(usual, boost.speed) } else { usual }
 }
 
 fn World.load(self, cluster: Int, core: Int) -> Int {
@@ -155,9 +162,9 @@ fn World.place(edit self, id: Int) {
 }
 
 fn World.tick(edit self) {
+  levels = List.filled_by(@clusters.size, cluster => @level(cluster))
   @history.micros += 1
-  for cluster in 0..@clusters.size {
-    level = @level(cluster)
+  for cluster, level in levels {
     for core in 0..@clusters[cluster].core_count {
       if @running(cluster, core) is some(id) {
         @history.nanojoules += level.busy_power
