@@ -4,7 +4,7 @@ import io
 import system
 import ./chip { Chip, Speed }
 import ./energy_model { Headroom }
-import ./hints { Bounds, Hints }
+import ./hints { Boost, Bounds, Hints }
 import ./lines { Mistake }
 import ./policy { Policy, Strategy }
 import ./report { Percent, Terms }
@@ -35,9 +35,10 @@ data Trace {
 }
 
 data HintOptions {
-  // the least speed, 1 to 1024, that a stroke, fill or autosave asks for
-  floor: List<(Kind, Speed)>,
-  cap: List<(Kind, Speed)>,  // the most that it asks for
+  floor: List<(Kind, Speed)>,  // the least that a stroke, fill or autosave asks for (1 to 1024)
+  cap: List<(Kind, Speed)>,    // the most that it asks for, unless it's boosted (1 to 1024)
+  boost: Speed?,               // the least that a stroke asks for as the pen comes down
+  boost_for: BoostTime?,       // how long a boost lasts (16ms by default)
 }
 
 data Sample {
@@ -46,6 +47,9 @@ data Sample {
 }
 
 type Deadline = Duration where it > 0s, "must be above 0"
+
+type BoostTime = Duration
+  where 1 <= it.micros() <= session.max_micros, "must be from 1us to 31 years"
 
 Command is cli.Cli
 Sample is cli.Cli
@@ -58,9 +62,12 @@ Trace is cli.Cli {
   session as "SESSION", policy as "--policy", headroom as "--headroom PERCENT"
 }
 
-HintOptions is cli.Cli { floor as "--floor KIND=SPEED", cap as "--cap KIND=SPEED" }
+HintOptions is cli.Cli {
+  floor as "--floor KIND=SPEED", cap as "--cap KIND=SPEED", boost as "--boost SPEED"
+}
 
 const default_headrooms: List<Headroom> = [10, 25, 50, 100]
+const default_boost_time = 16ms
 
 // Each holds the message for the user.
 type InputError = mistaken(Text) | unreadable(Text) | bad_option(Text)
@@ -69,12 +76,23 @@ type InputError = mistaken(Text) | unreadable(Text) | bad_option(Text)
 fn HintOptions.first_given(self) -> Str? {
   if not @floor.is_empty() { return "--floor" }
   if not @cap.is_empty() { return "--cap" }
+  if @boost is not none { return "--boost" }
   none
 }
 
 fn HintOptions.hints(self) -> Hints? {
+  if @boost is none and @boost_for is not none {
+    fail InputError.bad_option("--boost-for needs --boost")
+  }
+
   if @first_given() is none { return none }
-  Hints { stroke: @bounds(:stroke), fill: @bounds(:fill), autosave: @bounds(:autosave) }
+  micros = (@boost_for else default_boost_time).micros()
+  Hints {
+    stroke: @bounds(:stroke),
+    fill: @bounds(:fill),
+    autosave: @bounds(:autosave),
+    boost: @boost.map(speed => Boost { speed, micros }),
+  }
 }
 
 fn HintOptions.bounds(self, kind: Kind) -> Bounds {

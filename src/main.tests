@@ -235,6 +235,65 @@ test "trace shows a request beside its demand, where a floor or a cap makes them
   })
 }
 
+test "a boost covers a stroke's first dabs, and ends in the middle of one" with scenarios {
+  input = "0s stroke:ink 1ms x 3 every 4ms\n"
+  stdout = """
+    0us place stroke:ink on big.0, demand 128 as 400 (little.0 has room for 332, big.0 costs 265200 uW)
+    0us spend 1778us x 406 mW = 721868 nJ (1 big at 576)
+    1778us done stroke:ink after 1778us
+    1778us spend 2222us x 24 mW = 53328 nJ (idle)
+    4000us place stroke:ink on big.0, demand 128 as 400 (little.0 has room for 332, big.0 costs 265200 uW)
+    4000us spend 1000us x 406 mW = 406000 nJ (1 big at 576)
+    5000us spend 1750us x 126 mW = 220500 nJ (1 big at 256)
+    6750us done stroke:ink after 2750us
+    6750us spend 1250us x 24 mW = 30000 nJ (idle)
+    8000us place stroke:ink on little.0, demand 256 (little.0 costs 91392 uW, big.0 costs 130304 uW)
+    8000us spend 2910us x 150 mW = 436500 nJ (1 little at 352)
+    10910us done stroke:ink after 2910us
+    10910us total 1868196 nJ
+
+    """
+
+  with_tool(() => {
+    expect run_command("trace --boost 400 --boost-for 5ms", input: input)
+      == CommandResult { stdout }
+  })
+}
+
+test "a boost is above the cap, and each stroke restarts it, even behind a backlog" with scenarios {
+  input = "0s stroke 1ms\n3ms stroke 1ms\n4ms stroke 500us\n"
+  stdout = """
+    0us place stroke on little.0, demand 128 as 300 (little.0 costs 135300 uW, big.0 costs 152700 uW)
+    0us spend 2000us x 212 mW = 424000 nJ (1 little at 416)
+    2000us spend 1000us x 36 mW = 36000 nJ (1 little at 96)
+    3000us spend 231us x 212 mW = 48972 nJ (1 little at 416)
+    3231us done stroke after 3231us
+    3231us spend 2462us x 212 mW = 521944 nJ (1 little at 416)
+    5693us done stroke after 2693us
+    5693us spend 307us x 212 mW = 65084 nJ (1 little at 416)
+    6000us spend 2000us x 36 mW = 72000 nJ (1 little at 96)
+    8000us spend 2000us x 36 mW = 72000 nJ (1 little at 96)
+    10000us done stroke after 6000us
+    10000us total 1240000 nJ
+
+    """
+
+  with_tool(() => {
+    expect run_command("trace --boost 300 --boost-for 2ms --cap stroke=64", input: input)
+      == CommandResult { stdout }
+  })
+}
+
+test "a boost lasts 16ms unless it's given a time" with scenarios {
+  input = "0s stroke 1us x 2 every 15999us\n1s stroke 1us x 2 every 16ms"
+  with_tool(() => {
+    placings = run_command("trace --boost 200", input: input).stdout
+      .lines()
+      .filter(line => line.contains(" place "))
+    expect placings.map(line => line.contains(" as 200 ")) == [true, true, true, false]
+  })
+}
+
 test "a reader that goes away ends the tool with 141" with scenarios {
   with_tool(() => {
     process = scenarios.start_command(each("trace dab", "--help"))
@@ -428,10 +487,29 @@ test "a kind has one floor and one cap, and the floor isn't above the cap" with 
   })
 }
 
+test "a boost is refused unless it's a speed, and its time unless it's from 1us to 31 years"
+    with scenarios {
+  with_tool(() => {
+    for speed in ["0", "1025", "1.5", "fill=5"] {
+      expect_refusal("trace --boost {speed}", "--boost")
+    }
+
+    for span in ["0s", "500ns", "-1ms", "32y", "999999999y", "5"] {
+      expect_refusal("trace --boost 400 --boost-for={span}", "--boost-for")
+    }
+
+    expect run_command("trace dab --boost-for 16ms") == refused(2, "--boost-for needs --boost")
+    expect_refusal("trace --cap fill=5 --boost-for 1ms", "--boost-for")
+    for accepted in ["--boost 1 --boost-for 1us", "--boost 1024 --boost-for 31y"] {
+      expect run_command("trace dab {accepted}").exit_code == 0
+    }
+  })
+}
+
 test "a baseline's trace takes no hint, even one that would change nothing" with scenarios {
   with_tool(() => {
     for name in ["frugal", "fast", "flat-out"] {
-      for (option, value) in [("--floor", "fill=1"), ("--cap", "fill=1024")] {
+      for (option, value) in [("--floor", "fill=1"), ("--cap", "fill=1024"), ("--boost", "1")] {
         expect_refusal("trace --policy {name} {option} {value}", option)
       }
     }
