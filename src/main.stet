@@ -14,10 +14,10 @@ import ./timeline
 
 // Simulates a drawing tablet's fast and frugal cores, and weighs late strokes against battery use.
 type Command =
-  | compare(Compare)           // report each policy's energy and stroke delay
-  | trace(Trace, HintOptions)  // list every placing and interval of one run
-  | sample(Sample)             // make up a colorist's session
-  | chip                       // print the built-in chip, to edit into your own
+  | compare(Compare, HintOptions)  // report each policy's energy and stroke delay
+  | trace(Trace, HintOptions)      // list every placing and interval of one run
+  | sample(Sample)                 // make up a colorist's session
+  | chip                           // print the built-in chip, to edit into your own
 
 data Compare {
   session: cli.File?,        // the session, or else standard input
@@ -135,11 +135,12 @@ fn load_chip(file: cli.File?) -> Chip {
 
 fn run(command: Command, add: fn([u8]) fails io.Error) {
   match command {
-    :compare(options) => {
+    :compare(options, hinted) => {
+      hints = hinted.hints()
       hardware = load_chip(options.chip)
       given = load(options.session, session.parse)
       headrooms = if options.headroom.is_empty() { default_headrooms } else { options.headroom }
-      terms = Terms { headrooms, deadline: options.deadline, allow_late: options.allow_late }
+      terms = Terms { headrooms, hints, deadline: options.deadline, allow_late: options.allow_late }
       add(report.compare(hardware, given, terms))
     }
     :trace(options, hinted) => {

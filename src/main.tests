@@ -126,6 +126,39 @@ test "a policy that's done before the end still waits for one that isn't" with s
   })
 }
 
+test "each energy row is followed by a hinted one, which competes in the verdict" with scenarios {
+  input = """
+    0s stroke:smudge 400us x 20 every 4ms
+    200ms stroke:smudge 2400us x 20 every 4ms
+    400ms fill 60ms
+    1s end
+    """
+
+  stdout = """
+    2 strokes (40 dabs), 1 fill and 0 autosaves.
+    A stroke is late if any dab takes over 8ms.
+
+                      energy    run  battery     late    mean   worst    worst    worst
+    policy                nJ      s     life  strokes  dab ms  dab ms  fill ms  save ms
+    energy +10%  138,457,200  1.000   11h12m        1  10.583  25.600   95.500        -
+    hinted +10%  132,683,280  1.000   11h15m        0   2.826   4.418   95.500        -
+    energy +25%  148,688,200  1.000   11h07m        1   8.332  22.223   89.250        -
+    hinted +25%  150,004,324  1.000   11h06m        0   2.481   3.340   89.250        -
+    frugal +25%   72,915,388  1.000   11h47m        1  18.729  53.231  158.770        -
+    fast +25%    158,066,512  1.000   11h02m        1   3.737  11.734   76.500        -
+    flat-out     191,272,000  1.000   10h46m        0   1.400   2.400   60.000        -
+
+    Best: hinted +10%, the least energy with at most 0 late strokes.
+    It spends 59,767,892 nJ more than frugal +25%, for 1 fewer late stroke.
+
+    """
+
+  with_tool(() => {
+    expect run_command("compare --headroom 10 --headroom 25 --boost 512", input: input)
+      == CommandResult { stdout }
+  })
+}
+
 test "an autosave that's done in pieces is counted once" with scenarios {
   input = "0s autosave 1ms x 5 every 8ms\n0s fill 1ms\n1s fill 1ms\n0s stroke 1ms x 3 every 4ms"
   with_tool(() => {
@@ -463,6 +496,7 @@ test "a floor or a cap is refused unless it's a kind and a speed" with scenarios
     for option in ["--floor", "--cap"] {
       for value in ["fill", "fill=", "=5", "fill=0", "fill=1025", "fill=1.5", "stroke:ink=5"] {
         expect_refusal("trace {option} {value}", option)
+        expect_refusal("compare {option} {value}", option)
       }
 
       expect run_command("trace dab {option} stroke=1 {option} fill=1024").exit_code == 0
@@ -483,6 +517,7 @@ test "a kind has one floor and one cap, and the floor isn't above the cap" with 
       expect run_command("trace dab --cap {kind}=300 --floor {kind}=300").exit_code == 0
     }
 
+    expect_refusal("compare --floor fill=500 --cap fill=300", "--floor")
     expect run_command("trace dab --cap fill=300 --floor stroke=301").exit_code == 0
   })
 }
@@ -496,10 +531,11 @@ test "a boost is refused unless it's a speed, and its time unless it's from 1us 
 
     for span in ["0s", "500ns", "-1ms", "32y", "999999999y", "5"] {
       expect_refusal("trace --boost 400 --boost-for={span}", "--boost-for")
+      expect_refusal("compare --boost 400 --boost-for={span}", "--boost-for")
     }
 
     expect run_command("trace dab --boost-for 16ms") == refused(2, "--boost-for needs --boost")
-    expect_refusal("trace --cap fill=5 --boost-for 1ms", "--boost-for")
+    expect_refusal("compare --cap fill=5 --boost-for 1ms", "--boost-for")
     for accepted in ["--boost 1 --boost-for 1us", "--boost 1024 --boost-for 31y"] {
       expect run_command("trace dab {accepted}").exit_code == 0
     }

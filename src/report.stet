@@ -4,6 +4,7 @@ import time
 import unicode
 import ./chip { Chip }
 import ./energy_model { Headroom }
+import ./hints { Hints }
 import ./outcome { Outcome }
 import ./policy { Policy }
 import ./session { Session }
@@ -13,12 +14,18 @@ pub type Percent = Int where 0 <= it <= 100
 
 pub data Terms {
   headrooms: List<Headroom>,  // The energy strategy is run with each.
+  hints: Hints?,              // If there are any, it's run again with them.
   deadline: Duration,
   allow_late: Percent,
 }
 
 pub fn compare(hardware: Chip, given: Session, terms: Terms) -> Text {
-  var policies = terms.headrooms.map(headroom => Policy { headroom })
+  var policies = List<Policy>()
+  for headroom in terms.headrooms {
+    policies.push(Policy { headroom })
+    if terms.hints is some(hints) { policies.push(Policy { headroom, hints }) }
+  }
+
   policies.extend([
     Policy { strategy: :frugal },
     Policy { strategy: :fast },
@@ -93,7 +100,9 @@ fn verdict(outcomes: [Outcome], allowed_late: Size) -> Text {
 }
 
 fn label(rules: Policy) -> Text {
-  if rules.strategy is :flat_out { "flat-out" } else { "{rules.strategy.name} +{rules.headroom}%" }
+  if rules.strategy is :flat_out { return "flat-out" }
+  name = if rules.hints is none { rules.strategy.name } else { "hinted" }
+  "{name} +{rules.headroom}%"
 }
 
 fn worst(delays: Delays) -> Text {

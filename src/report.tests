@@ -1,6 +1,6 @@
 // Works out each figure of a report from the plain model's list of finished jobs.
 import random
-import ./made_up { random_chip, random_session }
+import ./made_up { random_chip, random_hints, random_session }
 import ./model { History }
 import ./session { Kind }
 
@@ -71,12 +71,17 @@ test "every figure and the verdict match the plain model" (seed: u32) {
   // The deadline is at or just below some dab's delay, where a slip would show.
   dabs = delays_of(given, model.run(hardware, given, Policy { strategy: :fast }), :stroke)
   deadline = (rng.choice(dabs) else 1000) - rng.below(2)
-  policies: List<(Text, Policy)> = [
+  var policies: List<(Text, Policy)> = [
     ("energy +{headroom}%", Policy { headroom }),
     ("frugal +25%", Policy { strategy: :frugal, headroom: 25 }),
     ("fast +25%", Policy { strategy: :fast, headroom: 25 }),
     ("flat-out", Policy { strategy: :flat_out, headroom: 25 }),
   ]
+
+  hints: Hints? = if rng.chance(0.5) { random_hints(edit rng) } else { none }
+  if hints is not none {
+    policies.insert(1, ("hinted +{headroom}%", Policy { headroom, hints }))
+  }
 
   // In every row, the model's tablet stays on until the end, or until the last job of any is done.
   end = policies.map(((_, rules)) => model.run(hardware, given, rules).micros).max() else given.end
@@ -84,7 +89,7 @@ test "every figure and the verdict match the plain model" (seed: u32) {
   rows = policies.map(((name, rules)) => row_of(name, hardware, kept_on, rules, deadline))
 
   strokes = given.tasks.filter(task => task.kind is :stroke).flat_map(task => task.bursts).size
-  terms = Terms { headrooms: [headroom], deadline: 1us * deadline, allow_late }
+  terms = Terms { headrooms: [headroom], hints, deadline: 1us * deadline, allow_late }
   printed = compare(hardware, given, terms).replace(",", "")
   expect printed.lines()[5..].map(line => line.words().list().join(" "))
     == rows.map(row => row.text) + [""] + verdict_of(rows, strokes * allow_late / 100)
