@@ -24,6 +24,7 @@ data Compare {
   chip: cli.File?,           // a chip to use in place of the built-in one
   headroom: List<Headroom>,  // spare speed to try, in place of 10, 25, 50 and 100
   deadline: Deadline = 8ms,  // how long a dab may take
+  fill_deadline: Deadline?,  // rule out a policy if any fill takes longer
   allow_late: Percent = 2,   // the share of strokes that the best policy may have late
 }
 
@@ -140,7 +141,14 @@ fn run(command: Command, add: fn([u8]) fails io.Error) {
       hardware = load_chip(options.chip)
       given = load(options.session, session.parse)
       headrooms = if options.headroom.is_empty() { default_headrooms } else { options.headroom }
-      terms = Terms { headrooms, hints, deadline: options.deadline, allow_late: options.allow_late }
+      terms = Terms {
+        headrooms,
+        hints,
+        deadline: options.deadline,
+        fill_deadline: options.fill_deadline,
+        allow_late: options.allow_late,
+      }
+
       add(report.compare(hardware, given, terms))
     }
     :trace(options, hinted) => {

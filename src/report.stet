@@ -16,6 +16,7 @@ pub data Terms {
   headrooms: List<Headroom>,  // The energy strategy is run with each.
   hints: Hints?,              // If there are any, it's run again with them.
   deadline: Duration,
+  fill_deadline: Duration?,
   allow_late: Percent,
 }
 
@@ -41,7 +42,7 @@ pub fn compare(hardware: Chip, given: Session, terms: Terms) -> Text {
   [
     introduction(given, outcomes[0].dabs.count, terms.deadline),
     table_of(hardware, outcomes),
-    verdict(outcomes, allowed_late),
+    verdict(outcomes, allowed_late, terms.fill_deadline),
   ].join("\n")
 }
 
@@ -76,8 +77,42 @@ fn table_of(hardware: Chip, outcomes: [Outcome]) -> Text {
   unicode.format_table(rows, List.filled_by(rows[0].size, i => if i == 0 { :left } else { :right }))
 }
 
+// Rules out the runs with a slow fill, and judges the rest as if they were the only ones.
+fn verdict(outcomes: [Outcome], allowed_late: Size, fill_deadline: Duration?) -> Text {
+  proved require outcome.cover_the_same_time(outcomes)
+
+  // The harm: a run with a slow fill is never recommended, or held up as the frugal one.
+  claim before recommendation(judged, _) {
+    if fill_deadline is some(limit) {
+      every run in judged { run.fills.worst <= limit.micros() }
+    }
+  }
+
+  // No other run is left out.
+  claim before recommendation(judged, _) {
+    every run in outcomes {
+      (fill_deadline is some(limit) and run.fills.worst > limit.micros())
+        or any kept in judged { identical(kept, run) }
+    }
+  }
+
+  deadline = fill_deadline else return recommendation(outcomes, allowed_late)
+  shown = time.format_duration(deadline)
+  in_time = outcomes.filter(run => run.fills.worst <= deadline.micros())
+  if in_time.is_empty() { return "No policy has every fill within {shown}.\n" }
+
+  slow = outcomes.filter(run => run.fills.worst > deadline.micros()).map(run => label(run.rules))
+  ruled_out = if slow.is_empty() {
+    ""
+  } else {
+    "Ruled out for a fill over {shown}: {slow.join(", ")}.\n"
+  }
+
+  ruled_out + recommendation(in_time, allowed_late)
+}
+
 // Names the best run, and says what it pays for being more punctual than the most frugal one.
-fn verdict(outcomes: [Outcome], allowed_late: Size) -> Text {
+fn recommendation(outcomes: [Outcome], allowed_late: Size) -> Text {
   proved require outcome.cover_the_same_time(outcomes)
 
   best = outcomes[outcome.best(outcomes, allowed_late)]

@@ -4,7 +4,7 @@ import ./made_up { random_chip, random_hints, random_session }
 import ./model { History }
 import ./session { Kind }
 
-data Row { name: Text, nanojoules: Int, late: Int, text: Text }
+data Row { name: Text, nanojoules: Int, late: Int, worst_fill: Int?, text: Text }
 
 fn delays_of(given: Session, run: History, kind: Kind) -> List<Int> {
   run.jobs.filter(job => given.tasks[job.task].kind == kind).map(job => job.delay)
@@ -41,7 +41,13 @@ fn row_of(name: Str, hardware: Chip, given: Session, rules: Policy, deadline: In
     text.add(" {three_places(delays_of(given, run, kind).max())}")
   }
 
-  Row { name, nanojoules: run.nanojoules, late, text }
+  Row {
+    name,
+    nanojoules: run.nanojoules,
+    late,
+    worst_fill: delays_of(given, run, :fill).max(),
+    text,
+  }
 }
 
 fn verdict_of(rows: [Row], allowed: Int) -> List<Text> {
@@ -59,6 +65,23 @@ fn verdict_of(rows: [Row], allowed: Int) -> List<Text> {
   if extra == 0 { return [named] }
   saved = (cheapest.late - best.late).with_noun("fewer late stroke", "fewer late strokes")
   [named, "It spends {extra} nJ more than {cheapest.name} for {saved}."]
+}
+
+fn verdict_within(rows: [Row], allowed: Int, fill_deadline: Int?) -> List<Text> {
+  limit = fill_deadline else return verdict_of(rows, allowed)
+  var kept = List<Row>(), names = List<Text>()
+  for row in rows {
+    if row.worst_fill is some(worst) and worst > limit {
+      names.push(row.name)
+    } else {
+      kept.push(row)
+    }
+  }
+
+  shown = time.format_duration(1us * limit)
+  if kept.is_empty() { return ["No policy has every fill within {shown}."] }
+  if names.is_empty() { return verdict_of(rows, allowed) }
+  ["Ruled out for a fill over {shown}: {names.join(" ")}."] + verdict_of(kept, allowed)
 }
 
 test "every figure and the verdict match the plain model" (seed: u32) {
@@ -88,9 +111,23 @@ test "every figure and the verdict match the plain model" (seed: u32) {
   kept_on = Session { ..given, end }
   rows = policies.map(((name, rules)) => row_of(name, hardware, kept_on, rules, deadline))
 
+  // Likewise, the fills' deadline is at or just below some row's worst.
+  edge = (rng.choice(rows)?.worst_fill else 1000) - rng.below(2)
+  fill_limit: Int? = if rng.chance(0.5) { max(edge, 1) } else { none }
+  fill_deadline = fill_limit.map(micros => 1us * micros)
+
   strokes = given.tasks.filter(task => task.kind is :stroke).flat_map(task => task.bursts).size
-  terms = Terms { headrooms: [headroom], hints, deadline: 1us * deadline, allow_late }
+  terms = Terms {
+    headrooms: [headroom],
+    hints,
+    deadline: 1us * deadline,
+    fill_deadline,
+    allow_late,
+  }
+
   printed = compare(hardware, given, terms).replace(",", "")
   expect printed.lines()[5..].map(line => line.words().list().join(" "))
-    == rows.map(row => row.text) + [""] + verdict_of(rows, strokes * allow_late / 100)
+    == rows.map(row => row.text)
+      + [""]
+      + verdict_within(rows, strokes * allow_late / 100, fill_limit)
 }
