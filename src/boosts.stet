@@ -1,4 +1,5 @@
 // When each task is boosted. That depends only on the session, so it's worked out before a run.
+import hint
 import ./session { Burst, Micros, Task }
 
 // A moment at which a task's boost begins, restarts or ends.
@@ -12,6 +13,7 @@ pub type Schedule {
 
 // Each stroke boosts its task for `length` microseconds. If that's 0, no task is ever boosted.
 pub fn Schedule.new(tasks: [Task], length: Micros) -> Schedule {
+  hint.no_inline()
   var edges = List<Edge>()
   for task, each in tasks {
     if each.kind is :stroke and length > 0 { edges.append(edges_of(task, each.bursts, length)) }
@@ -34,10 +36,14 @@ fn edges_of(task: Size, strokes: [Burst], length: Micros) -> List<Edge> {
   edges
 }
 
-// Follows the next edge if it's due, and returns its task.
-pub fn Schedule.follow(edit self, now: Int) -> Size? {
-  edge = try @edges.get(@followed)
-  if edge.at > now { return none }
+// Whether there's an edge to follow by that moment.
+pub fn Schedule.is_due(self, moment: Int) -> Bool {
+  @edges.get(@followed) is some(edge) and edge.at <= moment
+}
+
+// Follows the next edge, and returns its task.
+pub fn Schedule.follow(edit self) -> Size {
+  edge = @edges[@followed]
   @is_on[edge.task] = edge.is_on
   @followed += 1
   edge.task

@@ -6,8 +6,12 @@
 // 3. If a window has ended, it updates demands, and relieves the cores that are overloaded.
 // 4. It places the tasks that wake, most urgent first.
 // 5. It sets each cluster's speed.
+//
+// The steps that run at every moment are `inline`, and those that only a boost needs are kept out
+// of line. Without that, a run with no boost takes about 15% longer.
 part kernel_rules
 
+import hint
 import ./boosts { Schedule }
 import ./chip { Chip, Cluster, Level, Milliwatts }
 import ./demand { Demand, Estimator, window }
@@ -348,7 +352,7 @@ fn Kernel.vacate(edit self, spot: Spot) {
 }
 
 // Returns the power that the cores then draw.
-fn Kernel.set_speeds(edit self) -> Size {
+inline fn Kernel.set_speeds(edit self) -> Size {
   claim @has_right_speeds() and result == @clusters.sum(power_of)
 
   var milliwatts = 0
@@ -365,7 +369,7 @@ fn Kernel.set_speeds(edit self) -> Size {
 
 // Returns when a job next arrives or is done, a window with work in it ends, or a boost changes a
 // core's load. It's none once all the work is done.
-fn Kernel.next_moment(self) -> Int? {
+inline fn Kernel.next_moment(self) -> Int? {
   claim if result is some(moment) {
     @stays_in_window(moment)
   } else {
@@ -388,7 +392,12 @@ fn Kernel.next_moment(self) -> Int? {
     }
   }
 
-  @boosts.next_change(next, task => @boost_changes_load(task))
+  if @boosts.is_due(next) { @next_boost_change(next) } else { next }
+}
+
+fn Kernel.next_boost_change(self, limit: Int) -> Int {
+  hint.no_inline()
+  @boosts.next_change(limit, task => @boost_changes_load(task))
 }
 
 fn Kernel.boost_changes_load(self, task: Size) -> Bool {
@@ -400,11 +409,15 @@ fn Kernel.request(self, task: Size, is_boosted: Bool) -> Demand {
 }
 
 // Some of these boosts may have begun or ended during the last interval, if that changed no load.
-fn Kernel.follow_boosts(edit self) {
-  while @boosts.follow(@meter.now) is some(task) {
-    edit progress = @progress[task]
-    progress.update_request(@hints, @tasks[task].kind, @boosts.is_on[task], edit @domains)
-  }
+inline fn Kernel.follow_boosts(edit self) {
+  while @boosts.is_due(@meter.now) { @follow_boost() }
+}
+
+fn Kernel.follow_boost(edit self) {
+  hint.no_inline()
+  task = @boosts.follow()
+  edit progress = @progress[task]
+  progress.update_request(@hints, @tasks[task].kind, @boosts.is_on[task], edit @domains)
 }
 
 fn Kernel.pass<E>(edit self, interval: Interval, observe: fn(Kernel, Event) fails E) {
@@ -558,7 +571,7 @@ fn Kernel.start_next_job(edit self, task: Size, spot: Spot) {
   @in_hand = proof_only(none)
 }
 
-fn Kernel.update_demands(edit self) {
+inline fn Kernel.update_demands(edit self) {
   // No work is carried into the next window.
   proved require @meter.now % window == 0
   claim @is_all_measured()
@@ -569,7 +582,9 @@ fn Kernel.update_demands(edit self) {
     }
 
     edit progress = @progress[task]
+    before = progress.estimator.demand
     progress.estimator.close_window()
+    if progress.estimator.demand == before { continue }
     progress.update_request(@hints, @tasks[task].kind, @boosts.is_on[task], edit @domains)
   }
 
