@@ -4,7 +4,7 @@ fn stretches(session_text: Str, length: Micros) -> List<Text> {
   var schedule = Schedule(tasks, length), since = List.filled(tasks.size, 0), found = List<Text>()
   for now in 0..100 {
     before = copy schedule.is_on
-    while schedule.is_due(now) { _ = schedule.follow() }
+    while schedule.is_due(now) { _ = schedule.follow(proof_only(now)) }
     for task, is_on in schedule.is_on {
       if is_on and not before[task] { since[task] = now }
       if before[task] and not is_on { found.push("{tasks[task].name} {since[task]}..{now}") }
@@ -31,7 +31,7 @@ test "the next stroke restarts the time, and adds none" {
 test "the next change passes over restarts, and tasks that don't matter" {
   tasks = session.parse("0s stroke:a 1us\n10us stroke:a 1us\n3us stroke:b 1us").tasks
   var schedule = Schedule(tasks, 10)
-  expect schedule.follow() == 0 and not schedule.is_due(2) and schedule.is_due(3)
+  expect schedule.follow(proof_only(0)) == 0 and not schedule.is_due(2) and schedule.is_due(3)
   expect schedule.next_change(99, _ => true) == 3
   expect schedule.next_change(99, task => task == 0) == 20
   expect schedule.next_change(15, task => task == 0) == 15

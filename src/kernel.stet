@@ -118,7 +118,6 @@ pub type Kernel {
   finished: ProofOnly<List<JobId>> = proof_only([]),
 }
   claim @clusters.size == @domains.size and @progress.size == @tasks.size
-  claim @boosts.is_on.size == @tasks.size
   claim every index, cluster in @clusters { cluster.queues.size == @domains[index].loads.size }
 
   // The tables and the cores are those of the chip, under the policy.
@@ -130,7 +129,11 @@ pub type Kernel {
   }
 
   claim @rules.allows_just(@hardware, @usable)
+
+  // So are the hints, and the boosts are those of the session.
   claim @hints == (@rules.hints else Hints {})
+  claim @boosts.tasks == @tasks and @boosts.length == (@hints.boost?.micros else 0)
+  claim @boosts.as_of <= @meter.now
 
   // A task asks for what the hints make of its demand.
   claim every task, progress in @progress {
@@ -236,6 +239,7 @@ pub fn simulate<E>(
   loop {
     invariant kernel.meter.billed.size == Kernel.pass.calls.size
     invariant kernel.meter.now % window != 0 or kernel.is_all_measured()
+    invariant kernel.has_followed_boosts()
 
     kernel.wake_tasks(observe)
     milliwatts = kernel.set_speeds()
@@ -283,7 +287,7 @@ fn Kernel.new(hardware: Chip, tasks: [Task], rules: Policy) -> Kernel {
 }
 
 fn Kernel.wake_tasks<E>(edit self, observe: fn(Kernel, Event) fails E) {
-  proved require @in_hand is none
+  proved require @in_hand is none and @has_followed_boosts()
   claim if succeeds { @in_hand is none }
   claim @meter == old @meter and has_same_estimators(@progress, old @progress)
 
@@ -298,9 +302,12 @@ fn Kernel.wake_tasks<E>(edit self, observe: fn(Kernel, Event) fails E) {
 }
 
 fn Kernel.place<E>(edit self, task: Size, observe: fn(Kernel, Event) fails E) {
-  proved require @in_hand == task
+  proved require @in_hand == task and @has_followed_boosts()
   claim @meter == old @meter and has_same_estimators(@progress, old @progress)
   claim if succeeds { @in_hand is none }
+
+  // Its request is the right one for this microsecond.
+  claim old @progress[task].request == (old self).request_at(task, @meter.now)
 
   // The task goes where `choose` says, given its request and the clusters that the policy may use.
   claim if succeeds {
@@ -309,6 +316,7 @@ fn Kernel.place<E>(edit self, task: Size, observe: fn(Kernel, Event) fails E) {
     is_on(@progress[task], @usable.first + chosen.cluster, chosen.core)
   }
 
+  proof boosts.is_right_while_steady(@boosts, @meter.now)
   request = @progress[task].request
   chosen = placement.choose(@domains[@usable.first..@usable.end], request)
   spot = Spot { ..chosen, cluster: @usable.first + chosen.cluster }
@@ -371,7 +379,7 @@ inline fn Kernel.set_speeds(edit self) -> Size {
 // core's load. It's none once all the work is done.
 inline fn Kernel.next_moment(self) -> Int? {
   claim if result is some(moment) {
-    @stays_in_window(moment)
+    @stays_in_window(moment) and @has_right_requests_until(moment)
   } else {
     @is_idle() and @alarms.size == 0
   }
@@ -392,10 +400,19 @@ inline fn Kernel.next_moment(self) -> Int? {
     }
   }
 
-  if @boosts.is_due(next) { @next_boost_change(next) } else { next }
+  if @boosts.is_due(next) { return @next_boost_change(next) }
+  proof boosts.is_right_while_steady(@boosts, next)
+  next
 }
 
 fn Kernel.next_boost_change(self, limit: Int) -> Int {
+  claim result <= limit and @has_right_requests_until(result)
+
+  // A boost only cuts an interval short if it changes the request of a task that's on a core.
+  claim result == limit or any task, progress in @progress {
+    progress.spot is not none and progress.request != @request_at(task, result)
+  }
+
   hint.no_inline()
   @boosts.next_change(limit, task => @boost_changes_load(task))
 }
@@ -410,12 +427,21 @@ fn Kernel.request(self, task: Size, is_boosted: Bool) -> Demand {
 
 // Some of these boosts may have begun or ended during the last interval, if that changed no load.
 inline fn Kernel.follow_boosts(edit self) {
+  claim @has_followed_boosts() and has_same_estimators(@progress, old @progress)
+
   while @boosts.is_due(@meter.now) { @follow_boost() }
 }
 
 fn Kernel.follow_boost(edit self) {
+  proved require not @has_followed_boosts()
+
+  // It moves no task, and changes no measurement.
+  claim @progress.size == old @progress.size and every task, was in old @progress {
+    @progress[task] == Progress { ..was, request: @progress[task].request }
+  }
+
   hint.no_inline()
-  task = @boosts.follow()
+  task = @boosts.follow(proof_only(@meter.now))
   edit progress = @progress[task]
   progress.update_request(@hints, @tasks[task].kind, @boosts.is_on[task], edit @domains)
 }
@@ -424,6 +450,9 @@ fn Kernel.pass<E>(edit self, interval: Interval, observe: fn(Kernel, Event) fail
   // Whenever time passes, each cluster is at its right speed, and is billed for what it draws
   // there.
   proved require @has_right_speeds() and interval.milliwatts == @clusters.sum(power_of)
+
+  // Those speeds come from requests that are right for the whole interval.
+  proved require @has_right_requests_until(@meter.now + interval.micros)
 
   // Work is measured in the window that it was done in.
   proved require @stays_in_window(@meter.now + interval.micros)
@@ -594,7 +623,7 @@ inline fn Kernel.update_demands(edit self) {
 // Each overloaded core's running task is placed again, as if it had just woken. Otherwise a flood
 // fill that outgrew a little core would stay there, since it never sleeps.
 fn Kernel.relieve_cores<E>(edit self, observe: fn(Kernel, Event) fails E) {
-  proved require @in_hand is none
+  proved require @in_hand is none and @has_followed_boosts()
   claim if succeeds { @in_hand is none }
   claim @meter == old @meter and has_same_estimators(@progress, old @progress)
 

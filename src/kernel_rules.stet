@@ -190,3 +190,22 @@ spec fn Kernel.is_done(self) -> Bool {
     if is_a_job(@tasks, id) { @finished.count_of(id) == 1 }
   }
 }
+
+// What a task should ask for at that moment, going by the session, the hints and its demand alone.
+spec fn Kernel.request_at(self, task: Int, moment: Int) -> Int {
+  each = @tasks.get(task) else return 0
+  progress = @progress.get(task) else return 0
+  is_boosted = boosts.is_boosted(each, @hints.boost?.micros else 0, moment)
+  @hints.right_request(each.kind, progress.estimator.demand, is_boosted)
+}
+
+// Whether each task that's on a core has the right request at every microsecond until then.
+spec fn Kernel.has_right_requests_until(self, end: Int) -> Bool {
+  every task, progress in @progress {
+    every moment in @meter.now..end {
+      progress.spot is none or progress.request == @request_at(task, moment)
+    }
+  }
+}
+
+spec fn Kernel.has_followed_boosts(self) -> Bool { @boosts.is_steady_until(@meter.now) }

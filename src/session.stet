@@ -18,6 +18,7 @@ pub data Burst { start: Micros, work: Micros, count: JobCount = 1, gap: Micros =
 // A task does its jobs one at a time. It has at least one burst, and its jobs are in the order that
 // they arrive.
 pub data Task { name: Text, kind: Kind, bursts: List<Burst> }
+  where every i in 1..bursts.size { bursts[i - 1].start <= bursts[i].start }
 
 // The tasks are ordered by kind, and then by name. The tablet stays on until `end`, or until the
 // work is done if that's later.
