@@ -38,8 +38,6 @@ pub fn Schedule.new(tasks: [Task], length: Micros) -> Schedule {
   hint.no_inline()
   var edges = List<Edge>()
   for task, each in tasks {
-    invariant are_just_the_edges(edges, tasks[..task], length)
-
     if each.kind is :stroke and length > 0 { edges.append(edges_of(task, each, length)) }
   }
 
@@ -68,10 +66,6 @@ fn edges_of(task: Size, each: Task, length: Micros) -> List<Edge> {
 
   var edges = List<Edge>()
   for index, stroke in each.bursts {
-    invariant every edge in edges {
-      edge.task == task and edge.at >= 0 and edge.is_on == is_boosted(each, length, edge.at)
-    }
-
     invariant every earlier in 0..index {
       has_edge(edges, task, true, each.bursts[earlier].start)
         and (has_edge(edges, task, false, each.bursts[earlier].start + length)

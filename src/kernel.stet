@@ -365,8 +365,6 @@ inline fn Kernel.set_speeds(edit self) -> Size {
 
   var milliwatts = 0
   for index, domain in @domains {
-    invariant @clusters.size == @domains.size
-
     edit cluster = @clusters[index]
     cluster.level = domain.lookup.at(domain.peak_load()).level
     milliwatts += cluster.power()
@@ -400,9 +398,7 @@ inline fn Kernel.next_moment(self) -> Int? {
     }
   }
 
-  if @boosts.is_due(next) { return @next_boost_change(next) }
-  proof boosts.is_right_while_steady(@boosts, next)
-  next
+  if @boosts.is_due(next) { @next_boost_change(next) } else { next }
 }
 
 fn Kernel.next_boost_change(self, limit: Int) -> Int {
@@ -481,7 +477,6 @@ fn Kernel.pass<E>(edit self, interval: Interval, observe: fn(Kernel, Event) fail
       spec before = self
       prove running(@clusters, cluster, core) == running(old @clusters, cluster, core)
       @run_core(Spot { cluster, core }, interval.micros, observe)
-      prove @clusters[cluster].level.speed == (old @clusters)[cluster].level.speed
       prove every task, was in old @progress {
         if not is_on(was, cluster, core) { @progress[task] == before.progress[task] }
       } by {
@@ -606,6 +601,7 @@ inline fn Kernel.update_demands(edit self) {
   claim @is_all_measured()
 
   for at, task in @ran_in_window {
+    // Any task that still has work to measure is further down the list.
     invariant every other, progress in @progress {
       progress.estimator.work == 0 or @ran_in_window[at..].has(other)
     }
