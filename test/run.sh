@@ -5,10 +5,12 @@ set -eu
 
 "$PROGRAM" chip > chip.txt
 "$PROGRAM" sample --minutes 2 > session.txt
-"$PROGRAM" compare session.txt --chip chip.txt > report.txt
+hints="--boost 500 --boost-for 9500us --cap fill=600 --floor autosave=200"
+"$PROGRAM" compare session.txt --chip chip.txt $hints > report.txt
 
-for policy in energy frugal fast flat-out; do
-  "$PROGRAM" trace session.txt --policy "$policy" > trace.txt
+for policy in energy hinted frugal fast flat-out; do
+  if [ "$policy" = hinted ]; then options=$hints; else options="--policy $policy"; fi
+  "$PROGRAM" trace session.txt $options > trace.txt
 
   # These sums are below 2^53, so awk's arithmetic is exact.
   summed=$(awk '
