@@ -242,7 +242,7 @@ test "every placing, finish and nanojoule matches the plain model" (seed: u32) {
 test "a run with hints matches the plain model" (seed: u32) {
   set_time_limit(120s)
   var rng = random.new(seed)
-  hardware = random_chip(edit rng)
+  hardware = if rng.chance(0.25) { chip.parse(chip.built_in) } else { random_chip(edit rng) }
   given = random_session(edit rng)
   rules = Policy { ..random_policy(edit rng, :energy), hints: random_hints(edit rng) }
   expect history(hardware, given, rules) == model.run(hardware, given, rules)
