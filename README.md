@@ -27,14 +27,55 @@ Every row covers the same time: until the session's `end`, or until the last job
 
 | Command | What it does |
 |-|-|
-| `compare [SESSION]` | Prints the report. It takes `--chip FILE`, `--headroom 40` (as often as you like), `--deadline 8ms` and `--allow-late 2`, the percentage of strokes that the best policy may have late. |
-| `trace [SESSION]` | Lists every placing and interval of one run. It takes `--chip`, `--headroom` and `--policy`. |
+| `compare [SESSION]` | Prints the report. It takes `--chip FILE`, `--headroom 40` (as often as you like), `--deadline 8ms`, `--fill-deadline TIME`, the hints below, and `--allow-late 2`, the percentage of strokes that the best policy may have late. |
+| `trace [SESSION]` | Lists every placing and interval of one run. It takes `--chip`, `--headroom` and `--policy`, and the hints if the policy is `energy`. |
 | `sample` | Makes up a session, from `--minutes` and `--seed`. |
 | `chip` | Prints the built-in chip. Edit it, and pass it to `--chip`. |
 
 The exit code is 1 for a mistake in a file, 2 for a bad option or an unreadable file, and 3 if any output was lost, help included, or 141 if its reader went away.
 
-Comparing a 24-hour sample takes 3 to 5 seconds on four cores. The time grows with the number of jobs, and by about 5 seconds for each day that a core is busy, as in `0s fill 24h`. No session is refused for having too much work, so `0s fill 31y` would take over half a day.
+Comparing a 24-hour sample takes 3 to 5 seconds on four cores, or about 7 with hints. The time grows with the number of jobs, and by about 5 seconds for each day that a core is busy, as in `0s fill 24h`. No session is refused for having too much work, so `0s fill 31y` would take over half a day.
+
+## Hints
+Strokes go late as the pen comes down, before their demand has been measured. With headroom alone, the sample needs 77 J to have no late stroke. A brief boost does it on 52 J:
+
+    $ biglittle sample | biglittle compare --headroom 10 --headroom 100 --allow-late 0 --boost 400
+    416 strokes (58,180 dabs), 126 fills and 20 autosaves.
+    A stroke is late if any dab takes over 8ms.
+
+                           energy      run  battery     late    mean    worst    worst    worst
+    policy                     nJ        s     life  strokes  dab ms   dab ms  fill ms  save ms
+    energy +10%    51,839,778,172  600.000   11h39m       32   3.103   23.157  121.532   11.968
+    hinted +10%    52,122,551,234  600.000   11h39m        0   3.019    5.754  121.532   11.968
+    energy +100%   77,092,345,334  600.000   11h17m        0   1.769    6.480  118.000    8.572
+    hinted +100%   77,668,894,330  600.000   11h16m        0   1.744    2.893  118.000    8.572
+    frugal +25%    41,559,422,542  600.000   11h49m       54  11.774  376.308  291.693    8.842
+    fast +25%      61,777,571,634  600.000   11h30m        2   2.222    8.608  120.250    6.800
+    flat-out      113,216,569,922  600.000   10h48m        0   0.943    2.768  118.000    2.279
+
+    Best: hinted +10%, the least energy with at most 0 late strokes.
+    It spends 10,563,128,692 nJ more than frugal +25%, for 54 fewer late strokes.
+
+| Option | What it does |
+|-|-|
+| `--floor KIND=SPEED` | Every task of that kind asks for at least SPEED. |
+| `--cap KIND=SPEED` | Every task of that kind asks for at most SPEED, unless it's boosted. It still runs at its cluster's speed. |
+| `--boost SPEED` | Each stroke line makes its own task ask for at least SPEED, from its first dab's arrival, even if earlier dabs are unfinished. |
+| `--boost-for TIME` | How long a boost lasts, from 1us to 31 years. It's 16ms by default, and needs `--boost`. The task's next stroke restarts the time. |
+
+KIND is `stroke`, `fill` or `autosave`, and SPEED is a whole number from 1 to 1024. A kind may have one floor and one cap, and the floor can't be above the cap.
+
+With any hint, each `energy` row is followed by a `hinted` one with the same headroom. The other rows run without hints. In a trace, a placing says `demand 128 as 400` where what the task asks for differs from its demand.
+
+A cap saves energy by slowing fills, which the verdict ignores unless you give `--fill-deadline`. That works with or without hints. A row whose worst fill takes longer stays in the table, but the verdict is worked out without it:
+
+    $ biglittle sample | biglittle compare --allow-late 0 --boost 400 --cap fill=600 \
+        --fill-deadline 150ms | tail -3
+    Ruled out for a fill over 150ms: hinted +10%, frugal +25%.
+    Best: hinted +25%, the least energy with at most 0 late strokes.
+    It spends 2,397,362,530 nJ more than energy +10%, for 32 fewer late strokes.
+
+If every row is ruled out, the verdict only says so.
 
 ## Sessions
 A line is `TIME TASK WORK`, where WORK is how long the job takes at full speed (1024). Add `x COUNT every GAP` for a run of jobs, such as a stroke's dabs. TASK is `stroke`, `fill` or `autosave`, and a label, as in `stroke:ink`, makes it a separate task. `TIME end` keeps the tablet on until then. Lines may be in any order, and `#` begins a comment. In a session or a chip file, a line and its comment end at LF, at CR LF or at a CR alone, and one file may mix them.
@@ -64,7 +105,8 @@ A trace shows one run alone, and stops at `end`, or when its own work is done if
 
 ## The model
 - **Demand** is the work that a task did in an 8 ms window (time × speed, less any part of a microsecond that it had no job for), as a speed. The estimate is the latest window or the mean of the last four, whichever is higher.
-- **Speed** is shared by a cluster. It's the slowest that covers the busiest core's demand plus the headroom.
+- **Request** is what a task asks for: its demand, raised to its floor and lowered to its cap, and then raised to the boost while it's boosted. With no hints it's the demand. A core's *load* is the sum of its tasks' requests.
+- **Speed** is shared by a cluster. It's the slowest that covers the busiest core's load plus the headroom.
 - **Cost** is the predicted rise in the whole cluster's power, so it includes what a task does to its neighbors. A table gives the price of work for the busiest core's load.
 - **Placement** sends a waking task to the cheapest core with room for it, or else to the roomiest. When a window ends, each overloaded core's running task is placed again. An idle core doesn't take a waiting task, so in a crowded session a fill or an autosave can wait while a core idles.
 - **Energy** is milliwatts × microseconds, added up over every interval with no rounding.
@@ -72,28 +114,31 @@ A trace shows one run alone, and stops at `end`, or when its own work is done if
 NOTES.md has the finer rules.
 
 ## What's proved and what's tested
-The proofs hold for any chip, session and policy. They're about runs that finish, and don't show that a run does. Each line says where its proof stops.
+The proofs hold for any chip, session, policy and hints. They're about runs that finish, and don't show that a run does. Each line says where its proof stops.
 
 Proved:
-- **Placing.** A task goes to the core with the lowest predicted cost of those with room for its demand, or to the roomiest if none has room. Equal costs go to the roomier core, and any other tie to the first. A baseline chooses only within the slowest or the fastest cluster. When a task is placed is only tested.
+- **Placing.** A task goes to the core with the lowest predicted cost of those with room for its request, or to the roomiest if none has room. Equal costs go to the roomier core, and any other tie to the first. A baseline chooses only within the slowest or the fastest cluster. When a task is placed is only tested.
 - **Prices.** Each lookup gives the slowest speed that leaves the headroom spare, or else the fastest, and that speed's power above idle over the speed, rounded down. The predicted cost is stated from the chip's own numbers, so a wrong table or lookup fails the proof.
-- **Loads.** A core's load is the sum of its tasks' demands, and its queue holds each of those tasks once.
+- **Requests.** When a task is placed, and at every microsecond that it's on a core, its request is its demand within its kind's floor and cap, raised to the boost just if one of its own strokes began less than the boost's time before. So it's never below its floor, it's above its cap only while it's boosted, and with no hints it's the demand. The search for the next boost cuts an interval short only where the request of a task on a core changes. Turning the options into hints, and giving them to the right rows, are only tested.
+- **Loads.** A core's load is the sum of its tasks' requests, and its queue holds each of those tasks once.
 - **Speed and power.** Whenever time passes, each cluster is at the speed for its busiest core, or its top speed for `flat-out`. The interval is billed at each busy core's power at that speed, plus each other core's idle power.
-- **Demand.** A running task is measured as the time × the speed that its cluster ran at, up to the work that it has ready, in the window that it ran in. A waiting task isn't measured. Over a run, each task is measured for exactly the work that the session gave it, on any chip and under any policy. A slower core may spread that work over more windows. When a window is closed, it measures as its work over its length, and the estimate becomes the higher of that and the mean of the last four, both rounded up. That the kernel keeps a task's earlier windows is only tested.
+- **Demand.** A running task is measured as the time × the speed that its cluster ran at, up to the work that it has ready, in the window that it ran in. A waiting task isn't measured. Over a run, each task is measured for exactly the work that the session gave it, on any chip, under any policy and with any hints. A slower core may spread that work over more windows. When a window is closed, it measures as its work over its length, and the estimate becomes the higher of that and the mean of the last four, both rounded up. That the kernel keeps a task's earlier windows is only tested.
 - **Energy.** A run's energy is the exact sum over the intervals that passed, each billed once, and its length is the sum of theirs. Printing them is only tested.
 - **The same time.** The runs in a report's table and verdict are all of one length. Evening them out takes each to the length of the longest, bills the added time at every core's idle power, and changes no delay or count. That a run stops as soon as its work and the session are over, and that the report evens out the right runs on the right chip, are only tested.
 - **Jobs.** No task is on a core before its job arrives. A run only stops when the session has ended and the kernel has finished each job once. How long a job takes, and telling the tally of it, are only tested.
 - **Late strokes and delays.** Of the jobs that it's told of, the tally counts each stroke with a late dab once, and has each kind's count, total and worst delay. The mean is the nearest whole microsecond. Carrying those figures into the report is only tested.
 - **Battery life** is the most whole minutes that the battery covers, at a run's average power plus the screen's.
 - **The best run** uses the least energy of those within the limit on late strokes, or else of those with the fewest, and is the earliest in a tie. Working out that limit is only tested.
+- **Slow fills.** The best run is chosen from every row whose worst fill is within `--fill-deadline`, and from no other. Naming the rows that are ruled out, and saying when all are, are only tested.
 - **Output.** Everything on standard output, help included, is written by one call that notices a loss, and the exit code is never 0 if that call fails. That the code is 3, with a message, is only tested.
 
 Only tested:
-- The kernel's timing and order: that a task wakes as soon as its job arrives, which task a core runs first, the moment that a job is done, and which tasks are placed again when a window ends. All four policies are compared with a plain model that steps one microsecond at a time, on random sessions. That's done on the built-in chip, and on random ones with up to five cores in a cluster.
-- The report. Each figure in its table, and its verdict, is compared with one worked out from that model.
+- The kernel's timing and order: that a task wakes as soon as its job arrives, which task a core runs first, the moment that a job is done, and which tasks are placed again when a window ends. All four policies are compared with a plain model that steps one microsecond at a time, on random sessions, and so is `energy` with random hints. That's done on the built-in chip, and on random ones with up to five cores in a cluster.
+- The report. Each figure in its table, and its verdict, is compared with one worked out from that model, with and without hints and a fill deadline.
 - Reading files, the sample and the trace. Lines are read back, with their numbers, from random files with mixed line endings. A script adds up a trace's intervals and compares them with the report.
 
 Checked at run time, where they aren't proved safe:
 - A cluster's speeds rise, and none draws less than idle. The proofs of speeds and prices rely on this.
+- A task's lines are in order of time, a floor isn't above its cap, and a boost lasts at least a microsecond. The proofs of requests rely on this.
 - The tally isn't told of a task's stroke after a later one that was late. The count of late strokes relies on this.
 - Overflow and indexes.

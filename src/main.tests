@@ -448,6 +448,33 @@ test "with no options, the sample's report is the one in README.md" with scenari
   })
 }
 
+test "a boost leaves the sample no late stroke on 52 J, as in README.md" with scenarios {
+  set_time_limit(120s)
+  command = "compare --headroom 10 --headroom 100 --allow-late 0 --boost 400"
+  stdout = """
+    416 strokes (58,180 dabs), 126 fills and 20 autosaves.
+    A stroke is late if any dab takes over 8ms.
+
+                           energy      run  battery     late    mean    worst    worst    worst
+    policy                     nJ        s     life  strokes  dab ms   dab ms  fill ms  save ms
+    energy +10%    51,839,778,172  600.000   11h39m       32   3.103   23.157  121.532   11.968
+    hinted +10%    52,122,551,234  600.000   11h39m        0   3.019    5.754  121.532   11.968
+    energy +100%   77,092,345,334  600.000   11h17m        0   1.769    6.480  118.000    8.572
+    hinted +100%   77,668,894,330  600.000   11h16m        0   1.744    2.893  118.000    8.572
+    frugal +25%    41,559,422,542  600.000   11h49m       54  11.774  376.308  291.693    8.842
+    fast +25%      61,777,571,634  600.000   11h30m        2   2.222    8.608  120.250    6.800
+    flat-out      113,216,569,922  600.000   10h48m        0   0.943    2.768  118.000    2.279
+
+    Best: hinted +10%, the least energy with at most 0 late strokes.
+    It spends 10,563,128,692 nJ more than frugal +25%, for 54 fewer late strokes.
+
+    """
+
+  with_tool(() => {
+    expect run_command(command, input: run_command("sample").stdout) == CommandResult { stdout }
+  })
+}
+
 test "chip prints the built-in chip" with scenarios {
   with_tool(() => {
     expect run_command("chip") == CommandResult { stdout: chip.built_in }
@@ -470,6 +497,21 @@ test "help lists the commands, and each has its own" with scenarios {
     expect run_command("--help") == CommandResult { stdout }
     for name in ["compare", "trace", "sample", "chip"] {
       expect run_command("{name} --help").stdout.starts_with("usage: biglittle {name}")
+    }
+  })
+}
+
+test "help explains the hints and the fill deadline" with scenarios {
+  with_tool(() => {
+    for name in ["compare", "trace"] {
+      help = run_command("{name} --help").stdout
+      for option in [
+        "--floor KIND=SPEED", "--cap KIND=SPEED", "--boost SPEED", "--boost-for TIME",
+      ] {
+        expect help.contains("  {option}  ")
+      }
+
+      expect help.contains("--fill-deadline TIME") == (name == "compare")
     }
   })
 }
