@@ -1,5 +1,4 @@
 // When each task is boosted. That depends only on the session, so it's worked out before a run.
-import hint
 import ./session { Micros, Task }
 
 // A moment at which a task's boost begins, restarts or ends.
@@ -35,7 +34,6 @@ pub fn Schedule.new(tasks: [Task], length: Micros) -> Schedule {
   claim result.tasks == tasks and result.length == length and result.as_of < 0
   claim every is_on in result.is_on { not is_on }
 
-  hint.no_inline()
   var edges = List<Edge>()
   for task, each in tasks {
     if each.kind is :stroke and length > 0 { edges.append(edges_of(task, each, length)) }

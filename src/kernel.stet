@@ -7,11 +7,9 @@
 // 4. It places the tasks that wake, most urgent first.
 // 5. It sets each cluster's speed.
 //
-// The steps that run at every moment are `inline`, and those that only a boost needs are kept out
-// of line. Without that, a run with no boost takes about 15% longer.
+// The steps that run at every moment are `inline`. Without that, a run takes about 10% longer.
 part kernel_rules
 
-import hint
 import ./boosts { Schedule }
 import ./chip { Chip, Cluster, Level, Milliwatts }
 import ./demand { Demand, Estimator, window }
@@ -363,10 +361,14 @@ fn Kernel.vacate(edit self, spot: Spot) {
 inline fn Kernel.set_speeds(edit self) -> Size {
   claim @has_right_speeds() and result == @clusters.sum(power_of)
 
+  proof idle_clusters_have_no_load(self)
   var milliwatts = 0
   for index, domain in @domains {
     edit cluster = @clusters[index]
-    cluster.level = domain.lookup.at(domain.peak_load()).level
+
+    // A cluster is often idle, and then there's no need to look at its cores.
+    peak_load = if cluster.busy_cores == 0 { 0 } else { domain.peak_load() }
+    cluster.level = domain.lookup.at(peak_load).level
     milliwatts += cluster.power()
   }
 
@@ -409,7 +411,6 @@ fn Kernel.next_boost_change(self, limit: Int) -> Int {
     progress.spot is not none and progress.request != @request_at(task, result)
   }
 
-  hint.no_inline()
   @boosts.next_change(limit, task => @boost_changes_load(task))
 }
 
@@ -425,21 +426,23 @@ fn Kernel.request(self, task: Size, is_boosted: Bool) -> Demand {
 inline fn Kernel.follow_boosts(edit self) {
   claim @has_followed_boosts() and has_same_estimators(@progress, old @progress)
 
-  while @boosts.is_due(@meter.now) { @follow_boost() }
+  if @boosts.is_due(@meter.now) { @follow_due_boosts() }
 }
 
-fn Kernel.follow_boost(edit self) {
-  proved require not @has_followed_boosts()
+// It's a function of its own to keep this rare work out of the main loop.
+fn Kernel.follow_due_boosts(edit self) {
+  claim @has_followed_boosts()
 
   // It moves no task, and changes no measurement.
   claim @progress.size == old @progress.size and every task, was in old @progress {
     @progress[task] == Progress { ..was, request: @progress[task].request }
   }
 
-  hint.no_inline()
-  task = @boosts.follow(proof_only(@meter.now))
-  edit progress = @progress[task]
-  progress.update_request(@hints, @tasks[task].kind, @boosts.is_on[task], edit @domains)
+  while @boosts.is_due(@meter.now) {
+    task = @boosts.follow(proof_only(@meter.now))
+    edit progress = @progress[task]
+    progress.update_request(@hints, @tasks[task].kind, @boosts.is_on[task], edit @domains)
+  }
 }
 
 fn Kernel.pass<E>(edit self, interval: Interval, observe: fn(Kernel, Event) fails E) {

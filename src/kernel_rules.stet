@@ -156,6 +156,23 @@ proof fn idle_if_no_core_is_busy(kernel: Kernel) {
   }
 }
 
+proof fn idle_clusters_have_no_load(kernel: Kernel) {
+  claim every index, cluster in kernel.clusters {
+    if cluster.busy_cores == 0 { placement.peak(kernel.domains[index].loads) == 0 }
+  }
+
+  prove every task, progress in kernel.progress {
+    if progress.spot is some(spot) {
+      turns_of(kernel.clusters[spot.cluster].queues[spot.core], task) > 0
+        and kernel.clusters[spot.cluster].busy_cores > 0
+    }
+  }
+
+  prove every index, cluster in kernel.clusters {
+    every load in kernel.domains[index].loads { cluster.busy_cores > 0 or load == 0 }
+  }
+}
+
 // Whether all the work of the task's job is still to do.
 spec fn is_unstarted(task: Task, progress: Progress) -> Bool {
   burst = task.bursts.get(progress.burst) else return true
