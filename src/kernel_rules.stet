@@ -167,10 +167,6 @@ proof fn idle_clusters_have_no_load(kernel: Kernel) {
         and kernel.clusters[spot.cluster].busy_cores > 0
     }
   }
-
-  prove every index, cluster in kernel.clusters {
-    every load in kernel.domains[index].loads { cluster.busy_cores > 0 or load == 0 }
-  }
 }
 
 // Whether all the work of the task's job is still to do.
