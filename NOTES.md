@@ -1,7 +1,7 @@
 # Notes
 
 ## Open questions
-None.
+- Should a span's total be the sum of the `spend` lines that it shows? They differ when `--from` or `--to` falls inside an interval. The ticket asks for lines in their usual form and for the energy used in the span, so for now no line is split, and the total counts just the part of each interval that's in the span.
 
 ## Rules that must always hold
 1. A waking task goes to the core with the lowest predicted cost, among those with room for its request.
@@ -14,6 +14,8 @@ None.
 8. A file gives the same answer, or the same error at the same line, whichever line endings it has.
 9. A request is never below its kind's floor, and is above its cap only while the task is boosted. With no hints, it's the demand.
 10. A boost lasts exactly its time, and raises no other task's request.
+11. Asking for a span never changes the run. It shows every placing and finished job of that span, just as the whole trace does.
+12. A span's energy is that of just its own microseconds, so spans that meet add up to the span that covers them both.
 
 ## Other rules
 - A core has room when the sum of its tasks' requests, plus the headroom, is within its top speed. The headroom also sets the cluster's speed, so it's the knob that trades battery for delay.
@@ -24,7 +26,9 @@ None.
 - A boost's start or end begins a new interval only if it changes the request of a task that's on a core. So a stroke that starts just as its task's boost ends begins none, and no boost prolongs a run.
 - A hint that changes no request, such as `--cap fill=1024`, still counts as a hint: it adds the `hinted` rows, and a baseline's trace refuses it.
 - A row that's ruled out for a slow fill still counts toward the report's length of time. A fill that takes just the deadline is within it, and so is a row with no fills.
-- `--boost`, `--boost-for` and `--fill-deadline` use their last value if they're given twice, as `--deadline` does.
+- `--boost`, `--boost-for`, `--fill-deadline`, `--from` and `--to` use their last value if they're given twice, as `--deadline` does.
+- `--to` is compared with the span's start as they were given, and not as they're shown. So `--to 0s` is always refused, and a span that's wholly after the run never is.
+- A job that's done at the run's last moment is shown unless `--to` is that moment or earlier, or `--from` is later.
 - No session is refused for having too much work.
 - The roomiest core is the one with the most room left, after the headroom. Equal costs go to the roomier core, and any other tie to the first in the chip file.
 - A price is a level's power above idle over its speed, in whole microwatts, rounded down. A prediction counts no more load on a core than its top speed.
@@ -39,4 +43,4 @@ None.
 - In the report, the `frugal` and `fast` baselines always have 25% headroom, and the clusters that they don't use still draw idle power. The number of strokes that may be late is rounded down, and a tie for best goes to the earlier row.
 - A baseline judges clusters by their top speeds, and of two that tie it uses the first in the chip file.
 - A demand is rounded up, and battery life is rounded down to a minute. A mean delay is rounded to the nearest microsecond, or to the even one in a tie.
-- To keep the arithmetic exact, a time in a file or in `--boost-for` is at most 10^15 microseconds (31 years), a power at most 1,000,000 mW, and a battery at most 10^9 mWh. A cluster has at most 1,024 cores, and the base power is at least 1 mW.
+- To keep the arithmetic exact, a time in a file, `--boost-for`, `--from` or `--to` is at most 10^15 microseconds (31 years), a power at most 1,000,000 mW, and a battery at most 10^9 mWh. A cluster has at most 1,024 cores, and the base power is at least 1 mW.
