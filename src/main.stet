@@ -10,6 +10,7 @@ import ./policy { Policy, Strategy }
 import ./report { Percent, Terms }
 import ./sample
 import ./session { Kind }
+import ./time_span { TimeSpan }
 import ./timeline
 
 // Simulates a drawing tablet's fast and frugal cores, and weighs late strokes against battery use.
@@ -29,10 +30,12 @@ data Compare {
 }
 
 data Trace {
-  session: cli.File?,                          // the session, or else standard input
-  chip: cli.File?,                             // a chip to use in place of the built-in one
-  policy: Strategy = :energy,                  // how to place tasks
+  session: cli.File?,  // the session, or else standard input
+  chip: cli.File?,  // a chip to use in place of the built-in one
+  policy: Strategy = :energy,  // how to place tasks
   headroom: Headroom = policy.usual_headroom,  // spare speed
+  from: SpanTime?,  // show only the lines from this time on, and the energy used since
+  to: SpanTime?,  // show only the lines before this time, and the energy used until then
 }
 
 data HintOptions {
@@ -51,6 +54,8 @@ type Deadline = Duration where it > 0s, "must be above 0"
 
 type BoostTime = Duration
   where 1 <= it.micros() <= session.max_micros, "must be from 1us to 31 years"
+
+type SpanTime = Duration where 0 <= it.micros() <= session.max_micros, "must be from 0s to 31 years"
 
 Command is cli.Cli
 Sample is cli.Cli
@@ -115,6 +120,17 @@ fn speed_for(kind: Kind, option: Str, given: [(Kind, Speed)]) -> Speed? {
   (try found.first()).1
 }
 
+// It's none if the whole trace is wanted, with its usual total.
+fn Trace.span(self) -> TimeSpan? {
+  if @from is none and @to is none { return none }
+  start = @from else 0s
+  if @to is some(end) and end <= start {
+    fail InputError.bad_option("--to must be later than {start}, when the span starts")
+  }
+
+  TimeSpan { start: start.micros(), end: @to?.micros() }
+}
+
 // Reads and parses a file, or standard input if there's none.
 fn load<T: Owned>(file: cli.File?, parse: fn(Str) -> T fails Mistake) -> T {
   name = file?.text() else "standard input"
@@ -157,8 +173,14 @@ fn run(command: Command, add: fn([u8]) fails io.Error) {
       }
 
       rules = Policy { strategy: options.policy, headroom: options.headroom, hints: hinted.hints() }
+      wanted = options.span()
       hardware = load_chip(options.chip)
-      timeline.write(hardware, load(options.session, session.parse), rules, add)
+      given = load(options.session, session.parse)
+      if wanted is some(span) {
+        timeline.write_span(hardware, given, rules, span, add)
+      } else {
+        timeline.write(hardware, given, rules, add)
+      }
     }
     :sample(options) => sample.write(options.minutes, options.seed, add)
     :chip => add(chip.built_in)

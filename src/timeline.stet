@@ -1,10 +1,11 @@
-// Writes out every event of one run, so that each placing and the energy can be checked by hand.
+// Writes out the events of one run, so that each placing and the energy can be checked by hand.
 import ./chip { Chip }
 import ./demand { Demand }
 import ./kernel { Event, Kernel }
 import ./placement { Spot }
 import ./policy { Policy }
 import ./session { Session }
+import ./time_span { TimeSpan }
 
 pub fn write<E>(hardware: Chip, given: Session, rules: Policy, add: fn([u8]) fails E) {
   reading = kernel.simulate(hardware, given, rules, (state, event) => {
@@ -12,6 +13,32 @@ pub fn write<E>(hardware: Chip, given: Session, rules: Policy, add: fn([u8]) fai
   })
 
   add("{reading.now}us total {reading.nanojoules} nJ\n")
+}
+
+// It stops a run that has nothing more to show.
+type SpanOver { now: Size }
+
+// Writes just the lines of that span, and then the energy that was used in it. An interval that
+// crosses an edge of the span counts for its part inside, whether or not its line is shown.
+pub fn write_span<E>(
+  hardware: Chip,
+  given: Session,
+  rules: Policy,
+  span: TimeSpan,
+  add: fn([u8]) fails E,
+) {
+  var nanojoules: i128 = 0
+  reached = kernel.simulate(hardware, given, rules, (state, event) => {
+    now = state.meter.now
+    if span.is_over(now) { fail SpanOver { now } }
+    if event is :passed(interval) { nanojoules += span.energy_of(now, interval) }
+    if span.has(now) { add("{now}us {describe(hardware, given, state, event)}\n") }
+  }).now catch SpanOver(over) {
+    over.now
+  }
+
+  end = min(span.end else reached, reached)
+  add("{end}us total {nanojoules} nJ since {min(span.start, end)}us\n")
 }
 
 fn describe(hardware: Chip, given: Session, state: Kernel, event: Event) -> Text {
