@@ -4,6 +4,7 @@ import ./chip { Chip, Cluster }
 import ./hints { Boost, Bounds, Hints }
 import ./policy { Policy, Strategy }
 import ./session { Session }
+import ./time_span { TimeSpan }
 
 pub data Done { task: Int, burst: Int, delay: Int }
 
@@ -34,7 +35,13 @@ data World {
   history: History = History { events: [], jobs: [], nanojoules: 0, micros: 0 },
 }
 
-pub fn run(hardware: Chip, given: Session, rules: Policy) -> History {
+// Only the microseconds in `billed` count toward the energy.
+pub fn run(
+  hardware: Chip,
+  given: Session,
+  rules: Policy,
+  billed: TimeSpan = TimeSpan {},
+) -> History {
   Policy { strategy, headroom, .. } = rules
   hints = rules.hints else Hints {}
   threads = given.tasks.map(task => thread_of(task, hints))
@@ -44,7 +51,7 @@ pub fn run(hardware: Chip, given: Session, rules: Policy) -> History {
       if world.threads[id].place is none and world.has_job(id) { world.place(id) }
     }
 
-    world.tick()
+    world.tick(billed)
     if world.history.micros % 8000 == 0 { world.end_window() }
   }
 
@@ -161,15 +168,16 @@ fn World.place(edit self, id: Int) {
   @history.events.push("{@history.micros} place {id} {asked} {chosen.0} {chosen.1}")
 }
 
-fn World.tick(edit self) {
+fn World.tick(edit self, billed: TimeSpan) {
+  is_billed = billed.start <= @history.micros < (billed.end else Int.max_value())
   levels = List.filled_by(@clusters.size, cluster => @level(cluster))
   @history.micros += 1
   for cluster, level in levels {
     for core in 0..@clusters[cluster].core_count {
       if @running(cluster, core) is some(id) {
-        @history.nanojoules += level.busy_power
+        if is_billed { @history.nanojoules += level.busy_power }
         @work(id, level.speed)
-      } else {
+      } else if is_billed {
         @history.nanojoules += @clusters[cluster].idle_power
       }
     }

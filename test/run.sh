@@ -23,3 +23,14 @@ for policy in energy hinted frugal fast flat-out; do
     exit 1
   fi
 done
+
+# Spans that meet have all of the whole trace's lines and energy, though they cut its intervals.
+"$PROGRAM" trace session.txt $hints > trace.txt
+for span in "--to 1234567us" "--from 1234567us --to 61000001us" "--from 61000001us"; do
+  "$PROGRAM" trace session.txt $hints $span
+done > spans.txt
+awk '
+  $2 == "total" { end = $1; energy += $3; next }
+  { print }
+  END { printf "%s total %.0f nJ\n", end, energy }
+' spans.txt | cmp - trace.txt
