@@ -27,6 +27,13 @@ pub fn write_span<E>(
   span: TimeSpan,
   add: fn([u8]) fails E,
 ) {
+  // The run is of the whole session, on just the chip and policy that were asked for.
+  claim before kernel.simulate(its_chip, its_session, its_rules, _) {
+    its_chip == hardware and its_session == given and its_rules == rules
+  }
+
+  claim kernel.simulate.calls.size == 1
+
   var nanojoules: i128 = 0
   reached = kernel.simulate(hardware, given, rules, (state, event) => {
     now = state.meter.now
