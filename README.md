@@ -28,7 +28,7 @@ Every row covers the same time: until the session's `end`, or until the last job
 | Command | What it does |
 |-|-|
 | `compare [SESSION]` | Prints the report. It takes `--chip FILE`, `--headroom 40` (as often as you like), `--deadline 8ms`, `--fill-deadline TIME`, the hints below, and `--allow-late 2`, the percentage of strokes that the best policy may have late. |
-| `trace [SESSION]` | Lists every placing and interval of one run. It takes `--chip`, `--headroom` and `--policy`, and the hints if the policy is `energy`. |
+| `trace [SESSION]` | Lists every placing and interval of one run. It takes `--chip`, `--headroom`, `--policy`, `--from TIME` and `--to TIME`, and the hints if the policy is `energy`. |
 | `sample` | Makes up a session, from `--minutes` and `--seed`. |
 | `chip` | Prints the built-in chip. Edit it, and pass it to `--chip`. |
 
@@ -103,6 +103,36 @@ A line is `TIME TASK WORK`, where WORK is how long the job takes at full speed (
 
 A trace shows one run alone, and stops at `end`, or when its own work is done if that's later. So its total is less than that policy's row in a report when another row finishes later still, since the row is also billed for idling until then (unless the idle power is 0). For `0s fill 1ms`, `flat-out` traces 1,466,000 nJ in 1,000us. Its row adds 5,400us at 24 mW, and shows 1,595,600 nJ.
 
+## Tracing a span of time
+To see just part of a trace, give `--from TIME`, `--to TIME` or both. The session still runs from its start, and you get the lines from `--from` up to but not including `--to`:
+
+    $ biglittle trace page.txt --from 8ms --to 16ms
+    8000us spend 1000us x 72 mW = 72000 nJ (1 little at 224)
+    9000us place stroke:ink on little.1, demand 128 (little.1 costs 27392 uW, big.0 costs 50944 uW)
+    9000us spend 915us x 120 mW = 109800 nJ (2 little at 224)
+    9915us done stroke:ink after 915us
+    9915us spend 3085us x 72 mW = 222120 nJ (1 little at 224)
+    13000us place stroke:ink on little.1, demand 128 (little.1 costs 27392 uW, big.0 costs 50944 uW)
+    13000us spend 915us x 120 mW = 109800 nJ (2 little at 224)
+    13915us done stroke:ink after 915us
+    13915us spend 2085us x 72 mW = 150120 nJ (1 little at 224)
+    16000us total 663840 nJ since 8000us
+
+The last line gives the span's end, the energy that the cores used in the span, and its start. A time that's past the run's end is shown as the run's end, so a span that starts after the run has only that line, with 0 nJ.
+
+Without `--from`, the span starts at 0, and without `--to` it takes in all the rest of the run. A TIME is from `0s` to 31 years, and `--to` must be later than the span's start.
+
+A `spend` line is never split, and is shown if its interval begins in the span. But the total counts just the time inside the span, so it needn't be the sum of the lines:
+
+    $ biglittle trace page.txt --from 8500us --to 10ms
+    9000us place stroke:ink on little.1, demand 128 (little.1 costs 27392 uW, big.0 costs 50944 uW)
+    9000us spend 915us x 120 mW = 109800 nJ (2 little at 224)
+    9915us done stroke:ink after 915us
+    9915us spend 3085us x 72 mW = 222120 nJ (1 little at 224)
+    10000us total 151920 nJ since 8500us
+
+That's the last 500us of the interval that began at 8000us (36,000 nJ), all of the next (109,800 nJ), and the first 85us of the one after (6,120 nJ).
+
 ## The model
 - **Demand** is the work that a task did in an 8 ms window (time × speed, less any part of a microsecond that it had no job for), as a speed. The estimate is the latest window or the mean of the last four, whichever is higher.
 - **Request** is what a task asks for: its demand, raised to its floor and lowered to its cap, and then raised to the boost while it's boosted. With no hints it's the demand. A core's *load* is the sum of its tasks' requests.
@@ -124,6 +154,7 @@ Proved:
 - **Speed and power.** Whenever time passes, each cluster is at the speed for its busiest core, or its top speed for `flat-out`. The interval is billed at each busy core's power at that speed, plus each other core's idle power.
 - **Demand.** A running task is measured as the time × the speed that its cluster ran at, up to the work that it has ready, in the window that it ran in. A waiting task isn't measured. Over a run, each task is measured for exactly the work that the session gave it, on any chip, under any policy and with any hints. A slower core may spread that work over more windows. When a window is closed, it measures as its work over its length, and the estimate becomes the higher of that and the mean of the last four, both rounded up. That the kernel keeps a task's earlier windows is only tested.
 - **Energy.** A run's energy is the exact sum over the intervals that passed, each billed once, and its length is the sum of theirs. Printing them is only tested.
+- **Spans.** An interval counts toward a span for its power times just those of its microseconds that are in the span. Cutting a span in two puts each moment, and each nanojoule of an interval, in just one part. A span is taken from one run of the chip, session and policy that it's given. Reading `--from` and `--to`, printing the span's lines, adding up its intervals and stopping the run after it are only tested.
 - **The same time.** The runs in a report's table and verdict are all of one length. Evening them out takes each to the length of the longest, bills the added time at every core's idle power, and changes no delay or count. That a run stops as soon as its work and the session are over, and that the report evens out the right runs on the right chip, are only tested.
 - **Jobs.** No task is on a core before its job arrives. A run only stops when the session has ended and the kernel has finished each job once. How long a job takes, and telling the tally of it, are only tested.
 - **Late strokes and delays.** Of the jobs that it's told of, the tally counts each stroke with a late dab once, and has each kind's count, total and worst delay. The mean is the nearest whole microsecond. Carrying those figures into the report is only tested.
@@ -136,6 +167,7 @@ Only tested:
 - The kernel's timing and order: that a task wakes as soon as its job arrives, which task a core runs first, the moment that a job is done, and which tasks are placed again when a window ends. All four policies are compared with a plain model that steps one microsecond at a time, on random sessions, and so is `energy` with random hints. That's done on the built-in chip, and on random ones with up to five cores in a cluster.
 - The report. Each figure in its table, and its verdict, is compared with one worked out from that model, with and without hints and a fill deadline.
 - Reading files, the sample and the trace. Lines are read back, with their numbers, from random files with mixed line endings. A script adds up a trace's intervals and compares them with the report.
+- A span's trace. On random runs and spans, its lines are compared with the whole trace's, and its total with the plain model's. A script joins spans that meet, and gets the whole trace back.
 
 Checked at run time, where they aren't proved safe:
 - A cluster's speeds rise, and none draws less than idle. The proofs of speeds and prices rely on this.
