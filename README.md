@@ -144,33 +144,35 @@ That's the last 500us of the interval that began at 8000us (36,000 nJ), all of t
 NOTES.md has the finer rules.
 
 ## What's proved and what's tested
-The proofs hold for any chip, session, policy and hints. They're about runs that finish, and don't show that a run does. Each line says where its proof stops.
+The proofs hold for any chip, session, policy and hints. They're about runs that finish, and don't show that a run does.
+
+They cover the simulation and the arithmetic, and not the way in or out. Reading your files and options, handing them to the right runs, and printing the right results in a report or a trace are only tested. That goes for every rule below, and any other gap is named beside its rule.
 
 Proved:
 - **Placing.** A task goes to the core with the lowest predicted cost of those with room for its request, or to the roomiest if none has room. Equal costs go to the roomier core, and any other tie to the first. A baseline chooses only within the slowest or the fastest cluster. When a task is placed is only tested.
-- **Prices.** Each lookup gives the slowest speed that leaves the headroom spare, or else the fastest, and that speed's power above idle over the speed, rounded down. The predicted cost is stated from the chip's own numbers, so a wrong table or lookup fails the proof.
-- **Requests.** When a task is placed, and at every microsecond that it's on a core, its request is its demand within its kind's floor and cap, raised to the boost just if one of its own strokes began less than the boost's time before. So it's never below its floor, it's above its cap only while it's boosted, and with no hints it's the demand. The search for the next boost cuts an interval short only where the request of a task on a core changes. Turning the options into hints, and giving them to the right rows, are only tested.
-- **Loads.** A core's load is the sum of its tasks' requests, and its queue holds each of those tasks once.
-- **Speed and power.** Whenever time passes, each cluster is at the speed for its busiest core, or its top speed for `flat-out`. The interval is billed at each busy core's power at that speed, plus each other core's idle power.
-- **Demand.** A running task is measured as the time × the speed that its cluster ran at, up to the work that it has ready, in the window that it ran in. A waiting task isn't measured. Over a run, each task is measured for exactly the work that the session gave it, on any chip, under any policy and with any hints. A slower core may spread that work over more windows. When a window is closed, it measures as its work over its length, and the estimate becomes the higher of that and the mean of the last four, both rounded up. That the kernel keeps a task's earlier windows is only tested.
-- **Energy.** A run's energy is the exact sum over the intervals that passed, each billed once, and its length is the sum of theirs. Printing them is only tested.
-- **Spans.** An interval counts toward a span for its power times just those of its microseconds that are in the span. Cutting a span in two puts each moment, and each nanojoule of an interval, in just one part. A span is taken from one run of the chip, session and policy that it's given. Reading `--from` and `--to`, printing the span's lines, adding up its intervals and stopping the run after it are only tested.
-- **The same time.** The runs in a report's table and verdict are all of one length. Evening them out takes each to the length of the longest, bills the added time at every core's idle power, and changes no delay or count. That a run stops as soon as its work and the session are over, and that the report evens out the right runs on the right chip, are only tested.
-- **Jobs.** No task is on a core before its job arrives. A run only stops when the session has ended and the kernel has finished each job once. How long a job takes, and telling the tally of it, are only tested.
-- **Late strokes and delays.** Of the jobs that it's told of, the tally counts each stroke with a late dab once, and has each kind's count, total and worst delay. The mean is the nearest whole microsecond. Carrying those figures into the report is only tested.
-- **Battery life** is the most whole minutes that the battery covers, at a run's average power plus the screen's.
-- **The best run** uses the least energy of those within the limit on late strokes, or else of those with the fewest, and is the earliest in a tie. Working out that limit is only tested.
+- **Prices.** For any load, the lookup tables give the slowest speed that leaves the headroom spare, or else the fastest. The price of work at that speed is its power above idle divided by the speed, rounded down. So a predicted cost is just what the chip's own numbers give.
+- **Requests.** When a task is placed, and all the time that it's on a core, it asks for its demand, kept within its kind's floor and cap. That's raised to the boost for exactly the boost's time after each of its own strokes begins. So a request is never below its floor, is above its cap only during a boost, and with no hints is the demand.
+- **Loads.** A core's load is the sum of its tasks' requests, and each of those tasks is in the core's queue once.
+- **Speed and power.** Each cluster always runs at the speed for its busiest core, or at its top speed for `flat-out`. A busy core is billed at that speed's power, and any other core at its idle power.
+- **Demand.** A task is measured for the work that it does (time × speed), in the window that it does it in, and not for waiting. Over a run, that adds up to exactly the work that the session gave it, though a slower core may spread it over more windows. The estimate is the higher of the latest window and the mean of the last four, both rounded up. That a task's earlier windows are remembered through a run is only tested.
+- **Energy.** A run's energy is the exact sum over its intervals, each billed once, and its length is the sum of their lengths.
+- **Spans.** A span is taken from one run of the whole session. An interval's share of a span is its power times just its microseconds inside the span. So cutting a span in two loses and doubles no moment, and none of an interval's energy. That a span shows all of its lines, and that its total is the sum of those shares, are only tested.
+- **The same time.** All the rows of a report cover the same length of time. A shorter run is extended to match the longest, at every core's idle power, which changes no delay or count. That no run goes on longer than its work and the session need is only tested.
+- **Jobs.** No task is on a core before its job arrives. Unless `--to` cuts it short, a run stops only when the session has ended and each job has been done once. The moment that a job is done is only tested.
+- **Late strokes and delays.** Given each job's delay, a stroke with any late dab is counted once, and each kind's worst delay is right. So is the mean, to the nearest microsecond. That every job's delay is worked out rightly and reaches these counts is only tested.
+- **Battery life** is the most whole minutes that the battery covers, at a run's average power plus the chip's `base` power.
+- **The best run** uses the least energy of those within the limit on late strokes. If none is within it, it uses the least of those with the fewest late strokes. A tie goes to the earlier row. Working out the limit, naming that run in the verdict, and the "It spends" line are only tested.
 - **Slow fills.** The best run is chosen from every row whose worst fill is within `--fill-deadline`, and from no other. Naming the rows that are ruled out, and saying when all are, are only tested.
-- **Output.** Everything on standard output, help included, is written by one call that notices a loss, and the exit code is never 0 if that call fails. That the code is 3, with a message, is only tested.
+- **Output.** If any of standard output is lost, help included, the exit code isn't 0. That it's 3, with a message, is only tested.
 
 Only tested:
 - The kernel's timing and order: that a task wakes as soon as its job arrives, which task a core runs first, the moment that a job is done, and which tasks are placed again when a window ends. All four policies are compared with a plain model that steps one microsecond at a time, on random sessions, and so is `energy` with random hints. That's done on the built-in chip, and on random ones with up to five cores in a cluster.
 - The report. Each figure in its table, and its verdict, is compared with one worked out from that model, with and without hints and a fill deadline.
-- Reading files, the sample and the trace. Lines are read back, with their numbers, from random files with mixed line endings. A script adds up a trace's intervals and compares them with the report.
+- Reading files and options, the sample and the trace. Lines are read back, with their numbers, from random files with mixed line endings. A script adds up a trace's intervals and compares them with the report.
 - A span's trace. On random runs and spans, its lines are compared with the whole trace's, and its total with the plain model's. A script joins spans that meet, and gets the whole trace back.
 
 Checked at run time, where they aren't proved safe:
 - A cluster's speeds rise, and none draws less than idle. The proofs of speeds and prices rely on this.
 - A task's lines are in order of time, a floor isn't above its cap, and a boost lasts at least a microsecond. The proofs of requests rely on this.
-- The tally isn't told of a task's stroke after a later one that was late. The count of late strokes relies on this.
+- None of a task's dabs is counted after a later stroke of that task has been found late. The count of late strokes relies on this.
 - Overflow and indexes.
