@@ -234,6 +234,33 @@ test "with no hints too, the whole verdict leaves out the rows with a slow fill"
   })
 }
 
+test "the verdict is the same with the big cluster first in the chip file" with scenarios {
+  input = "0s fill:a 50ms\n0s fill:b 50ms\n39ms fill:c 100ms\n28ms stroke 3ms x 20 every 4ms\n"
+  stdout = """
+    1 stroke (20 dabs), 3 fills and 0 autosaves.
+    A stroke is late if any dab takes over 8ms.
+
+                      energy    run  battery     late    mean   worst    worst    worst
+    policy                nJ      s     life  strokes  dab ms  dab ms  fill ms  save ms
+    energy +25%  317,313,840  0.285    6h29m        0   5.076   7.385  144.532        -
+    frugal +25%  124,768,836  0.285    9h09m        1  39.539  71.693  246.154        -
+    fast +25%    355,068,434  0.285    6h08m        0   3.021   3.429  158.594        -
+    flat-out     381,763,696  0.285    5h54m        0   3.000   3.000  121.000        -
+
+    Best: energy +25%, the least energy with at most 0 late strokes.
+    It spends 192,545,004 nJ more than frugal +25%, for 1 fewer late stroke.
+
+    """
+
+  [top, little, big] = chip.built_in.split_text("\n\n").list() else panic("it has two clusters")
+  with_tool(() => {
+    scenarios.write_file("big-first", [top, big, little].join("\n"))
+    for option in ["", "--chip big-first"] {
+      expect run_command("compare --headroom 25 {option}", input: input) == CommandResult { stdout }
+    }
+  })
+}
+
 test "an autosave that's done in pieces is counted once" with scenarios {
   input = "0s autosave 1ms x 5 every 8ms\n0s fill 1ms\n1s fill 1ms\n0s stroke 1ms x 3 every 4ms"
   with_tool(() => {
@@ -309,6 +336,35 @@ test "trace shows one run alone, and waits for no other policy" with scenarios {
   with_tool(() => {
     expect run_command("trace --policy flat-out", input: "0s fill 1ms\n")
       == CommandResult { stdout }
+  })
+}
+
+test "the tasks of overloaded cores leave together, and the stroke is placed first" with scenarios {
+  input = "0s fill:a 500ms\n0s fill:b 500ms\n50ms stroke 2ms x 100 every 4ms\n"
+  stdout = """
+    88000us place stroke on big.0, demand 416 (little.0 has room for 332, big.0 costs 275808 uW)
+    88000us place fill:a on big.1, demand 1024 (little.0 has room for 332, big.1 has room for 819)
+    88000us place fill:b on big.0, demand 1024 (little.0 has room for 332, big.0 has room for 403)
+    88000us spend 563us x 2908 mW = 1637204 nJ (2 big at 1024)
+    88563us done stroke after 22563us
+    88563us spend 2000us x 2908 mW = 5816000 nJ (2 big at 1024)
+    90563us done stroke after 20563us
+    90563us spend 2000us x 2908 mW = 5816000 nJ (2 big at 1024)
+    92563us done stroke after 18563us
+    92563us spend 2000us x 2908 mW = 5816000 nJ (2 big at 1024)
+    94563us done stroke after 16563us
+    94563us spend 1437us x 2908 mW = 4178796 nJ (2 big at 1024)
+    96000us place stroke on big.1, demand 1024 (little.0 has room for 332, big.1 has room for 819)
+    96000us place fill:a on little.0, demand 1024 (little.0 has room for 332, big.0 has room for -205)
+    96000us spend 563us x 3096 mW = 1743048 nJ (1 little at 416, 2 big at 1024)
+    96563us done stroke after 14563us
+    96563us spend 2000us x 3096 mW = 6192000 nJ (1 little at 416, 2 big at 1024)
+    97000us total 26360000 nJ since 88000us
+
+    """
+
+  with_tool(() => {
+    expect run_command("trace --from 88ms --to 97ms", input: input) == CommandResult { stdout }
   })
 }
 
