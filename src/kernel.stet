@@ -626,6 +626,27 @@ fn Kernel.relieve_cores<E>(edit self, observe: fn(Kernel, Event) fails E) {
   claim if succeeds { @in_hand is none }
   claim @meter == old @meter and has_same_estimators(@progress, old @progress)
 
+  // Just the tasks that were running on overloaded cores are placed, each once, most urgent first.
+  claim before Kernel.place(_, task, _) {
+    (old self).must_move(task) and every Kernel.place(_, earlier, _) returned _ { earlier < task }
+  }
+
+  claim if succeeds {
+    every task in 0..@progress.size {
+      if (old self).must_move(task) { Kernel.place(task: task) called }
+    }
+  }
+
+  // The harm: a task never finds a core taken by a less urgent one that's about to leave it.
+  claim before Kernel.place(state, task, _) {
+    every later in task..state.progress.size {
+      if (old self).must_move(later) { state.progress[later].spot is none }
+    }
+  }
+
+  // Every other task stays where it is.
+  claim every task, was in old @progress { (old self).must_move(task) or @progress[task] == was }
+
   first_new_ticket = @next_ticket
   for cluster in 0..@clusters.size {
     for core in 0..@clusters[cluster].queues.size {

@@ -1,6 +1,6 @@
 import random
 import ./hints { Boost, Bounds }
-import ./made_up { random_chip, random_hints, random_policy, random_session }
+import ./made_up { heavy_session, random_chip, random_hints, random_policy, random_session }
 import ./model { Done, History }
 
 // At 25% headroom the little core has room for 320, and 160 at its lower speed.
@@ -271,6 +271,15 @@ test "the built-in chip matches the plain model, with more tasks than cores" (
   expect history(hardware, given, rules) == model.run(hardware, given, rules)
 }
 
+test "a run that overloads several cores at once matches the plain model" (seed: u32) {
+  set_time_limit(120s)
+  var rng = random.new(seed)
+  hardware = if rng.chance(0.5) { chip.parse(chip.built_in) } else { random_chip(edit rng) }
+  given = heavy_session(edit rng)
+  rules = random_policy(edit rng, :energy)
+  expect history(hardware, given, rules) == model.run(hardware, given, rules)
+}
+
 test "a crowd that wakes together uses every core of the built-in chip, as in the plain model" {
   set_time_limit(120s)
   hardware = chip.parse(chip.built_in)
@@ -279,6 +288,64 @@ test "a crowd that wakes together uses every core of the built-in chip, as in th
   expect found == model.run(hardware, given, Policy {})
   for spot in ["0 0", "0 1", "0 2", "0 3", "1 0", "1 1"] {
     expect found.events.any(event => event.ends_with(" 128 {spot}"))
+  }
+}
+
+// Whether another cluster offers the task just what the chosen one does.
+fn is_tied(kernel: Kernel, placing: Placing) -> Bool {
+  offers = List.filled_by(kernel.domains.size, cluster => {
+    placement.best_offer(kernel.domains[cluster], cluster, placing.request)
+  })
+
+  chosen = offers[placing.spot.cluster]
+  offers[kernel.usable.first..kernel.usable.end].count(offer => {
+    offer.spare == chosen.spare and (offer.cost == chosen.cost or offer.spare < placing.request)
+  }) > 1
+}
+
+// Returns each placing, delay and bill, with the clusters by name. It stops at the first tie.
+fn until_a_tie(hardware: Chip, given: Session, rules: Policy) -> List<Text> {
+  var told = List<Text>(), done = List<Text>(), has_tied = false
+  _ = simulate(hardware, given, rules, (kernel, event) => {
+    now = kernel.meter.now
+    has_tied = has_tied or (event is :placed(placing) and is_tied(kernel, placing))
+    if has_tied { return }
+    match event {
+      :placed(it) =>
+        told.push("{now} {it.task} to {hardware.clusters[it.spot.cluster].name}.{it.spot.core}")
+      :passed(it) => told.push("{now} {it.micros}us x {it.milliwatts} mW")
+      :finished(it) => done.push("{now} {it.task} done after {now - it.arrival}us")
+    }
+  })
+
+  // Jobs that are done at the same moment are listed in the order of their cores.
+  told + done.sorted()
+}
+
+test "unless two clusters tie, their order changes no placing, delay or energy" (
+  seed: u32,
+  strategy: policy.Strategy,
+) {
+  var rng = random.new(seed)
+  hardware = if rng.chance(0.25) { chip.parse(chip.built_in) } else { random_chip(edit rng) }
+  given = if rng.chance(0.5) { heavy_session(edit rng) } else { random_session(edit rng, 1, 20) }
+  hints: Hints? = if strategy is :energy and rng.chance(0.5) {
+    random_hints(edit rng)
+  } else {
+    none
+  }
+
+  rules = Policy { ..random_policy(edit rng, strategy), hints }
+
+  // For a baseline, two clusters tie if they have the same top speed.
+  top_speeds = Set.of(hardware.clusters.map(cluster => cluster.top_level().speed))
+  if strategy is not :energy and top_speeds.size < hardware.clusters.size { return }
+
+  var shuffled = copy hardware.clusters
+  rng.shuffle(edit shuffled)
+  expected = until_a_tie(hardware, given, rules)
+  for clusters in [hardware.clusters.reversed(), shuffled] {
+    expect until_a_tie(Chip { ..hardware, clusters }, given, rules) == expected
   }
 }
 

@@ -23,6 +23,15 @@ spec fn running(clusters: [ClusterState], cluster: Int, core: Int) -> Int? {
   queue.items().first()?.task
 }
 
+// Whether the task is running on a core that's overloaded.
+spec fn Kernel.must_move(self, task: Int) -> Bool {
+  spot = @progress.get(task)?.spot else return false
+  domain = @domains.get(spot.cluster) else return false
+  running(@clusters, spot.cluster, spot.core) == task
+    and domain.loads.get(spot.core) is some(load)
+    and load > domain.lookup.room
+}
+
 // When the job that a task has got to arrives. It's none once the task has done them all.
 spec fn arrival_of(task: Task, progress: Progress) -> Int? {
   (try task.bursts.get(progress.burst)).exact_arrival(progress.job)

@@ -41,6 +41,17 @@ pub fn random_session(edit rng: Rng, fewest_tasks: Int = 1, most_tasks: Int = 5)
   session.parse(text)
 }
 
+// Its jobs outlast a window, so several cores are often overloaded at once.
+pub fn heavy_session(edit rng: Rng) -> Session {
+  var text = ""
+  for task in 0..rng.between(2, 8) {
+    name = "{session.Kind.all[rng.below(3)].name}:t{task}"
+    text.add("{rng.below(17)}ms {name} {rng.between(2000, 6000)}us\n")
+  }
+
+  session.parse(text)
+}
+
 pub fn random_policy(edit rng: Rng, strategy: Strategy) -> Policy {
   Policy { strategy, headroom: [1, 25, 60, 300][rng.below(4)] }
 }

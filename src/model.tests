@@ -208,13 +208,13 @@ fn World.end_window(edit self) {
     thread.window_work = 0
   }
 
-  var moved = List<Int>()
-  for cluster in 0..@clusters.size {
-    for core in 0..@clusters[cluster].core_count {
-      if @spare(cluster, core) < 0 and @running(cluster, core) is some(id) and not moved.has(id) {
-        moved.push(id)
-        @place(id)
-      }
-    }
-  }
+  // The threads are in order of kind, and then of name.
+  leaving = List.filled_by(@threads.size, id => id).filter(id => {
+    @threads[id].place is some((cluster, core))
+      and @spare(cluster, core) < 0
+      and @running(cluster, core) == id
+  })
+
+  for id in leaving { @threads[id].place = none }
+  for id in leaving { @place(id) }
 }
