@@ -16,12 +16,16 @@
 10. A boost lasts exactly its time, and raises no other task's request.
 11. Asking for a span never changes the run. It shows every placing and finished job of that span, just as the whole trace does.
 12. A span's energy is that of just its own microseconds, so spans that meet add up to the span that covers them both.
+13. Unless two clusters tie, their order in a chip file changes no placing, delay or energy.
+14. At a window's end, just the running tasks of the overloaded cores are placed again, each once, most urgent first.
 
 ## Other rules
 - A core has room when the sum of its tasks' requests, plus the headroom, is within its top speed. The headroom also sets the cluster's speed, so it's the knob that trades battery for delay.
 - A stroke is a run of dabs, one for each pen sample. It's late if any dab takes longer than the deadline, which is 8 ms unless the user gives another.
 - The reported energy covers the cores, busy and idle. The screen and the rest of the tablet only count toward battery life.
 - An idle core doesn't take a waiting task. Only a task that wakes, or that's running on an overloaded core, is placed.
+- When a window ends, overload is judged once, before any task moves. No other task is placed again, even if a move overloads its core.
+- Jobs that are done at the same moment are traced in the order of their cores in the chip file.
 - A boost that begins or ends changes its core's load at that microsecond, before any placing. That alone moves no task, but if a window ends then too, overload is judged by the new load.
 - A boost's start or end begins a new interval only if it changes the request of a task that's on a core. So a stroke that starts just as its task's boost ends begins none, and no boost prolongs a run.
 - A hint that changes no request, such as `--cap fill=1024`, still counts as a hint: it adds the `hinted` rows, and a baseline's trace refuses it.

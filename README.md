@@ -138,7 +138,7 @@ That's the last 500us of the interval that began at 8000us (36,000 nJ), all of t
 - **Request** is what a task asks for: its demand, raised to its floor and lowered to its cap, and then raised to the boost while it's boosted. With no hints it's the demand. A core's *load* is the sum of its tasks' requests.
 - **Speed** is shared by a cluster. It's the slowest that covers the busiest core's load plus the headroom.
 - **Cost** is the predicted rise in the whole cluster's power, so it includes what a task does to its neighbors. A table gives the price of work for the busiest core's load.
-- **Placement** sends a waking task to the cheapest core with room for it, or else to the roomiest. When a window ends, each overloaded core's running task is placed again. An idle core doesn't take a waiting task, so in a crowded session a fill or an autosave can wait while a core idles.
+- **Placement** sends a waking task to the cheapest core with room for it, or else to the roomiest. When a window ends, the running tasks of all the overloaded cores leave them together. Each is then placed again, by kind and then by name, before any task that wakes. An idle core doesn't take a waiting task, so in a crowded session a fill or an autosave can wait while a core idles.
 - **Energy** is milliwatts × microseconds, added up over every interval with no rounding.
 
 NOTES.md has the finer rules.
@@ -150,6 +150,7 @@ They cover the simulation and the arithmetic, and not the way in or out. Reading
 
 Proved:
 - **Placing.** A task goes to the core with the lowest predicted cost of those with room for its request, or to the roomiest if none has room. Equal costs go to the roomier core, and any other tie to the first. A baseline chooses only within the slowest or the fastest cluster. When a task is placed is only tested.
+- **Relieving cores.** Just the tasks that were running on overloaded cores are placed again. They all leave first, and then each is placed once, in the order of the session's tasks. That this order is by kind and then by name, and that it's done when a window ends and before any task wakes, are only tested.
 - **Prices.** For any load, the lookup tables give the slowest speed that leaves the headroom spare, or else the fastest. The price of work at that speed is its power above idle divided by the speed, rounded down. So a predicted cost is just what the chip's own numbers give.
 - **Requests.** When a task is placed, and all the time that it's on a core, it asks for its demand, kept within its kind's floor and cap. That's raised to the boost for exactly the boost's time after each of its own strokes begins. So a request is never below its floor, is above its cap only during a boost, and with no hints is the demand.
 - **Loads.** A core's load is the sum of its tasks' requests, and each of those tasks is in the core's queue once.
@@ -166,7 +167,8 @@ Proved:
 - **Output.** If any of standard output is lost, help included, the exit code isn't 0. That it's 3, with a message, is only tested.
 
 Only tested:
-- The kernel's timing and order: that a task wakes as soon as its job arrives, which task a core runs first, the moment that a job is done, and which tasks are placed again when a window ends. All four policies are compared with a plain model that steps one microsecond at a time, on random sessions, and so is `energy` with random hints. That's done on the built-in chip, and on random ones with up to five cores in a cluster.
+- The kernel's timing and order: that a task wakes as soon as its job arrives, which task a core runs first, the moment that a job is done, and when cores are relieved. All four policies are compared with a plain model that steps one microsecond at a time, on random sessions, and so is `energy` with random hints. That's done on the built-in chip, and on random ones with up to five cores in a cluster.
+- That the order of a chip's clusters changes no placing, delay or energy, unless two tie. Random runs are repeated with the clusters shuffled, and compared up to their first tie.
 - The report. Each figure in its table, and its verdict, is compared with one worked out from that model, with and without hints and a fill deadline.
 - Reading files and options, the sample and the trace. Lines are read back, with their numbers, from random files with mixed line endings. A script adds up a trace's intervals and compares them with the report.
 - A span's trace. On random runs and spans, its lines are compared with the whole trace's, and its total with the plain model's. A script joins spans that meet, and gets the whole trace back.

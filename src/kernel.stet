@@ -109,11 +109,14 @@ pub type Kernel {
   progress: List<Progress>,
   alarms: Heap<Alarm>,
   ran_in_window: List<Size> = [],
+  moving: List<Size> = [],  // For `relieve_cores`. It's kept here to reuse its memory.
   next_ticket: Size = 0,
   hardware: ProofOnly<Chip>,
   rules: ProofOnly<Policy>,
-  in_hand: ProofOnly<Size?> = proof_only(none),  // It has just left its core or lost its alarm.
   finished: ProofOnly<List<JobId>> = proof_only([]),
+
+  // The tasks that have just left their cores or lost their alarms.
+  in_hand: ProofOnly<SpecSet<Size>> = proof_only(SpecSet<Size>()),
 }
   claim @clusters.size == @domains.size and @progress.size == @tasks.size
   claim every index, cluster in @clusters { cluster.queues.size == @domains[index].loads.size }
@@ -165,7 +168,7 @@ pub type Kernel {
     alarms_of(@alarms, task) == Int(
       task < @progress.size
         and @progress[task].spot is none
-        and @in_hand != task
+        and not @in_hand.has(task)
         and @progress[task].burst < @tasks[task].bursts.size
     )
   }
@@ -177,12 +180,14 @@ pub type Kernel {
   }
 
   claim every task, progress in @progress {
-    if progress.spot is not none or @in_hand == task {
+    if progress.spot is not none or @in_hand.has(task) {
       arrival_of(@tasks[task], progress) is some(at) and at <= @meter.now
     }
   }
 
-  claim if @in_hand is some(task) { task < @progress.size and @progress[task].spot is none }
+  claim every task: Size {
+    if @in_hand.has(task) { task < @progress.size and @progress[task].spot is none }
+  }
 
   // The jobs before the one that a task has got to have each been finished once, and the rest not.
   claim every task, progress in @progress {
@@ -259,7 +264,7 @@ pub fn simulate<E>(
 fn Kernel.new(hardware: Chip, tasks: [Task], rules: Policy) -> Kernel {
   from tasks
   claim result.hardware == hardware and result.tasks == tasks and result.rules == rules
-  claim result.meter.billed.is_empty() and result.in_hand is none
+  claim result.meter.billed.is_empty() and result.is_empty_handed()
   claim every task, progress in result.progress { is_unstarted(tasks[task], progress) }
 
   hints = rules.hints else Hints {}
@@ -285,24 +290,25 @@ fn Kernel.new(hardware: Chip, tasks: [Task], rules: Policy) -> Kernel {
 }
 
 fn Kernel.wake_tasks<E>(edit self, observe: fn(Kernel, Event) fails E) {
-  proved require @in_hand is none and @has_followed_boosts()
-  claim if succeeds { @in_hand is none }
+  proved require @is_empty_handed() and @has_followed_boosts()
+  claim if succeeds { @is_empty_handed() }
   claim @meter == old @meter and has_same_estimators(@progress, old @progress)
 
   while @alarms.peek() is some(Alarm { at, task }) and at <= @meter.now {
-    invariant @in_hand is none
+    invariant @is_empty_handed()
 
     prove alarms_of(@alarms, task) > 0
     @alarms.pop(rings_first)
-    @in_hand = proof_only(task)
+    @in_hand = proof_only(@in_hand.with_key(task))
     @place(task, observe)
   }
 }
 
 fn Kernel.place<E>(edit self, task: Size, observe: fn(Kernel, Event) fails E) {
-  proved require @in_hand == task and @has_followed_boosts()
+  proved require @in_hand.has(task) and @has_followed_boosts()
   claim @meter == old @meter and has_same_estimators(@progress, old @progress)
-  claim if succeeds { @in_hand is none }
+  claim @progress == (old @progress).with_item_at(task, @progress[task])
+  claim if succeeds { identical(@in_hand, (old @in_hand).without(task)) }
 
   // Its request is the right one for this microsecond.
   claim old @progress[task].request == (old self).request_at(task, @meter.now)
@@ -324,24 +330,23 @@ fn Kernel.place<E>(edit self, task: Size, observe: fn(Kernel, Event) fails E) {
 
 // Puts a task on a core, behind the others of its kind.
 fn Kernel.occupy(edit self, task: Size, spot: Spot) {
-  proved require @in_hand == task
+  proved require @in_hand.has(task)
   claim @progress == (old @progress).with_item_at(task, Progress { ..old @progress[task], spot })
-  claim @in_hand is none
+  claim identical(@in_hand, (old @in_hand).without(task))
 
   turn = Turn { urgency: Int(@tasks[task].kind), ticket: @next_ticket, task }
   @next_ticket += 1
   @clusters[spot.cluster].enqueue(spot.core, turn)
   @domains[spot.cluster].loads[spot.core] += @progress[task].request
   @progress[task].spot = spot
-  @in_hand = proof_only(none)
+  @in_hand = proof_only(@in_hand.without(task))
 }
 
 // Takes the running task off a core.
 fn Kernel.vacate(edit self, spot: Spot) {
-  proved require @in_hand is none
   claim differs_only_at(@clusters, old @clusters, spot)
   claim running(old @clusters, spot.cluster, spot.core) is some(task)
-    and @in_hand == task
+    and identical(@in_hand, (old @in_hand).with_key(task))
     and @progress
       == (old @progress).with_item_at(task, Progress { ..(old @progress)[task], spot: none })
 
@@ -354,7 +359,7 @@ fn Kernel.vacate(edit self, spot: Spot) {
 
   @domains[spot.cluster].loads[spot.core] -= @progress[turn.task].request
   @progress[turn.task].spot = none
-  @in_hand = proof_only(turn.task)
+  @in_hand = proof_only(@in_hand.with_key(turn.task))
 }
 
 // Returns the power that the cores then draw.
@@ -456,8 +461,8 @@ fn Kernel.pass<E>(edit self, interval: Interval, observe: fn(Kernel, Event) fail
   // Work is measured in the window that it was done in.
   proved require @stays_in_window(@meter.now + interval.micros)
   proved require @meter.now % window != 0 or @is_all_measured()
-  proved require @in_hand is none
-  claim if succeeds { @in_hand is none }
+  proved require @is_empty_handed()
+  claim if succeeds { @is_empty_handed() }
   claim @meter.billed == old @meter.billed + [interval]
   claim @meter.now == old @meter.now + interval.micros
 
@@ -492,8 +497,8 @@ fn Kernel.pass<E>(edit self, interval: Interval, observe: fn(Kernel, Event) fail
 }
 
 fn Kernel.run_core<E>(edit self, spot: Spot, micros: Size, observe: fn(Kernel, Event) fails E) {
-  proved require @in_hand is none
-  claim if succeeds { @in_hand is none }
+  proved require @is_empty_handed()
+  claim if succeeds { @is_empty_handed() }
   claim @meter == old @meter and differs_only_at(@clusters, old @clusters, spot)
   claim if succeeds {
     every task, progress in old @progress {
@@ -551,8 +556,8 @@ fn Kernel.run(edit self, task: Size, offered: Int) -> Int {
 fn Kernel.finish_job<E>(edit self, task: Size, spot: Spot, observe: fn(Kernel, Event) fails E) {
   proved require running(@clusters, spot.cluster, spot.core) == task
   proved require @progress[task].work_left == 0
-  proved require @in_hand is none
-  claim if succeeds { @in_hand is none }
+  proved require @is_empty_handed()
+  claim if succeeds { @is_empty_handed() }
   claim @meter == old @meter and differs_only_at(@clusters, old @clusters, spot)
   claim @progress == (old @progress).with_item_at(task, @progress[task])
   claim @progress[task].estimator == old @progress[task].estimator
@@ -566,9 +571,9 @@ fn Kernel.finish_job<E>(edit self, task: Size, spot: Spot, observe: fn(Kernel, E
 
 // A task whose next job has already arrived keeps its core.
 fn Kernel.start_next_job(edit self, task: Size, spot: Spot) {
-  proved require running(@clusters, spot.cluster, spot.core) == task and @in_hand is none
+  proved require running(@clusters, spot.cluster, spot.core) == task and @is_empty_handed()
   proved require @progress[task].work_left == 0
-  claim @in_hand is none and differs_only_at(@clusters, old @clusters, spot)
+  claim @is_empty_handed() and differs_only_at(@clusters, old @clusters, spot)
   claim @progress == (old @progress).with_item_at(task, @progress[task])
   claim @progress[task].estimator == old @progress[task].estimator
   claim is_next(@tasks[task], old @progress[task], @progress[task])
@@ -595,7 +600,7 @@ fn Kernel.start_next_job(edit self, task: Size, spot: Spot) {
   edit progress = @progress[task]
   @finished = proof_only(@finished + [JobId { task, burst: progress.burst, job: progress.job }])
   (progress.burst, progress.job) = (burst, job)
-  @in_hand = proof_only(none)
+  @in_hand = proof_only(@in_hand.without(task))
 }
 
 inline fn Kernel.update_demands(edit self) {
@@ -620,10 +625,11 @@ inline fn Kernel.update_demands(edit self) {
 }
 
 // Each overloaded core's running task is placed again, as if it had just woken. Otherwise a flood
-// fill that outgrew a little core would stay there, since it never sleeps.
+// fill that outgrew a little core would stay there, since it never sleeps. They all leave before
+// any is placed, so that the order of the cores decides nothing.
 fn Kernel.relieve_cores<E>(edit self, observe: fn(Kernel, Event) fails E) {
-  proved require @in_hand is none and @has_followed_boosts()
-  claim if succeeds { @in_hand is none }
+  proved require @is_empty_handed() and @has_followed_boosts()
+  claim if succeeds { @is_empty_handed() }
   claim @meter == old @meter and has_same_estimators(@progress, old @progress)
 
   // Just the tasks that were running on overloaded cores are placed, each once, most urgent first.
@@ -647,15 +653,44 @@ fn Kernel.relieve_cores<E>(edit self, observe: fn(Kernel, Event) fails E) {
   // Every other task stays where it is.
   claim every task, was in old @progress { (old self).must_move(task) or @progress[task] == was }
 
-  first_new_ticket = @next_ticket
+  @vacate_overloaded_cores()
+  for at in 0..@moving.size {
+    invariant every task: Size { @in_hand.has(task) == @moving[at..].has(task) }
+    invariant every Kernel.place(_, earlier, _) returned _ { @moving[..at].has(earlier) }
+    invariant every i in 0..at { Kernel.place(task: @moving[i]) called }
+
+    @place(@moving[at], observe)
+  }
+}
+
+// Takes each overloaded core's running task off it, and lists those in `moving`, most urgent first.
+inline fn Kernel.vacate_overloaded_cores(edit self) {
+  proved require @is_empty_handed()
+  claim @has_vacated_up_to(old self, @clusters.size, 0)
+  claim every j in 0..@moving.size {
+    every i in 0..j { @moving[i] < @moving[j] }
+  } by {
+    if @moving[i] == @moving[j] { count_of_repeated(@moving, i, j) }
+  }
+
+  @moving.clear()
   for cluster in 0..@clusters.size {
+    invariant @has_vacated_up_to(old self, cluster, 0)
+
     for core in 0..@clusters[cluster].queues.size {
+      invariant @has_vacated_up_to(old self, cluster, core)
+
+      prove running(@clusters, cluster, core) == running(old @clusters, cluster, core)
+      prove if running(old @clusters, cluster, core) is some(task) {
+        turns_of((old @clusters)[cluster].queues[core], task) > 0
+      }
+
       if @domains[cluster].loads[core] <= @domains[cluster].lookup.room { continue }
-      Turn { ticket, task, .. } =
-        @clusters[cluster].queues[core].peek() else panic("a core with a load has a task")
-      if ticket >= first_new_ticket { continue }  // It has just been placed.
+      turn = @clusters[cluster].queues[core].peek() else panic("a core with a load has a task")
+      @moving.push(turn.task)
       @vacate(Spot { cluster, core })
-      @place(task, observe)
     }
   }
+
+  @moving.sort()  // The session's tasks are in order of kind, and then of name.
 }

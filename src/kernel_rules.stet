@@ -32,6 +32,30 @@ spec fn Kernel.must_move(self, task: Int) -> Bool {
     and load > domain.lookup.room
 }
 
+// Whether the cores before this one have given up the tasks that must move, and the rest are as
+// they were at `start`.
+spec fn Kernel.has_vacated_up_to(self, start: Kernel, cluster: Int, core: Int) -> Bool {
+  @clusters.size == start.clusters.size
+    and @progress.size == start.progress.size
+    and every other_cluster, domain in @domains {
+      every other_core, load in domain.loads {
+        other_cluster < cluster
+          or (other_cluster == cluster and other_core < core)
+          or (running(@clusters, other_cluster, other_core)
+              == running(start.clusters, other_cluster, other_core)
+            and start.domains[other_cluster].loads.get(other_core) == load)
+      }
+    }
+    and every task: Size { @moving.count_of(task) == Int(@in_hand.has(task)) }
+    and every task, was in start.progress {
+      has_left = start.must_move(task)
+        and was.spot is some(spot)
+        and (spot.cluster < cluster or (spot.cluster == cluster and spot.core < core))
+      @in_hand.has(task) == has_left
+        and @progress[task] == if has_left { Progress { ..was, spot: none } } else { was }
+    }
+}
+
 // When the job that a task has got to arrives. It's none once the task has done them all.
 spec fn arrival_of(task: Task, progress: Progress) -> Int? {
   (try task.bursts.get(progress.burst)).exact_arrival(progress.job)
@@ -136,6 +160,10 @@ spec fn is_on_chip(place: Spot?, clusters: [ClusterState]) -> Bool {
 
 spec fn Kernel.is_idle(self) -> Bool {
   every progress in @progress { progress.spot is none }
+}
+
+spec fn Kernel.is_empty_handed(self) -> Bool {
+  every task: Size { not @in_hand.has(task) }
 }
 
 spec fn Kernel.is_all_measured(self) -> Bool {
