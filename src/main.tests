@@ -56,6 +56,68 @@ test "the verdict follows the deadline, and the share of strokes that may be lat
   })
 }
 
+test "of the rows with the fewest late strokes, the nearest has the shortest worst dab"
+    with scenarios {
+  stdout = """
+    1 stroke (50 dabs), 0 fills and 0 autosaves.
+    A stroke is late if any dab takes over 2ms.
+
+                       energy    run  battery     late     mean    worst    worst    worst
+    policy                 nJ      s     life  strokes   dab ms   dab ms  fill ms  save ms
+    energy +10%   198,575,800  0.380    8h42m        1   14.766   31.305        -        -
+    energy +25%   209,237,892  0.380    8h34m        1   11.134   26.957        -        -
+    energy +50%   214,739,392  0.380    8h30m        1    5.472   16.000        -        -
+    energy +100%  219,389,892  0.380    8h26m        1    3.880   10.667        -        -
+    frugal +25%    77,345,296  0.380   10h41m        1  101.336  184.308        -        -
+    fast +25%     213,700,392  0.380    8h30m        1    5.518   15.305        -        -
+    flat-out      225,427,392  0.380    8h22m        1    3.000    3.000        -        -
+
+    No policy has at most 0 late strokes. Nearest: flat-out.
+    It spends 148,082,096 nJ more than frugal +25%, for a worst dab that's 181.308 ms shorter.
+
+    """
+
+  with_tool(() => {
+    expect run_command("compare --deadline 2ms", input: "0s stroke 3ms x 50 every 4ms\n")
+      == CommandResult { stdout }
+  })
+}
+
+test "the nearest is still set beside the most frugal row that isn't ruled out" with scenarios {
+  input = "0s stroke 4ms x 5 every 8ms\n200ms stroke:ink 600us x 10 every 4ms\n300ms fill 50ms\n"
+  stdout = """
+    2 strokes (15 dabs), 1 fill and 0 autosaves.
+    A stroke is late if any dab takes over 3ms.
+
+                       energy    run  battery     late    mean   worst    worst    worst
+    policy                 nJ      s     life  strokes  dab ms  dab ms  fill ms  save ms
+    energy +10%    72,267,174  0.436   10h59m        2   9.652  25.334   88.875        -
+    energy +25%    79,495,526  0.436   10h51m        2   8.773  22.770   82.625        -
+    energy +50%    90,602,122  0.436   10h39m        1   4.984  14.546   69.125        -
+    energy +100%  100,142,942  0.436   10h29m        1   3.457  11.112   62.125        -
+    frugal +25%    41,545,488  0.436   11h34m        2  10.089  28.308  136.616        -
+    fast +25%      89,378,784  0.436   10h40m        1   4.930  12.924   69.500        -
+    flat-out      120,070,784  0.436   10h10m        1   1.733   4.000   50.000        -
+
+    Ruled out for a fill over 100ms: frugal +25%.
+    No policy has at most 0 late strokes. Nearest: flat-out.
+    It spends 47,803,610 nJ more than energy +10%, for 1 fewer late stroke.
+
+    """
+
+  with_tool(() => {
+    expect run_command("compare --deadline 3ms --fill-deadline 100ms", input: input)
+      == CommandResult { stdout }
+  })
+}
+
+test "the gain in the worst dab is written like the table's delays" with scenarios {
+  with_tool(() => {
+    expect run_command("compare --chip small", input: "0s stroke 1s").stdout
+      .ends_with(" nJ more than frugal +25%, for a worst dab that's 3,000.000 ms shorter.\n")
+  })
+}
+
 test "a policy isn't called best for having been billed for less time" with scenarios {
   stdout = """
     1 stroke (10 dabs), 0 fills and 0 autosaves.
