@@ -106,16 +106,27 @@ pub fn best(outcomes: [Outcome], allowed_late: Size) -> Size {
     outcomes[result].late_strokes <= max(other.late_strokes, allowed_late)
   }
 
-  claim every other in outcomes {
-    if other.late_strokes <= max(outcomes[result].late_strokes, allowed_late) {
-      outcomes[result].meter.nanojoules <= other.meter.nanojoules
+  // Energy decides among the runs that are within the limit, and a tie goes to the earlier one.
+  claim every at, other in outcomes {
+    if other.late_strokes <= allowed_late {
+      (outcomes[result].meter.nanojoules, result) <= (other.meter.nanojoules, at)
     }
   }
 
-  // A tie goes to the earlier run, so each earlier one is too late or uses more energy.
-  claim every earlier in outcomes[..result] {
-    earlier.late_strokes > max(outcomes[result].late_strokes, allowed_late)
-      or earlier.meter.nanojoules > outcomes[result].meter.nanojoules
+  // The harm: if none is within it, the artist isn't sent to a run when another keeps up better.
+  claim if outcomes[result].late_strokes > allowed_late {
+    every other in outcomes {
+      other.late_strokes > outcomes[result].late_strokes
+        or other.dabs.worst >= outcomes[result].dabs.worst
+    }
+  }
+
+  // Among runs that keep up just as well, energy decides again, and then their order.
+  claim every at, other in outcomes {
+    if other.late_strokes == outcomes[result].late_strokes
+        and other.dabs.worst == outcomes[result].dabs.worst {
+      (outcomes[result].meter.nanojoules, result) <= (other.meter.nanojoules, at)
+    }
   }
 
   outcomes.find_min_by(run => (max(run.late_strokes, allowed_late), run.meter.nanojoules))

@@ -4,7 +4,7 @@ import ./made_up { random_chip, random_hints, random_session }
 import ./model { History }
 import ./session { Kind }
 
-data Row { name: Text, nanojoules: Int, late: Int, worst_fill: Int?, text: Text }
+data Row { name: Text, nanojoules: Int, late: Int, worst_dab: Int, worst_fill: Int?, text: Text }
 
 fn delays_of(given: Session, run: History, kind: Kind) -> List<Int> {
   run.jobs.filter(job => given.tasks[job.task].kind == kind).map(job => job.delay)
@@ -45,6 +45,7 @@ fn row_of(name: Str, hardware: Chip, given: Session, rules: Policy, deadline: In
     name,
     nanojoules: run.nanojoules,
     late,
+    worst_dab: delays_of(given, run, :stroke).max() else 0,
     worst_fill: delays_of(given, run, :fill).max(),
     text,
   }
@@ -53,7 +54,7 @@ fn row_of(name: Str, hardware: Chip, given: Session, rules: Policy, deadline: In
 fn verdict_of(rows: [Row], allowed: Int) -> List<Text> {
   limit = "at most {allowed.with_noun("late stroke", "late strokes")}"
   punctual = rows.filter(row => row.late <= allowed).sorted_by(row => row.nanojoules)
-  best = (punctual + rows.sorted_by(row => (row.late, row.nanojoules)))[0]
+  best = (punctual + rows.sorted_by(row => (row.late, row.worst_dab, row.nanojoules)))[0]
   named = if punctual.is_empty() {
     "No policy has {limit}. Nearest: {best.name}."
   } else {
@@ -63,7 +64,12 @@ fn verdict_of(rows: [Row], allowed: Int) -> List<Text> {
   cheapest = rows.sorted_by(row => (row.nanojoules, row.late))[0]
   extra = best.nanojoules - cheapest.nanojoules
   if extra == 0 { return [named] }
-  saved = (cheapest.late - best.late).with_noun("fewer late stroke", "fewer late strokes")
+  saved = if cheapest.late == best.late {
+    "a worst dab that's {three_places(cheapest.worst_dab - best.worst_dab)} ms shorter"
+  } else {
+    (cheapest.late - best.late).with_noun("fewer late stroke", "fewer late strokes")
+  }
+
   [named, "It spends {extra} nJ more than {cheapest.name} for {saved}."]
 }
 
@@ -91,9 +97,11 @@ test "every figure and the verdict match the plain model" (seed: u32) {
   given = random_session(edit rng)
   (headroom, allow_late) = (rng.between(1, 200), rng.between(0, 100))
 
-  // The deadline is at or just below some dab's delay, where a slip would show.
+  // The deadline is at or just below some dab's delay, where a slip would show. Or else it's so
+  // short that often no policy meets it.
   dabs = delays_of(given, model.run(hardware, given, Policy { strategy: :fast }), :stroke)
-  deadline = (rng.choice(dabs) else 1000) - rng.below(2)
+  near_a_dab = (rng.choice(dabs) else 1000) - rng.below(2)
+  deadline = if rng.chance(0.7) { near_a_dab } else { rng.between(1, 200) }
   var policies: List<(Text, Policy)> = [
     ("energy +{headroom}%", Policy { headroom }),
     ("frugal +25%", Policy { strategy: :frugal, headroom: 25 }),
