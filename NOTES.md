@@ -18,6 +18,7 @@
 12. A span's energy is that of just its own microseconds, so spans that meet add up to the span that covers them both.
 13. Unless two clusters tie, their order in a chip file changes no placing, delay or energy.
 14. At a window's end, just the running tasks of the overloaded cores are placed again, each once, most urgent first.
+15. No row that's judged has fewer late strokes than the nearest, or as many and a shorter worst dab.
 
 ## Other rules
 - A core has room when the sum of its tasks' requests, plus the headroom, is within its top speed. The headroom also sets the cluster's speed, so it's the knob that trades battery for delay.
@@ -44,7 +45,8 @@
 - A time in a file is rounded down to a microsecond, and a run's length in the report to a millisecond.
 - One task's lines can't overlap: the next may start no earlier than the last job of the one before arrives.
 - Each line counts as one stroke, fill or autosave. The report's delays are for single jobs, from arrival until done.
-- In the report, the `frugal` and `fast` baselines always have 25% headroom, and the clusters that they don't use still draw idle power. The number of strokes that may be late is rounded down, and a tie for best goes to the earlier row.
+- In the report, the `frugal` and `fast` baselines always have 25% headroom, and the clusters that they don't use still draw idle power. The number of strokes that may be late is rounded down, and a tie for best or nearest goes to the earlier row.
+- The "It spends" line compares the row that's named with the judged row that uses the least energy. Of two such rows, it takes the one with fewer late strokes, and then the earlier. It gives the gain in the worst dab only if the rows that it compares have as many late strokes.
 - A baseline judges clusters by their top speeds, and of two that tie it uses the first in the chip file.
 - A demand is rounded up, and battery life is rounded down to a minute. A mean delay is rounded to the nearest microsecond, or to the even one in a tie.
 - To keep the arithmetic exact, a time in a file, `--boost-for`, `--from` or `--to` is at most 10^15 microseconds (31 years), a power at most 1,000,000 mW, and a battery at most 10^9 mWh. A cluster has at most 1,024 cores, and the base power is at least 1 mW.

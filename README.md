@@ -23,6 +23,12 @@ Build it with `stet build`, which writes tmp/main, and copy that to your PATH as
 
 `energy` is the scheduler, and the percentage is its *headroom*: how much speed it keeps spare. The other rows are baselines that use only the slowest cluster, only the fastest, or the fastest at its top speed.
 
+If every row has too many late strokes, the verdict names the *nearest*. That's the row with the fewest late strokes, then the shortest worst dab, and then the least energy:
+
+    $ echo '0s stroke 3ms x 50 every 4ms' | biglittle compare --deadline 2ms | tail -2
+    No policy has at most 0 late strokes. Nearest: flat-out.
+    It spends 148,082,096 nJ more than frugal +25%, for a worst dab that's 181.308 ms shorter.
+
 Every row covers the same time: until the session's `end`, or until the last job is done in any row, if that's later. A policy that finishes sooner idles until then, with every core drawing its idle power. So adding a slower row with `--headroom` can change the others' energy and battery life.
 
 | Command | What it does |
@@ -162,7 +168,7 @@ Proved:
 - **Jobs.** No task is on a core before its job arrives. Unless `--to` cuts it short, a run stops only when the session has ended and each job has been done once. The moment that a job is done is only tested.
 - **Late strokes and delays.** Given each job's delay, a stroke with any late dab is counted once, and each kind's worst delay is right. So is the mean, to the nearest microsecond. That every job's delay is worked out rightly and reaches these counts is only tested.
 - **Battery life** is the most whole minutes that the battery covers, at a run's average power plus the chip's `base` power.
-- **The best run** uses the least energy of those within the limit on late strokes. If none is within it, it uses the least of those with the fewest late strokes. A tie goes to the earlier row. Working out the limit, naming that run in the verdict, and the "It spends" line are only tested.
+- **The best run** uses the least energy of those within the limit on late strokes. If none is within it, the nearest has the fewest late strokes, then the shortest worst dab, and then the least energy. A tie goes to the earlier row. Working out the limit, naming that run in the verdict, and the "It spends" line are only tested.
 - **Slow fills.** The best run is chosen from every row whose worst fill is within `--fill-deadline`, and from no other. Naming the rows that are ruled out, and saying when all are, are only tested.
 - **Output.** If any of standard output is lost, help included, the exit code isn't 0. That it's 3, with a message, is only tested.
 

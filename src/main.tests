@@ -51,8 +51,11 @@ test "the verdict follows the deadline, and the share of strokes that may be lat
   with_tool(() => {
     expect run_command("compare dab --chip small --deadline 3ms --allow-late 100").stdout
       .ends_with("\nBest: energy +10%, the least energy with at most 1 late stroke.\n")
-    expect run_command("compare dab --chip small --deadline 999us").stdout
-      .ends_with("\nNo policy has at most 0 late strokes. Nearest: energy +10%.\n")
+    expect run_command("compare dab --chip small --deadline 999us").stdout.lines().last_items(2)
+      == [
+        "No policy has at most 0 late strokes. Nearest: fast +25%.",
+        "It spends 60,000 nJ more than energy +10%, for a worst dab that's 3.000 ms shorter.",
+      ]
   })
 }
 

@@ -95,7 +95,8 @@ spec fn battery_lasts(hardware: Chip, run: Outcome, minutes: Int) -> Bool {
 }
 
 // Returns the position of the run that uses the least energy, among those with no more late strokes
-// than are allowed. If all have more, it's among those with the fewest.
+// than are allowed. If all have more, it's the nearest: the one with the fewest, then the shortest
+// worst dab, and then the least energy.
 pub fn best(outcomes: [Outcome], allowed_late: Size) -> Size {
   // The harm: no run wins by having been billed for less time than another.
   proved require cover_the_same_time(outcomes)
@@ -129,6 +130,8 @@ pub fn best(outcomes: [Outcome], allowed_late: Size) -> Size {
     }
   }
 
-  outcomes.find_min_by(run => (max(run.late_strokes, allowed_late), run.meter.nanojoules))
-    else panic("there is an outcome")
+  outcomes.find_min_by(run => {
+    if run.late_strokes <= allowed_late { return (0, 0, run.meter.nanojoules) }
+    (run.late_strokes, run.dabs.worst, run.meter.nanojoules)
+  }) else panic("there is an outcome")
 }

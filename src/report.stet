@@ -127,7 +127,12 @@ fn recommendation(outcomes: [Outcome], allowed_late: Size) -> Text {
     outcomes.min_by(run => (run.meter.nanojoules, run.late_strokes)) else panic("there is a run")
   if cheapest.meter.nanojoules < best.meter.nanojoules {
     extra = (best.meter.nanojoules - cheapest.meter.nanojoules).text().with_commas()
-    saved = counted(cheapest.late_strokes - best.late_strokes, "fewer late stroke")
+    saved = if cheapest.late_strokes == best.late_strokes {
+      "a worst dab that's {thousandths(cheapest.dabs.worst - best.dabs.worst)} ms shorter"
+    } else {
+      counted(cheapest.late_strokes - best.late_strokes, "fewer late stroke")
+    }
+
     text.add("It spends {extra} nJ more than {label(cheapest.rules)}, for {saved}.\n")
   }
 
