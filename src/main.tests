@@ -334,10 +334,20 @@ test "an autosave that's done in pieces is counted once" with scenarios {
   })
 }
 
-test "a session may come from standard input, and may be empty" with scenarios {
+test "a session may come from standard input, and may be just an end" with scenarios {
   with_tool(() => {
     expect run_command("compare", input: one_dab) == run_command("compare dab")
-    expect run_command("compare", input: "").stdout.starts_with("0 strokes (0 dabs)")
+    expect run_command("compare", input: "0s end").stdout.starts_with("0 strokes (0 dabs)")
+  })
+}
+
+test "an empty session is refused, with its file's name" with scenarios {
+  with_tool(() => {
+    scenarios.write_file("page.txt", "# nothing drawn yet\r\n\n")
+    for command in ["compare", "trace", "trace --from 1us"] {
+      expect run_command(command, input: "") == refused(1, "standard input: the session is empty")
+      expect run_command("{command} page.txt") == refused(1, "page.txt: the session is empty")
+    }
   })
 }
 
