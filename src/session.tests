@@ -16,7 +16,29 @@ test "lines are gathered into tasks, most urgent first" {
   ]
 }
 
-test "an empty session has no tasks" { expect parse("# nothing\n") == Session { tasks: [] } }
+test "an end alone is a session with no tasks" { expect parse("0s end") == Session { tasks: [] } }
+
+table Line | text: Str       | counts: Bool {
+  bare     | ""              | false
+  blank    | " \t"           | false
+  comment  | "# 0s fill 1ms" | false
+  indented | "  #1s end"     | false
+  job      | "0s fill 1ms #" | true
+}
+
+test "a session is refused as empty just when it has no job and no end" (
+  written: List<Line>,
+  has_end: Bool,
+  has_byte_order_mark: Bool,
+) {
+  all = written.map(line => "{line.text}") + List.filled(Int(has_end), "0s end")
+  start = if has_byte_order_mark { "\u{feff}" } else { "" }
+  is_empty = not has_end and not written.any(line => line.counts)
+  for ending in ["\n", "\r\n", "\r"] {
+    expect refusal(start + all.join(ending))
+      == if is_empty { "0: the session is empty" } else { "accepted" }
+  }
+}
 
 test "the order of the lines doesn't matter, even for jobs that arrive together" {
   given = ["0s fill 2ms x 2 every 1s", "0s fill 3ms", "0s fill 1ms", "1s fill 1ms", "0s fill:b 1ms"]
