@@ -38,7 +38,7 @@ Every row covers the same time: until the session's `end`, or until the last job
 | `sample` | Makes up a session, from `--minutes` and `--seed`. |
 | `chip` | Prints the built-in chip. Edit it, and pass it to `--chip`. |
 
-The exit code is 1 for a mistake in a file, 2 for a bad option or an unreadable file, and 3 if any output was lost, help included, or 141 if its reader went away.
+The exit code is 1 for a mistake in a file or an empty session, 2 for a bad option or an unreadable file, and 3 if any output was lost, help included, or 141 if its reader went away.
 
 Comparing a 24-hour sample takes 3 to 5 seconds on four cores, or about 7 with hints. The time grows with the number of jobs, and by about 5 seconds for each day that a core is busy, as in `0s fill 24h`. No session is refused for having too much work, so `0s fill 31y` would take over half a day.
 
@@ -84,7 +84,7 @@ A cap saves energy by slowing fills, which the verdict ignores unless you give `
 If every row is ruled out, the verdict only says so.
 
 ## Sessions
-A line is `TIME TASK WORK`, where WORK is how long the job takes at full speed (1024). Add `x COUNT every GAP` for a run of jobs, such as a stroke's dabs. TASK is `stroke`, `fill` or `autosave`, and a label, as in `stroke:ink`, makes it a separate task. `TIME end` keeps the tablet on until then. Lines may be in any order, and `#` begins a comment. In a session or a chip file, a line and its comment end at LF, at CR LF or at a CR alone, and one file may mix them.
+A line is `TIME TASK WORK`, where WORK is how long the job takes at full speed (1024). Add `x COUNT every GAP` for a run of jobs, such as a stroke's dabs. TASK is `stroke`, `fill` or `autosave`, and a label, as in `stroke:ink`, makes it a separate task. `TIME end` keeps the tablet on until then. Lines may be in any order, and `#` begins a comment. In a session or a chip file, a line and its comment end at LF, at CR LF or at a CR alone, and one file may mix them. A session with no job and no `end` line is refused as empty.
 
     $ cat page.txt
     0ms  fill        5ms

@@ -36,7 +36,7 @@ fn story(
 }
 
 test "an idle tablet is billed until the end" {
-  expect story("") == ["0 nJ in 0"]
+  expect story("0s end") == ["0 nJ in 0"]
   expect story("1s end") == ["3000000 nJ in 1000000"]
 }
 

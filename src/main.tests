@@ -648,7 +648,7 @@ test "a span that starts after the run is over has only its total" with scenario
   with_tool(() => {
     expect run_command("trace --from 1s --to 2s", input: page)
       == CommandResult { stdout: "30000us total 0 nJ since 30000us\n" }
-    expect run_command("trace --from 1us", input: "")
+    expect run_command("trace --from 1us", input: "0s end")
       == CommandResult { stdout: "0us total 0 nJ since 0us\n" }
   })
 }

@@ -35,7 +35,7 @@ test "slow fills and autosaves aren't late strokes" {
 test "battery life counts the screen as well as the cores" {
   // Busy half of the time, the core averages 50 mW.
   expect outcome_of("0s fill 1s\n2s end").battery_minutes(chip.parse(one_core)) == 60
-  expect outcome_of("").battery_minutes(chip.parse(one_core)) is none
+  expect outcome_of("0s end").battery_minutes(chip.parse(one_core)) is none
 }
 
 test "the best run is the most frugal that's punctual enough, or else the most punctual" {

@@ -59,6 +59,8 @@ pub fn parse(text: Str) -> Session {
     by_task.get_or_insert(words[1], []).push(BurstLine { line, burst })
   })
 
+  if by_task.is_empty() and end is none { fail mistake(none, "the session is empty") }
+
   var tasks = List<Task>()
   for name, found in by_task {
     tasks.push(Task { name, kind: parse_kind(found[0].line, name), bursts: in_order(name, found) })
