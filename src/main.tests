@@ -892,6 +892,30 @@ test "a missing file or a bad option exits with 2" with scenarios {
   })
 }
 
+test "a deadline is rounded down to a microsecond, and is used and shown that way" with scenarios {
+  input = "0s stroke 16666us\n100ms stroke 16667us\n"
+  stdout = """
+    2 strokes (2 dabs), 0 fills and 0 autosaves.
+    A stroke is late if any dab takes over 16.666ms.
+
+                     energy    run  battery     late    mean   worst    worst    worst
+    policy               nJ      s     life  strokes  dab ms  dab ms  fill ms  save ms
+    energy +25%  28,148,044  0.141   10h43m        2  34.322  45.101        -        -
+    frugal +25%  17,612,712  0.141   11h19m        2  46.564  52.101        -        -
+    fast +25%    31,437,584  0.141   10h32m        2  28.354  33.166        -        -
+    flat-out     51,450,834  0.141    9h35m        1  16.666  16.667        -        -
+
+    Best: flat-out, the least energy with at most 1 late stroke.
+    It spends 33,838,122 nJ more than frugal +25%, for 1 fewer late stroke.
+
+    """
+
+  with_tool(() => {
+    expect run_command("compare --headroom 25 --deadline 16.6667ms --allow-late 50", input: input)
+      == CommandResult { stdout }
+  })
+}
+
 // The session doesn't exist, so these also show that options are refused before any file is read.
 fn expect_refusal(command: Str, option: Str) {
   result = run_command("{command} missing")
