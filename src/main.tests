@@ -916,6 +916,32 @@ test "a deadline is rounded down to a microsecond, and is used and shown that wa
   })
 }
 
+type DrawnMicros = Int where 0 <= it <= 20_000
+type Nanos = Int where 0 <= it <= 999
+
+// The options come from the help, so that one that's added later is tried too.
+test "every option that takes a time does just what it would with that time rounded down" (
+  drawn: DrawnMicros,
+  nanos: Nanos,
+) with scenarios {
+  set_time_limit(120s)
+  with_tool(() => {
+    for command in ["compare", "trace"] {
+      help = run_command("{command} --help").stdout
+      options =
+        help.lines().filter(line => line.contains(" TIME  ")).map(line => line.trim().cut(' ').0)
+      expect options.size >= 3
+      for option in options {
+        start = "{command} dab --chip small --headroom 25 --boost 400 {option}"
+        for micros in [0, Int(drawn), session.max_micros, session.max_micros + 1] {
+          in_ms = "{micros / 1000}.{(micros % 1000).zero_pad(3)}{nanos.zero_pad(3)}ms"
+          expect run_command("{start} {in_ms}") == run_command("{start} {micros}us")
+        }
+      }
+    }
+  })
+}
+
 // The session doesn't exist, so these also show that options are refused before any file is read.
 fn expect_refusal(command: Str, option: Str) {
   result = run_command("{command} missing")
