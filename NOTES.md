@@ -32,7 +32,7 @@
 - A hint that changes no request, such as `--cap fill=1024`, still counts as a hint: it adds the `hinted` rows, and a baseline's trace refuses it.
 - A row that's ruled out for a slow fill still counts toward the report's length of time. A fill that takes just the deadline is within it, and so is a row with no fills.
 - `--boost`, `--boost-for`, `--fill-deadline`, `--from` and `--to` use their last value if they're given twice, as `--deadline` does.
-- `--to` is compared with the span's start as they were given, and not as they're shown. So `--to 0s` is always refused, and a span that's wholly after the run never is.
+- `--to` is compared with the span's start once both are rounded down, but before they're cut to the run's end. So `--to 0s` and `--to 500ns` are always refused, and a span that's wholly after the run never is.
 - A job that's done at the run's last moment is shown unless `--to` is that moment or earlier, or `--from` is later.
 - No session is refused for having too much work.
 - The roomiest core is the one with the most room left, after the headroom. Equal costs go to the roomier core, and any other tie to the first in the chip file.
@@ -42,7 +42,7 @@
 - Tasks that wake together are placed by kind, and then by name. A task whose next job has already arrived keeps its core.
 - Moving a task and changing speed are free and instant. An idle core draws its idle power at any speed.
 - A job is done at a whole microsecond, rounded up. The rest of that microsecond goes to the task's next job if that had arrived before it ended. Otherwise it's billed as busy, but isn't measured as demand.
-- A time in a file is rounded down to a microsecond, and a run's length in the report to a millisecond.
+- A run's length in the report is rounded down to a millisecond.
 - One task's lines can't overlap: the next may start no earlier than the last job of the one before arrives.
 - Each line counts as one stroke, fill or autosave. The report's delays are for single jobs, from arrival until done.
 - In the report, the `frugal` and `fast` baselines always have 25% headroom, and the clusters that they don't use still draw idle power. The number of strokes that may be late is rounded down, and a tie for best or nearest goes to the earlier row.

@@ -38,6 +38,8 @@ Every row covers the same time: until the session's `end`, or until the last job
 | `sample` | Makes up a session, from `--minutes` and `--seed`. |
 | `chip` | Prints the built-in chip. Edit it, and pass it to `--chip`. |
 
+Any time, in an option or a file, is rounded down to a microsecond before its limits apply. So `--deadline 8.3333ms` is used and shown as 8.333ms.
+
 The exit code is 1 for a mistake in a file or an empty session, 2 for a bad option or an unreadable file, and 3 if any output was lost, help included, or 141 if its reader went away.
 
 Comparing a 24-hour sample takes 3 to 5 seconds on four cores, or about 7 with hints. The time grows with the number of jobs, and by about 5 seconds for each day that a core is busy, as in `0s fill 24h`. No session is refused for having too much work, so `0s fill 31y` would take over half a day.

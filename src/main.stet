@@ -2,6 +2,7 @@
 import cli
 import io
 import system
+import time
 import ./chip { Chip, Speed }
 import ./energy_model { Headroom }
 import ./hints { Boost, Bounds, Hints }
@@ -21,12 +22,12 @@ type Command =
   | chip                           // print the built-in chip, to edit into your own
 
 data Compare {
-  session: cli.File?,        // the session, or else standard input
-  chip: cli.File?,           // a chip to use in place of the built-in one
+  session: cli.File?,  // the session, or else standard input
+  chip: cli.File?,  // a chip to use in place of the built-in one
   headroom: List<Headroom>,  // spare speed to try, in place of 10, 25, 50 and 100
-  deadline: Deadline = 8ms,  // how long a dab may take
+  deadline: Deadline = Time { length: 8ms },  // how long a dab may take
   fill_deadline: Deadline?,  // rule out a policy if any fill takes longer
-  allow_late: Percent = 2,   // the share of strokes that the best policy may have late
+  allow_late: Percent = 2,  // the share of strokes that the best policy may have late
 }
 
 data Trace {
@@ -50,26 +51,55 @@ data Sample {
   seed: Int = 1,                 // another seed gives another session
 }
 
-type Deadline = Duration where it > 0s, "must be above 0"
+// An option's time, which is rounded down to a microsecond as a file's is. An option that's a plain
+// Duration would refuse a fraction of one.
+data Time { length: Duration }
 
-type BoostTime = Duration
-  where 1 <= it.micros() <= session.max_micros, "must be from 1us to 31 years"
+Time is Shown {
+  fn text(self) -> Text { "{@length}" }
+}
 
-type SpanTime = Duration where 0 <= it.micros() <= session.max_micros, "must be from 0s to 31 years"
+Time is FromText {
+  misfit = "has to be a length of time, such as 250ms, 30s or 1h30m"
+
+  fn read(text: Str) -> Time? {
+    length = try time.parse_duration(text)
+    if length < 0s { none } else { Time { length } }
+  }
+}
+
+type Deadline = Time where it.length > 0s, "must be above 0"
+
+type BoostTime = Time
+  where 1 <= it.length.micros() <= session.max_micros, "must be from 1us to 31 years"
+
+type SpanTime = Time
+  where 0 <= it.length.micros() <= session.max_micros, "must be from 0s to 31 years"
 
 Command is cli.Cli
 Sample is cli.Cli
 
 Compare is cli.Cli {
-  session as "SESSION", headroom as "--headroom PERCENT", allow_late as "--allow-late PERCENT"
+  session as "SESSION",
+  headroom as "--headroom PERCENT",
+  deadline as "--deadline TIME",
+  fill_deadline as "--fill-deadline TIME",
+  allow_late as "--allow-late PERCENT"
 }
 
 Trace is cli.Cli {
-  session as "SESSION", policy as "--policy", headroom as "--headroom PERCENT"
+  session as "SESSION",
+  policy as "--policy",
+  headroom as "--headroom PERCENT",
+  from as "--from TIME",
+  to as "--to TIME"
 }
 
 HintOptions is cli.Cli {
-  floor as "--floor KIND=SPEED", cap as "--cap KIND=SPEED", boost as "--boost SPEED"
+  floor as "--floor KIND=SPEED",
+  cap as "--cap KIND=SPEED",
+  boost as "--boost SPEED",
+  boost_for as "--boost-for TIME"
 }
 
 const default_headrooms: List<Headroom> = [10, 25, 50, 100]
@@ -92,7 +122,7 @@ fn HintOptions.hints(self) -> Hints? {
   }
 
   if @first_given() is none { return none }
-  micros = (@boost_for else default_boost_time).micros()
+  micros = (@boost_for?.length else default_boost_time).micros()
   Hints {
     stroke: @bounds(:stroke),
     fill: @bounds(:fill),
@@ -123,12 +153,12 @@ fn speed_for(kind: Kind, option: Str, given: [(Kind, Speed)]) -> Speed? {
 // It's none if the whole trace is wanted, with its usual total.
 fn Trace.span(self) -> TimeSpan? {
   if @from is none and @to is none { return none }
-  start = @from else 0s
-  if @to is some(end) and end <= start {
+  start = @from?.length else 0s
+  if @to?.length is some(end) and end <= start {
     fail InputError.bad_option("--to must be later than {start}, when the span starts")
   }
 
-  TimeSpan { start: start.micros(), end: @to?.micros() }
+  TimeSpan { start: start.micros(), end: @to?.length.micros() }
 }
 
 // Reads and parses a file, or standard input if there's none.
@@ -160,8 +190,8 @@ fn run(command: Command, add: fn([u8]) fails io.Error) {
       terms = Terms {
         headrooms,
         hints,
-        deadline: options.deadline,
-        fill_deadline: options.fill_deadline,
+        deadline: options.deadline.length,
+        fill_deadline: options.fill_deadline?.length,
         allow_late: options.allow_late,
       }
 

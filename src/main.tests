@@ -1020,7 +1020,7 @@ test "a baseline's trace takes no hint, even one that would change nothing" with
 test "--from and --to are refused unless they're times from 0s to 31 years" with scenarios {
   with_tool(() => {
     for option in ["--from", "--to"] {
-      for value in ["", "soon", "5", "500ns", "-1us", "1000000000.000001s", "999999999y"] {
+      for value in ["", "soon", "5", "-1ns", "-1us", "1000000000.000001s", "999999999y"] {
         expect_refusal("trace {option}={value}", option)
       }
 
@@ -1035,6 +1035,9 @@ test "--to is refused unless it's later than the span's start" with scenarios {
       == refused(2, "--to must be later than 8ms, when the span starts")
     expect_refusal("trace --to 7999us --from 8ms", "--to")
     expect_refusal("trace --to 0s", "--to")
+    expect_refusal("trace --to 500ns", "--to")
+    expect run_command("trace --from 8.3331ms --to 8.3339ms", input: page)
+      == refused(2, "--to must be later than 8.333ms, when the span starts")
   })
 }
 
