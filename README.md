@@ -85,6 +85,8 @@ A cap saves energy by slowing fills, which the verdict ignores unless you give `
 
 If every row is ruled out, the verdict only says so.
 
+`--fill-deadline` times each job, from its arrival until it's done, and not a whole line. So `0s fill 5ms x 100 every 8ms` can be within 150ms, though its last job doesn't arrive until 792ms.
+
 ## Sessions
 A line is `TIME TASK WORK`, where WORK is how long the job takes at full speed (1024). Add `x COUNT every GAP` for a run of jobs, such as a stroke's dabs. TASK is `stroke`, `fill` or `autosave`, and a label, as in `stroke:ink`, makes it a separate task. `TIME end` keeps the tablet on until then. Lines may be in any order, and `#` begins a comment. In a session or a chip file, a line and its comment end at LF, at CR LF or at a CR alone, and one file may mix them. A session with no job and no `end` line is refused as empty.
 
@@ -146,7 +148,8 @@ That's the last 500us of the interval that began at 8000us (36,000 nJ), all of t
 - **Request** is what a task asks for: its demand, raised to its floor and lowered to its cap, and then raised to the boost while it's boosted. With no hints it's the demand. A core's *load* is the sum of its tasks' requests.
 - **Speed** is shared by a cluster. It's the slowest that covers the busiest core's load plus the headroom.
 - **Cost** is the predicted rise in the whole cluster's power, so it includes what a task does to its neighbors. A table gives the price of work for the busiest core's load.
-- **Placement** sends a waking task to the cheapest core with room for it, or else to the roomiest. When a window ends, the running tasks of all the overloaded cores leave them together. Each is then placed again, by kind and then by name, before any task that wakes. An idle core doesn't take a waiting task, so in a crowded session a fill or an autosave can wait while a core idles.
+- **Placement** sends a waking task to the cheapest core with room for it, or else to the roomiest. When a window ends, the running tasks of all the overloaded cores leave them together. Each is then placed again, by kind and then by name, before any task that wakes.
+- **Waiting** tasks aren't taken by an idle core. So in a crowded session, a fill, an autosave or a stroke can wait while a core idles, and the stroke can go late. That can happen to one of just two tasks, if a chip's slow speed has a higher price than a faster one, since sharing a core can then be the cheapest choice.
 - **Energy** is milliwatts × microseconds, added up over every interval with no rounding.
 
 NOTES.md has the finer rules.

@@ -299,6 +299,17 @@ test "with no hints too, the whole verdict leaves out the rows with a slow fill"
   })
 }
 
+test "the fill deadline times each job, and not a whole line, as in README.md" with scenarios {
+  input = "0s fill 5ms x 100 every 8ms"
+  with_tool(() => {
+    expect run_command("compare --fill-deadline 150ms", input: input).stdout.lines().last_items(2)
+      == [
+        "Ruled out for a fill over 150ms: frugal +25%.",
+        "Best: energy +10%, the least energy with at most 0 late strokes.",
+      ]
+  })
+}
+
 test "the verdict is the same with the big cluster first in the chip file" with scenarios {
   input = "0s fill:a 50ms\n0s fill:b 50ms\n39ms fill:c 100ms\n28ms stroke 3ms x 20 every 4ms\n"
   stdout = """
@@ -440,6 +451,28 @@ test "the tasks of overloaded cores leave together, and the stroke is placed fir
 
   with_tool(() => {
     expect run_command("trace --from 88ms --to 97ms", input: input) == CommandResult { stdout }
+  })
+}
+
+test "a stroke can wait beside idle cores, and go late, as in README.md" with scenarios {
+  crowd = "0s stroke:a 1ms\n0s stroke:b 7500us\n0s stroke:c 1ms\n0s stroke:d 1ms"
+  costly_when_slow = """
+    battery 1 mWh
+    base 1 mW
+    cluster little 4 cores idle 2 mW
+    speed 160 busy 45 mW
+    speed 352 busy 80 mW
+    """
+
+  with_tool(() => {
+    crowded = run_command("trace --boost 400", input: crowd).stdout
+    expect crowded.contains("2000us spend 5500us x 1466 mW = 8063000 nJ (1 big at 1024)")
+    expect crowded.contains("9278us done stroke:d after 9278us")
+
+    scenarios.write_file("costly", costly_when_slow)
+    pair = run_command("trace --chip costly", input: "0s stroke:a 2ms\n0s stroke:b 1ms").stdout
+    expect pair.contains("0us spend 5819us x 86 mW = 500434 nJ (1 little at 352)\n")
+    expect pair.contains("12219us done stroke:b after 12219us\n")
   })
 }
 
