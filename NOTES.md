@@ -1,7 +1,7 @@
 # Notes
 
 ## Open questions
-- Should a span's total be the sum of the `spend` lines that it shows? They differ when `--from` or `--to` falls inside an interval. The ticket asks for lines in their usual form and for the energy used in the span, so for now no line is split, and the total counts just the part of each interval that's in the span.
+None.
 
 ## Rules that must always hold
 1. A waking task goes to the core with the lowest predicted cost, among those with room for its request.
@@ -21,7 +21,7 @@
 15. No row that's judged has fewer late strokes than the nearest, or as many and a shorter worst dab.
 
 ## Other rules
-- A core has room when the sum of its tasks' requests, plus the headroom, is within its top speed. The headroom also sets the cluster's speed, so it's the knob that trades battery for delay.
+- A core has room when the sum of its tasks' requests, plus the headroom, is within its top speed. That counts every task on it, even one that the new task would interrupt. The headroom also sets the cluster's speed, so it's the knob that trades battery for delay.
 - A stroke is a run of dabs, one for each pen sample. It's late if any dab takes longer than the deadline, which is 8 ms unless the user gives another.
 - The reported energy covers the cores, busy and idle. The screen and the rest of the tablet only count toward battery life.
 - An idle core doesn't take a waiting task. Only a task that wakes, or that's running on an overloaded core, is placed.
@@ -35,14 +35,15 @@
 - `--to` is compared with the span's start once both are rounded down, but before they're cut to the run's end. So `--to 0s` and `--to 500ns` are always refused, and a span that's wholly after the run never is.
 - A job that's done at the run's last moment is shown unless `--to` is that moment or earlier, or `--from` is later.
 - No session is refused for having too much work.
-- The roomiest core is the one with the most room left, after the headroom. Equal costs go to the roomier core, and any other tie to the first in the chip file.
-- A price is a level's power above idle over its speed, in whole microwatts, rounded down. A prediction counts no more load on a core than its top speed.
+- The roomiest core is the one with the most room left, after the headroom. Equal costs go to the roomier core, and any other tie to the first in the chip file. So two clusters tie when their best cores have as much room, and either cost the same or have too little.
+- A price is a level's power above idle over its speed, in whole microwatts, rounded down. A prediction counts no more load on a core than its top speed. No speed is skipped for its price.
 - A new task's demand is taken to be 128. A window in which a task didn't run doesn't change its estimate.
 - A core runs strokes before fills, and fills before autosaves, and interrupts a less urgent task at once. Within a kind, the task that was placed first runs until it sleeps or is placed again.
 - Tasks that wake together are placed by kind, and then by name. A task whose next job has already arrived keeps its core.
 - Moving a task and changing speed are free and instant. An idle core draws its idle power at any speed.
 - A job is done at a whole microsecond, rounded up. The rest of that microsecond goes to the task's next job if that had arrived before it ended. Otherwise it's billed as busy, but isn't measured as demand.
 - A run's length in the report is rounded down to a millisecond.
+- A file's last line needs no ending.
 - One task's lines can't overlap: the next may start no earlier than the last job of the one before arrives.
 - Each line counts as one stroke, fill or autosave. The report's delays are for single jobs, from arrival until done.
 - In the report, the `frugal` and `fast` baselines always have 25% headroom, and the clusters that they don't use still draw idle power. The number of strokes that may be late is rounded down, and a tie for best or nearest goes to the earlier row.
