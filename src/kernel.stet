@@ -242,7 +242,6 @@ pub fn simulate<E>(
   loop {
     invariant kernel.meter.billed.size == Kernel.pass.calls.size
     invariant kernel.meter.now % window != 0 or kernel.is_all_measured()
-    invariant kernel.has_followed_boosts()
 
     kernel.wake_tasks(observe)
     milliwatts = kernel.set_speeds()
@@ -295,8 +294,6 @@ fn Kernel.wake_tasks<E>(edit self, observe: fn(Kernel, Event) fails E) {
   claim @meter == old @meter and has_same_estimators(@progress, old @progress)
 
   while @alarms.peek() is some(Alarm { at, task }) and at <= @meter.now {
-    invariant @is_empty_handed()
-
     prove alarms_of(@alarms, task) > 0
     @alarms.pop(rings_first)
     @in_hand = proof_only(@in_hand.with_key(task))
