@@ -88,7 +88,7 @@ If every row is ruled out, the verdict only says so.
 `--fill-deadline` times each job, from its arrival until it's done, and not a whole line. So `0s fill 5ms x 100 every 8ms` can be within 150ms, though its last job doesn't arrive until 792ms.
 
 ## Sessions
-A line is `TIME TASK WORK`, where WORK is how long the job takes at full speed (1024). Add `x COUNT every GAP` for a run of jobs, such as a stroke's dabs. TASK is `stroke`, `fill` or `autosave`, and a label, as in `stroke:ink`, makes it a separate task. `TIME end` keeps the tablet on until then. Lines may be in any order, and `#` begins a comment. In a session or a chip file, a line and its comment end at LF, at CR LF or at a CR alone, and one file may mix them. A session with no job and no `end` line is refused as empty.
+A line is `TIME TASK WORK`, where WORK is how long the job takes at full speed (1024). Add `x COUNT every GAP` for a run of jobs, such as a stroke's dabs. TASK is `stroke`, `fill` or `autosave`, and a label, as in `stroke:ink`, makes it a separate task. `TIME end` keeps the tablet on until then. Lines may be in any order, and `#` begins a comment. In a session or a chip file, a line and its comment end at LF, at CR LF or at a CR alone, and one file may mix them. The last line needs no ending. A session with no job and no `end` line is refused as empty.
 
     $ cat page.txt
     0ms  fill        5ms
