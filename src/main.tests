@@ -12,15 +12,34 @@ const small_chip = """
   speed 1024 busy 100 mW
   """
 
-const one_dab = "0s stroke 1ms\n10ms end\n"
-const page = "0ms fill 5ms\n9ms stroke:ink 200us x 2 every 4ms\n30ms end\n"
+pub const one_dab = "0s stroke 1ms\n10ms end\n"
 
-fn with_tool(scene: fn()) {
+// README.md calls it page.txt.
+pub const page = "0ms fill 5ms\n9ms stroke:ink 200us x 2 every 4ms\n30ms end\n"
+
+pub const three_dabs = "0s stroke:ink 1ms x 3 every 4ms\n"
+
+// The second stroke is much heavier than the first, so it's late unless it's boosted.
+pub const smudge = """
+  0s stroke:smudge 400us x 20 every 4ms
+  200ms stroke:smudge 2400us x 20 every 4ms
+  400ms fill 60ms
+  1s end
+  """
+
+// Runs the scene on a machine that has two files: the chip `small`, and the session `dab`.
+pub fn with_tool(scene: fn()) {
   scenarios.run(main, autostart: false, files: [("small", small_chip), ("dab", one_dab)], scene)
 }
 
-fn refused(exit_code: u8, message: Str) -> CommandResult {
+pub fn refused(exit_code: u8, message: Str) -> CommandResult {
   CommandResult { exit_code, stderr: "biglittle: {message}\n" }
+}
+
+// The session doesn't exist, so this also shows that options are refused before any file is read.
+pub fn expect_refusal(command: Str, option: Str) {
+  result = run_command("{command} missing")
+  expect result.exit_code == 2 and result.stdout == "" and result.stderr.contains(option)
 }
 
 test "compare sets each policy's energy beside its delays" with scenarios {
@@ -193,13 +212,6 @@ test "a policy that's done before the end still waits for one that isn't" with s
 }
 
 test "each energy row is followed by a hinted one, which competes in the verdict" with scenarios {
-  input = """
-    0s stroke:smudge 400us x 20 every 4ms
-    200ms stroke:smudge 2400us x 20 every 4ms
-    400ms fill 60ms
-    1s end
-    """
-
   stdout = """
     2 strokes (40 dabs), 1 fill and 0 autosaves.
     A stroke is late if any dab takes over 8ms.
@@ -220,19 +232,12 @@ test "each energy row is followed by a hinted one, which competes in the verdict
     """
 
   with_tool(() => {
-    expect run_command("compare --headroom 10 --headroom 25 --boost 512", input: input)
+    expect run_command("compare --headroom 10 --headroom 25 --boost 512", input: smudge)
       == CommandResult { stdout }
   })
 }
 
 test "a row with a slow fill stays in the table, and is ruled out of the verdict" with scenarios {
-  input = """
-    0s stroke:smudge 400us x 20 every 4ms
-    200ms stroke:smudge 2400us x 20 every 4ms
-    400ms fill 60ms
-    1s end
-    """
-
   stdout = """
     2 strokes (40 dabs), 1 fill and 0 autosaves.
     A stroke is late if any dab takes over 8ms.
@@ -256,7 +261,7 @@ test "a row with a slow fill stays in the table, and is ruled out of the verdict
   with_tool(() => {
     expect run_command(
       "compare --headroom 10 --headroom 100 --boost 512 --cap fill=300 --fill-deadline 165ms",
-      input: input,
+      input: smudge,
     ) == CommandResult { stdout }
   })
 }
@@ -385,7 +390,6 @@ test "trace shows each placing with its reasons, and each interval with its bill
 
 test "trace names each core, counts the busy ones and gives each delay, as in README.md"
     with scenarios {
-  input = "0ms fill 5ms\n9ms stroke:ink 200us x 2 every 4ms\n30ms end"
   stdout = """
     0us place fill on little.0, demand 128 (little.0 costs 20736 uW, big.0 costs 50944 uW)
     0us spend 8000us x 50 mW = 400000 nJ (1 little at 160)
@@ -406,7 +410,7 @@ test "trace names each core, counts the busy ones and gives each delay, as in RE
     """
 
   with_tool(() => {
-    expect run_command("trace", input: input) == CommandResult { stdout }
+    expect run_command("trace", input: page) == CommandResult { stdout }
   })
 }
 
@@ -508,7 +512,6 @@ test "trace shows a request beside its demand, where a floor or a cap makes them
 }
 
 test "a boost covers a stroke's first dabs, and ends in the middle of one" with scenarios {
-  input = "0s stroke:ink 1ms x 3 every 4ms\n"
   stdout = """
     0us place stroke:ink on big.0, demand 128 as 400 (little.0 has room for 332, big.0 costs 265200 uW)
     0us spend 1778us x 406 mW = 721868 nJ (1 big at 576)
@@ -527,7 +530,7 @@ test "a boost covers a stroke's first dabs, and ends in the middle of one" with 
     """
 
   with_tool(() => {
-    expect run_command("trace --boost 400 --boost-for 5ms", input: input)
+    expect run_command("trace --boost 400 --boost-for 5ms", input: three_dabs)
       == CommandResult { stdout }
   })
 }
@@ -628,10 +631,8 @@ test "a span with no --to shows the run's last moment, and follows the hints" wi
     """
 
   with_tool(() => {
-    expect run_command(
-      "trace --boost 400 --boost-for 5ms --from 5ms",
-      input: "0s stroke:ink 1ms x 3 every 4ms\n",
-    ) == CommandResult { stdout }
+    expect run_command("trace --boost 400 --boost-for 5ms --from 5ms", input: three_dabs)
+      == CommandResult { stdout }
   })
 }
 
@@ -975,12 +976,6 @@ test "every option that takes a time does just what it would with that time roun
   })
 }
 
-// The session doesn't exist, so these also show that options are refused before any file is read.
-fn expect_refusal(command: Str, option: Str) {
-  result = run_command("{command} missing")
-  expect result.exit_code == 2 and result.stdout == "" and result.stderr.contains(option)
-}
-
 test "a fill deadline is refused unless it's a time above 0" with scenarios {
   with_tool(() => {
     for span in ["0s", "-1ms", "150"] {
@@ -1072,12 +1067,4 @@ test "--to is refused unless it's later than the span's start" with scenarios {
     expect run_command("trace --from 8.3331ms --to 8.3339ms", input: page)
       == refused(2, "--to must be later than 8.333ms, when the span starts")
   })
-}
-
-test "a damaged file is read or refused, and never panics" (position: u16, new_byte: u8?) {
-  var input = concat([each(chip.built_in, "1s stroke:a 2ms x 30 every 4ms\n0s fill 1s\n2s end")])
-  index = Int(position) % input.size
-  if new_byte is some(byte) { input[index] = byte } else { input.truncate(index) }
-  _ = chip.parse(input.utf8_lossy()) catch _ {}
-  _ = session.parse(input.utf8_lossy()) catch _ {}
 }
