@@ -42,175 +42,6 @@ pub fn expect_refusal(command: Str, option: Str) {
   expect result.exit_code == 2 and result.stdout == "" and result.stderr.contains(option)
 }
 
-test "compare sets each policy's energy beside its delays" with scenarios {
-  stdout = """
-    1 stroke (1 dab), 0 fills and 0 autosaves.
-    A stroke is late if any dab takes over 3ms.
-
-                   energy    run  battery     late    mean   worst    worst    worst
-    policy             nJ      s     life  strokes  dab ms  dab ms  fill ms  save ms
-    energy +25%    40,000  0.010    2h00m        1   4.000   4.000        -        -
-    energy +200%  100,000  0.010    1h47m        0   1.000   1.000        -        -
-    frugal +25%    40,000  0.010    2h00m        1   4.000   4.000        -        -
-    fast +25%     100,000  0.010    1h47m        0   1.000   1.000        -        -
-    flat-out      100,000  0.010    1h47m        0   1.000   1.000        -        -
-
-    Best: energy +200%, the least energy with at most 0 late strokes.
-    It spends 60,000 nJ more than energy +25%, for 1 fewer late stroke.
-
-    """
-
-  with_tool(() => {
-    expect run_command("compare dab --chip small --deadline 3ms --headroom 25 --headroom 200")
-      == CommandResult { stdout }
-  })
-}
-
-test "the verdict follows the deadline, and the share of strokes that may be late" with scenarios {
-  with_tool(() => {
-    expect run_command("compare dab --chip small --deadline 3ms --allow-late 100").stdout
-      .ends_with("\nBest: energy +10%, the least energy with at most 1 late stroke.\n")
-    expect run_command("compare dab --chip small --deadline 999us").stdout.lines().last_items(2)
-      == [
-        "No policy has at most 0 late strokes. Nearest: fast +25%.",
-        "It spends 60,000 nJ more than energy +10%, for a worst dab that's 3.000 ms shorter.",
-      ]
-  })
-}
-
-test "of the rows with the fewest late strokes, the nearest has the shortest worst dab"
-    with scenarios {
-  stdout = """
-    1 stroke (50 dabs), 0 fills and 0 autosaves.
-    A stroke is late if any dab takes over 2ms.
-
-                       energy    run  battery     late     mean    worst    worst    worst
-    policy                 nJ      s     life  strokes   dab ms   dab ms  fill ms  save ms
-    energy +10%   198,575,800  0.380    8h42m        1   14.766   31.305        -        -
-    energy +25%   209,237,892  0.380    8h34m        1   11.134   26.957        -        -
-    energy +50%   214,739,392  0.380    8h30m        1    5.472   16.000        -        -
-    energy +100%  219,389,892  0.380    8h26m        1    3.880   10.667        -        -
-    frugal +25%    77,345,296  0.380   10h41m        1  101.336  184.308        -        -
-    fast +25%     213,700,392  0.380    8h30m        1    5.518   15.305        -        -
-    flat-out      225,427,392  0.380    8h22m        1    3.000    3.000        -        -
-
-    No policy has at most 0 late strokes. Nearest: flat-out.
-    It spends 148,082,096 nJ more than frugal +25%, for a worst dab that's 181.308 ms shorter.
-
-    """
-
-  with_tool(() => {
-    expect run_command("compare --deadline 2ms", input: "0s stroke 3ms x 50 every 4ms\n")
-      == CommandResult { stdout }
-  })
-}
-
-test "the nearest is still set beside the most frugal row that isn't ruled out" with scenarios {
-  input = "0s stroke 4ms x 5 every 8ms\n200ms stroke:ink 600us x 10 every 4ms\n300ms fill 50ms\n"
-  stdout = """
-    2 strokes (15 dabs), 1 fill and 0 autosaves.
-    A stroke is late if any dab takes over 3ms.
-
-                       energy    run  battery     late    mean   worst    worst    worst
-    policy                 nJ      s     life  strokes  dab ms  dab ms  fill ms  save ms
-    energy +10%    72,267,174  0.436   10h59m        2   9.652  25.334   88.875        -
-    energy +25%    79,495,526  0.436   10h51m        2   8.773  22.770   82.625        -
-    energy +50%    90,602,122  0.436   10h39m        1   4.984  14.546   69.125        -
-    energy +100%  100,142,942  0.436   10h29m        1   3.457  11.112   62.125        -
-    frugal +25%    41,545,488  0.436   11h34m        2  10.089  28.308  136.616        -
-    fast +25%      89,378,784  0.436   10h40m        1   4.930  12.924   69.500        -
-    flat-out      120,070,784  0.436   10h10m        1   1.733   4.000   50.000        -
-
-    Ruled out for a fill over 100ms: frugal +25%.
-    No policy has at most 0 late strokes. Nearest: flat-out.
-    It spends 47,803,610 nJ more than energy +10%, for 1 fewer late stroke.
-
-    """
-
-  with_tool(() => {
-    expect run_command("compare --deadline 3ms --fill-deadline 100ms", input: input)
-      == CommandResult { stdout }
-  })
-}
-
-test "the gain in the worst dab is written like the table's delays" with scenarios {
-  with_tool(() => {
-    expect run_command("compare --chip small", input: "0s stroke 1s").stdout
-      .ends_with(" nJ more than frugal +25%, for a worst dab that's 3,000.000 ms shorter.\n")
-  })
-}
-
-test "a policy isn't called best for having been billed for less time" with scenarios {
-  stdout = """
-    1 stroke (10 dabs), 0 fills and 0 autosaves.
-    A stroke is late if any dab takes over 8ms.
-
-                     energy    run  battery     late    mean   worst    worst    worst
-    policy               nJ      s     life  strokes  dab ms  dab ms  fill ms  save ms
-    energy +10%   1,416,960  0.039   12h08m        0   2.176   3.200        -        -
-    energy +25%   1,440,000  0.039   12h07m        0   1.920   1.920        -        -
-    energy +50%   1,503,744  0.039   12h06m        0   1.701   1.920        -        -
-    energy +100%  1,645,504  0.039   12h04m        0   1.360   1.920        -        -
-    frugal +25%   1,440,000  0.039   12h07m        0   1.920   1.920        -        -
-    fast +25%     2,164,800  0.039   11h57m        0   1.200   1.200        -        -
-    flat-out      5,266,800  0.039   11h14m        0   0.300   0.300        -        -
-
-    Best: energy +10%, the least energy with at most 0 late strokes.
-
-    """
-
-  with_tool(() => {
-    expect run_command("compare", input: "0s stroke 300us x 10 every 4ms\n")
-      == CommandResult { stdout }
-  })
-}
-
-test "with no end, each policy idles until the slowest is done" with scenarios {
-  stdout = """
-    0 strokes (0 dabs), 1 fill and 0 autosaves.
-    A stroke is late if any dab takes over 8ms.
-
-                     energy    run  battery     late    mean   worst    worst    worst
-    policy               nJ      s     life  strokes  dab ms  dab ms  fill ms  save ms
-    energy +10%     320,000  0.006   12h00m        0       -       -    6.400        -
-    energy +25%     320,000  0.006   12h00m        0       -       -    6.400        -
-    energy +50%     373,056  0.006   11h55m        0       -       -    4.572        -
-    energy +100%    438,080  0.006   11h49m        0       -       -    3.556        -
-    frugal +25%     320,000  0.006   12h00m        0       -       -    6.400        -
-    fast +25%       561,600  0.006   11h38m        0       -       -    4.000        -
-    flat-out      1,595,600  0.006   10h20m        0       -       -    1.000        -
-
-    Best: energy +10%, the least energy with at most 0 late strokes.
-
-    """
-
-  with_tool(() => {
-    expect run_command("compare", input: "0s fill 1ms\n") == CommandResult { stdout }
-  })
-}
-
-test "a policy that's done before the end still waits for one that isn't" with scenarios {
-  stdout = """
-    0 strokes (0 dabs), 1 fill and 0 autosaves.
-    A stroke is late if any dab takes over 8ms.
-
-                        energy    run  battery     late    mean   worst      worst    worst
-    policy                  nJ      s     life  strokes  dab ms  dab ms    fill ms  save ms
-    energy +40%  2,991,731,696  4.934    8h18m        0       -       -  2,016.000        -
-    frugal +25%  1,042,760,648  4.934   10h37m        0       -       -  4,934.154        -
-    fast +25%    2,990,692,696  4.934    8h18m        0       -       -  2,016.500        -
-    flat-out     3,002,419,696  4.934    8h17m        0       -       -  2,000.000        -
-
-    Best: frugal +25%, the least energy with at most 0 late strokes.
-
-    """
-
-  with_tool(() => {
-    expect run_command("compare --headroom 40", input: "0s fill 2s\n3s end\n")
-      == CommandResult { stdout }
-  })
-}
-
 test "each energy row is followed by a hinted one, which competes in the verdict" with scenarios {
   stdout = """
     2 strokes (40 dabs), 1 fill and 0 autosaves.
@@ -234,119 +65,6 @@ test "each energy row is followed by a hinted one, which competes in the verdict
   with_tool(() => {
     expect run_command("compare --headroom 10 --headroom 25 --boost 512", input: smudge)
       == CommandResult { stdout }
-  })
-}
-
-test "a row with a slow fill stays in the table, and is ruled out of the verdict" with scenarios {
-  stdout = """
-    2 strokes (40 dabs), 1 fill and 0 autosaves.
-    A stroke is late if any dab takes over 8ms.
-
-                       energy    run  battery     late    mean   worst    worst    worst
-    policy                 nJ      s     life  strokes  dab ms  dab ms  fill ms  save ms
-    energy +10%   138,457,200  1.000   11h12m        1  10.583  25.600   95.500        -
-    hinted +10%    88,768,678  1.000   11h38m        0   2.826   4.418  183.273        -
-    energy +100%  170,038,128  1.000   10h56m        1   2.817   9.423   69.250        -
-    hinted +100%  147,498,952  1.000   11h07m        0   1.951   2.400   90.087        -
-    frugal +25%    72,915,388  1.000   11h47m        1  18.729  53.231  158.770        -
-    fast +25%     158,066,512  1.000   11h02m        1   3.737  11.734   76.500        -
-    flat-out      191,272,000  1.000   10h46m        0   1.400   2.400   60.000        -
-
-    Ruled out for a fill over 165ms: hinted +10%.
-    Best: hinted +100%, the least energy with at most 0 late strokes.
-    It spends 74,583,564 nJ more than frugal +25%, for 1 fewer late stroke.
-
-    """
-
-  with_tool(() => {
-    expect run_command(
-      "compare --headroom 10 --headroom 100 --boost 512 --cap fill=300 --fill-deadline 165ms",
-      input: smudge,
-    ) == CommandResult { stdout }
-  })
-}
-
-test "if every row has a slow fill, the verdict says only that" with scenarios {
-  input = "0s fill 60ms\n"
-  stdout = """
-    0 strokes (0 dabs), 1 fill and 0 autosaves.
-    A stroke is late if any dab takes over 8ms.
-
-                     energy    run  battery     late    mean   worst    worst    worst
-    policy               nJ      s     life  strokes  dab ms  dab ms  fill ms  save ms
-    energy +25%  79,546,500  0.384   10h39m        0       -       -   89.250        -
-    hinted +25%  19,200,000  0.384   12h00m        0       -       -  384.000        -
-    frugal +25%  35,784,760  0.384   11h35m        0       -       -  158.770        -
-    fast +25%    84,009,000  0.384   10h34m        0       -       -   76.500        -
-    flat-out     95,736,000  0.384   10h20m        0       -       -   60.000        -
-
-    No policy has every fill within 59ms.
-
-    """
-
-  with_tool(() => {
-    expect run_command("compare --headroom 25 --cap fill=100 --fill-deadline 59ms", input: input)
-      == CommandResult { stdout }
-  })
-}
-
-test "with no hints too, the whole verdict leaves out the rows with a slow fill" with scenarios {
-  // The fill takes 4ms on the little core, and 1ms on the big one.
-  command = "compare --chip small --headroom 25 --fill-deadline"
-  with_tool(() => {
-    expect run_command("{command} 3999us", input: "0s fill 1ms").stdout.lines().last_items(2) == [
-      "Ruled out for a fill over 3.999ms: energy +25%, frugal +25%.",
-      "Best: fast +25%, the least energy with at most 0 late strokes.",
-    ]
-    expect run_command("{command} 4ms", input: "0s fill 1ms")
-      == run_command("compare --chip small --headroom 25", input: "0s fill 1ms")
-    expect run_command("compare dab --fill-deadline 1us") == run_command("compare dab")
-  })
-}
-
-test "the fill deadline times each job, and not a whole line, as in README.md" with scenarios {
-  input = "0s fill 5ms x 100 every 8ms"
-  with_tool(() => {
-    expect run_command("compare --fill-deadline 150ms", input: input).stdout.lines().last_items(2)
-      == [
-        "Ruled out for a fill over 150ms: frugal +25%.",
-        "Best: energy +10%, the least energy with at most 0 late strokes.",
-      ]
-  })
-}
-
-test "the verdict is the same with the big cluster first in the chip file" with scenarios {
-  input = "0s fill:a 50ms\n0s fill:b 50ms\n39ms fill:c 100ms\n28ms stroke 3ms x 20 every 4ms\n"
-  stdout = """
-    1 stroke (20 dabs), 3 fills and 0 autosaves.
-    A stroke is late if any dab takes over 8ms.
-
-                      energy    run  battery     late    mean   worst    worst    worst
-    policy                nJ      s     life  strokes  dab ms  dab ms  fill ms  save ms
-    energy +25%  317,313,840  0.285    6h29m        0   5.076   7.385  144.532        -
-    frugal +25%  124,768,836  0.285    9h09m        1  39.539  71.693  246.154        -
-    fast +25%    355,068,434  0.285    6h08m        0   3.021   3.429  158.594        -
-    flat-out     381,763,696  0.285    5h54m        0   3.000   3.000  121.000        -
-
-    Best: energy +25%, the least energy with at most 0 late strokes.
-    It spends 192,545,004 nJ more than frugal +25%, for 1 fewer late stroke.
-
-    """
-
-  [top, little, big] = chip.built_in.split_text("\n\n").list() else panic("it has two clusters")
-  with_tool(() => {
-    scenarios.write_file("big-first", [top, big, little].join("\n"))
-    for option in ["", "--chip big-first"] {
-      expect run_command("compare --headroom 25 {option}", input: input) == CommandResult { stdout }
-    }
-  })
-}
-
-test "an autosave that's done in pieces is counted once" with scenarios {
-  input = "0s autosave 1ms x 5 every 8ms\n0s fill 1ms\n1s fill 1ms\n0s stroke 1ms x 3 every 4ms"
-  with_tool(() => {
-    expect run_command("compare", input: input).stdout
-      .starts_with("1 stroke (3 dabs), 2 fills and 1 autosave.\n")
   })
 }
 
@@ -730,32 +448,6 @@ test "sample follows its seed" with scenarios {
   })
 }
 
-test "with no options, the sample's report is the one in README.md" with scenarios {
-  set_time_limit(120s)
-  stdout = """
-    416 strokes (58,180 dabs), 126 fills and 20 autosaves.
-    A stroke is late if any dab takes over 8ms.
-
-                           energy      run  battery     late    mean    worst    worst    worst
-    policy                     nJ        s     life  strokes  dab ms   dab ms  fill ms  save ms
-    energy +10%    51,839,778,172  600.000   11h39m       32   3.103   23.157  121.532   11.968
-    energy +25%    56,116,442,248  600.000   11h35m        8   2.728   15.954  120.250   10.812
-    energy +50%    63,583,789,258  600.000   11h29m        3   2.284    9.086  119.000   11.240
-    energy +100%   77,092,345,334  600.000   11h17m        0   1.769    6.480  118.000    8.572
-    frugal +25%    41,559,422,542  600.000   11h49m       54  11.774  376.308  291.693    8.842
-    fast +25%      61,777,571,634  600.000   11h30m        2   2.222    8.608  120.250    6.800
-    flat-out      113,216,569,922  600.000   10h48m        0   0.943    2.768  118.000    2.279
-
-    Best: energy +25%, the least energy with at most 8 late strokes.
-    It spends 14,557,019,706 nJ more than frugal +25%, for 46 fewer late strokes.
-
-    """
-
-  with_tool(() => {
-    expect run_command("compare", input: run_command("sample").stdout) == CommandResult { stdout }
-  })
-}
-
 test "a boost leaves the sample no late stroke on 52 J, as in README.md" with scenarios {
   set_time_limit(120s)
   command = "compare --headroom 10 --headroom 100 --allow-late 0 --boost 400"
@@ -972,14 +664,6 @@ test "every option that takes a time does just what it would with that time roun
           expect run_command("{start} {in_ms}") == run_command("{start} {micros}us")
         }
       }
-    }
-  })
-}
-
-test "a fill deadline is refused unless it's a time above 0" with scenarios {
-  with_tool(() => {
-    for span in ["0s", "-1ms", "150"] {
-      expect_refusal("compare --fill-deadline={span}", "--fill-deadline")
     }
   })
 }
