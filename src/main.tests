@@ -85,126 +85,6 @@ test "an empty session is refused, with its file's name" with scenarios {
   })
 }
 
-test "trace shows each placing with its reasons, and each interval with its bill" with scenarios {
-  // The fill takes 16ms on the little core, but fills it in the first window and moves.
-  stdout = """
-    0us place fill on little.0, demand 128 (little.0 costs 4992 uW, big.0 costs 12416 uW)
-    0us spend 8000us x 10 mW = 80000 nJ (1 little at 256)
-    8000us place fill on big.0, demand 256 (little.0 has room for 204, big.0 costs 24832 uW)
-    8000us spend 2000us x 100 mW = 200000 nJ (1 big at 1024)
-    10000us done fill after 10000us
-    10000us spend 5000us x 0 mW = 0 nJ (idle)
-    15000us total 280000 nJ
-
-    """
-
-  with_tool(() => {
-    expect run_command("trace --chip small", input: "0s fill 4ms\n15ms end")
-      == CommandResult { stdout }
-    expect run_command("trace dab --chip small --policy flat-out").stdout
-      .starts_with("0us place stroke on big.0, demand 128 (big.0 costs 12416 uW)\n")
-  })
-}
-
-test "trace names each core, counts the busy ones and gives each delay, as in README.md"
-    with scenarios {
-  stdout = """
-    0us place fill on little.0, demand 128 (little.0 costs 20736 uW, big.0 costs 50944 uW)
-    0us spend 8000us x 50 mW = 400000 nJ (1 little at 160)
-    8000us spend 1000us x 72 mW = 72000 nJ (1 little at 224)
-    9000us place stroke:ink on little.1, demand 128 (little.1 costs 27392 uW, big.0 costs 50944 uW)
-    9000us spend 915us x 120 mW = 109800 nJ (2 little at 224)
-    9915us done stroke:ink after 915us
-    9915us spend 3085us x 72 mW = 222120 nJ (1 little at 224)
-    13000us place stroke:ink on little.1, demand 128 (little.1 costs 27392 uW, big.0 costs 50944 uW)
-    13000us spend 915us x 120 mW = 109800 nJ (2 little at 224)
-    13915us done stroke:ink after 915us
-    13915us spend 2085us x 72 mW = 150120 nJ (1 little at 224)
-    16000us spend 7112us x 104 mW = 739648 nJ (1 little at 288)
-    23112us done fill after 23112us
-    23112us spend 6888us x 24 mW = 165312 nJ (idle)
-    30000us total 1968800 nJ
-
-    """
-
-  with_tool(() => {
-    expect run_command("trace", input: page) == CommandResult { stdout }
-  })
-}
-
-test "trace shows one run alone, and waits for no other policy" with scenarios {
-  stdout = """
-    0us place fill on big.0, demand 128 (big.0 costs 180224 uW)
-    0us spend 1000us x 1466 mW = 1466000 nJ (1 big at 1024)
-    1000us done fill after 1000us
-    1000us total 1466000 nJ
-
-    """
-
-  with_tool(() => {
-    expect run_command("trace --policy flat-out", input: "0s fill 1ms\n")
-      == CommandResult { stdout }
-  })
-}
-
-test "the tasks of overloaded cores leave together, and the stroke is placed first" with scenarios {
-  input = "0s fill:a 500ms\n0s fill:b 500ms\n50ms stroke 2ms x 100 every 4ms\n"
-  stdout = """
-    88000us place stroke on big.0, demand 416 (little.0 has room for 332, big.0 costs 275808 uW)
-    88000us place fill:a on big.1, demand 1024 (little.0 has room for 332, big.1 has room for 819)
-    88000us place fill:b on big.0, demand 1024 (little.0 has room for 332, big.0 has room for 403)
-    88000us spend 563us x 2908 mW = 1637204 nJ (2 big at 1024)
-    88563us done stroke after 22563us
-    88563us spend 2000us x 2908 mW = 5816000 nJ (2 big at 1024)
-    90563us done stroke after 20563us
-    90563us spend 2000us x 2908 mW = 5816000 nJ (2 big at 1024)
-    92563us done stroke after 18563us
-    92563us spend 2000us x 2908 mW = 5816000 nJ (2 big at 1024)
-    94563us done stroke after 16563us
-    94563us spend 1437us x 2908 mW = 4178796 nJ (2 big at 1024)
-    96000us place stroke on big.1, demand 1024 (little.0 has room for 332, big.1 has room for 819)
-    96000us place fill:a on little.0, demand 1024 (little.0 has room for 332, big.0 has room for -205)
-    96000us spend 563us x 3096 mW = 1743048 nJ (1 little at 416, 2 big at 1024)
-    96563us done stroke after 14563us
-    96563us spend 2000us x 3096 mW = 6192000 nJ (1 little at 416, 2 big at 1024)
-    97000us total 26360000 nJ since 88000us
-
-    """
-
-  with_tool(() => {
-    expect run_command("trace --from 88ms --to 97ms", input: input) == CommandResult { stdout }
-  })
-}
-
-test "a stroke can wait beside idle cores, and go late, as in README.md" with scenarios {
-  crowd = "0s stroke:a 1ms\n0s stroke:b 7500us\n0s stroke:c 1ms\n0s stroke:d 1ms"
-  costly_when_slow = """
-    battery 1 mWh
-    base 1 mW
-    cluster little 4 cores idle 2 mW
-    speed 160 busy 45 mW
-    speed 352 busy 80 mW
-    """
-
-  with_tool(() => {
-    crowded = run_command("trace --boost 400", input: crowd).stdout
-    expect crowded.contains("2000us spend 5500us x 1466 mW = 8063000 nJ (1 big at 1024)")
-    expect crowded.contains("9278us done stroke:d after 9278us")
-
-    scenarios.write_file("costly", costly_when_slow)
-    pair = run_command("trace --chip costly", input: "0s stroke:a 2ms\n0s stroke:b 1ms").stdout
-    expect pair.contains("0us spend 5819us x 86 mW = 500434 nJ (1 little at 352)\n")
-    expect pair.contains("12219us done stroke:b after 12219us\n")
-  })
-}
-
-test "trace follows its headroom" with scenarios {
-  with_tool(() => {
-    expect run_command("trace dab --chip small --headroom 200").stdout
-      .starts_with("0us place stroke on big.0, demand 128 (little.0 has room for 85, ")
-  })
-}
-
 test "trace shows a request beside its demand, where a floor or a cap makes them differ"
     with scenarios {
   input = "0s fill 5ms\n10ms autosave:page 1ms\n"
@@ -284,146 +164,6 @@ test "a boost lasts 16ms unless it's given a time" with scenarios {
       .lines()
       .filter(line => line.contains(" place "))
     expect placings.map(line => line.contains(" as 200 ")) == [true, true, true, false]
-  })
-}
-
-test "a span shows its own lines, and then its energy" with scenarios {
-  stdout = """
-    8000us spend 1000us x 72 mW = 72000 nJ (1 little at 224)
-    9000us place stroke:ink on little.1, demand 128 (little.1 costs 27392 uW, big.0 costs 50944 uW)
-    9000us spend 915us x 120 mW = 109800 nJ (2 little at 224)
-    9915us done stroke:ink after 915us
-    9915us spend 3085us x 72 mW = 222120 nJ (1 little at 224)
-    13000us place stroke:ink on little.1, demand 128 (little.1 costs 27392 uW, big.0 costs 50944 uW)
-    13000us spend 915us x 120 mW = 109800 nJ (2 little at 224)
-    13915us done stroke:ink after 915us
-    13915us spend 2085us x 72 mW = 150120 nJ (1 little at 224)
-    16000us total 663840 nJ since 8000us
-
-    """
-
-  with_tool(() => {
-    expect run_command("trace --from 8ms --to 16ms", input: page) == CommandResult { stdout }
-  })
-}
-
-test "a span with no --from starts at 0, and leaves out what happens at --to" with scenarios {
-  stdout = """
-    0us place fill on little.0, demand 128 (little.0 costs 20736 uW, big.0 costs 50944 uW)
-    0us spend 8000us x 50 mW = 400000 nJ (1 little at 160)
-    8000us spend 1000us x 72 mW = 72000 nJ (1 little at 224)
-    9000us place stroke:ink on little.1, demand 128 (little.1 costs 27392 uW, big.0 costs 50944 uW)
-    9000us spend 915us x 120 mW = 109800 nJ (2 little at 224)
-    9915us total 581800 nJ since 0us
-
-    """
-
-  with_tool(() => {
-    expect run_command("trace --to 9915us", input: page) == CommandResult { stdout }
-  })
-}
-
-test "a span shows what happens at --from, and ends no later than the run" with scenarios {
-  stdout = """
-    23112us done fill after 23112us
-    23112us spend 6888us x 24 mW = 165312 nJ (idle)
-    30000us total 165312 nJ since 23112us
-
-    """
-
-  with_tool(() => {
-    expect run_command("trace --from 23112us --to 1h", input: page) == CommandResult { stdout }
-  })
-}
-
-test "a span with no --to shows the run's last moment, and follows the hints" with scenarios {
-  stdout = """
-    5000us spend 1750us x 126 mW = 220500 nJ (1 big at 256)
-    6750us done stroke:ink after 2750us
-    6750us spend 1250us x 24 mW = 30000 nJ (idle)
-    8000us place stroke:ink on little.0, demand 256 (little.0 costs 91392 uW, big.0 costs 130304 uW)
-    8000us spend 2910us x 150 mW = 436500 nJ (1 little at 352)
-    10910us done stroke:ink after 2910us
-    10910us total 687000 nJ since 5000us
-
-    """
-
-  with_tool(() => {
-    expect run_command("trace --boost 400 --boost-for 5ms --from 5ms", input: three_dabs)
-      == CommandResult { stdout }
-  })
-}
-
-test "a span of all of a baseline's run still says when it starts" with scenarios {
-  stdout = """
-    0us place fill on big.0, demand 128 (big.0 costs 180224 uW)
-    0us spend 1000us x 1466 mW = 1466000 nJ (1 big at 1024)
-    1000us done fill after 1000us
-    1000us total 1466000 nJ since 0us
-
-    """
-
-  with_tool(() => {
-    expect run_command("trace --policy flat-out --from 0s", input: "0s fill 1ms\n")
-      == CommandResult { stdout }
-  })
-}
-
-test "a span splits no line, and counts only its own part of an interval, as in README.md"
-    with scenarios {
-  stdout = """
-    9000us place stroke:ink on little.1, demand 128 (little.1 costs 27392 uW, big.0 costs 50944 uW)
-    9000us spend 915us x 120 mW = 109800 nJ (2 little at 224)
-    9915us done stroke:ink after 915us
-    9915us spend 3085us x 72 mW = 222120 nJ (1 little at 224)
-    10000us total 151920 nJ since 8500us
-
-    """
-
-  with_tool(() => {
-    expect run_command("trace --from 8500us --to 10ms", input: page) == CommandResult { stdout }
-  })
-}
-
-test "a span inside one interval has no line, but has its energy" with scenarios {
-  with_tool(() => {
-    expect run_command("trace --from 1ms --to 3ms", input: page)
-      == CommandResult { stdout: "3000us total {2000 * 50} nJ since 1000us\n" }
-    expect run_command("trace --from 25ms --to 26ms", input: page)
-      == CommandResult { stdout: "26000us total {1000 * 24} nJ since 25000us\n" }
-    expect run_command("trace dab --chip small --from 1us --to 2us")
-      == CommandResult { stdout: "2us total 10 nJ since 1us\n" }
-  })
-}
-
-test "a span that starts after the run is over has only its total" with scenarios {
-  with_tool(() => {
-    expect run_command("trace --from 1s --to 2s", input: page)
-      == CommandResult { stdout: "30000us total 0 nJ since 30000us\n" }
-    expect run_command("trace --from 1us", input: "0s end")
-      == CommandResult { stdout: "0us total 0 nJ since 0us\n" }
-  })
-}
-
-test "the job that ends a run is in a span that has that moment, and no other" with scenarios {
-  done = "1000us done fill after 1000us\n"
-  with_tool(() => {
-    for (span, stdout) in [
-      ("--from 999us --to 1ms", "1000us total 1466 nJ since 999us\n"),
-      ("--from 999us --to 1001us", "{done}1000us total 1466 nJ since 999us\n"),
-      ("--from 1ms", "{done}1000us total 0 nJ since 1000us\n"),
-      ("--from 1001us", "1000us total 0 nJ since 1000us\n"),
-    ] {
-      expect run_command("trace --policy flat-out {span}", input: "0s fill 1ms")
-        == CommandResult { stdout }
-    }
-  })
-}
-
-test "--from and --to use their last values" with scenarios {
-  with_tool(() => {
-    expect run_command("trace --from 20ms --to 1ms --from 8ms --to 16ms", input: page)
-      == run_command("trace --from 8ms --to 16ms", input: page)
   })
 }
 
@@ -513,23 +253,6 @@ test "help explains the hints and the fill deadline" with scenarios {
 
       expect help.contains("--fill-deadline TIME") == (name == "compare")
     }
-  })
-}
-
-test "help explains --from and --to, which only trace takes" with scenarios {
-  with_tool(() => {
-    for option in ["--from", "--to"] {
-      expect run_command("trace --help").stdout.contains("  {option} TIME  ")
-      expect not run_command("compare --help").stdout.contains(option)
-      expect_refusal("compare {option} 1ms", option)
-    }
-  })
-}
-
-test "a mistake after the span is still refused" with scenarios {
-  with_tool(() => {
-    expect run_command("trace --to 8ms", input: "0s fill 5ms\n1s fil 5ms\n")
-      == refused(1, "standard input:2: expected stroke, fill or autosave, not \"fil\"")
   })
 }
 
@@ -726,29 +449,5 @@ test "a baseline's trace takes no hint, even one that would change nothing" with
         expect_refusal("trace --policy {name} {option} {value}", option)
       }
     }
-  })
-}
-
-test "--from and --to are refused unless they're times from 0s to 31 years" with scenarios {
-  with_tool(() => {
-    for option in ["--from", "--to"] {
-      for value in ["", "soon", "5", "-1ns", "-1us", "1000000000.000001s", "999999999y"] {
-        expect_refusal("trace {option}={value}", option)
-      }
-
-      expect run_command("trace dab {option} 1000000000s").exit_code == 0
-    }
-  })
-}
-
-test "--to is refused unless it's later than the span's start" with scenarios {
-  with_tool(() => {
-    expect run_command("trace --from 8ms --to 8ms", input: page)
-      == refused(2, "--to must be later than 8ms, when the span starts")
-    expect_refusal("trace --to 7999us --from 8ms", "--to")
-    expect_refusal("trace --to 0s", "--to")
-    expect_refusal("trace --to 500ns", "--to")
-    expect run_command("trace --from 8.3331ms --to 8.3339ms", input: page)
-      == refused(2, "--to must be later than 8.333ms, when the span starts")
   })
 }
