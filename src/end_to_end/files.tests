@@ -30,6 +30,29 @@ test "a mistake in a file exits with 1, and says where it is" with scenarios {
   })
 }
 
+test "of two lines that overlap, the one that starts later is the mistake" with scenarios {
+  with_tool(() => {
+    expect run_command("compare", input: "7999us stroke:ink 1ms\n0s stroke:ink 1ms x 3 every 4ms\n")
+      == refused(1, "standard input:1: stroke:ink is still receiving the jobs of line 2")
+  })
+}
+
+test "a mistake in a chip is given with that file's name and line" with scenarios {
+  slowing = """
+    battery 1000 mWh
+    base 100 mW
+    cluster a 2 cores idle 3 mW
+    speed 512 busy 50 mW
+    speed 256 busy 20 mW
+    """
+
+  with_tool(() => {
+    scenarios.write_file("chip.txt", slowing)
+    expect run_command("trace --chip chip.txt", input: "0s fill 1ms\n")
+      == refused(1, "chip.txt:5: a cluster's speeds must go from slowest to fastest")
+  })
+}
+
 test "a missing file or a bad option exits with 2" with scenarios {
   with_tool(() => {
     expect run_command("compare x") == refused(2, "\"x\": no such file or folder")

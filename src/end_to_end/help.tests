@@ -22,6 +22,29 @@ test "help lists the commands, and each has its own" with scenarios {
   })
 }
 
+test "compare's help gives each option, with its range and its default" with scenarios {
+  stdout = """
+    usage: biglittle compare [options] [SESSION]
+    report each policy's energy and stroke delay
+      SESSION               the session, or else standard input
+      --chip PATH           a chip to use in place of the built-in one
+      --headroom PERCENT    spare speed to try, in place of 10, 25, 50 and 100 (1 to 1000) (can be repeated)
+      --deadline TIME       how long a dab may take (8ms by default)
+      --fill-deadline TIME  rule out a policy if any fill takes longer
+      --allow-late PERCENT  the share of strokes that the best policy may have late (0 to 100) (2 by default)
+      --floor KIND=SPEED    the least that a stroke, fill or autosave asks for (1 to 1024) (can be repeated)
+      --cap KIND=SPEED      the most that it asks for, unless it's boosted (1 to 1024) (can be repeated)
+      --boost SPEED         the least that a stroke asks for as the pen comes down (1 to 1024)
+      --boost-for TIME      how long a boost lasts (16ms by default)
+      -h, --help
+
+    """
+
+  with_tool(() => {
+    expect run_command("compare --help") == CommandResult { stdout }
+  })
+}
+
 test "help explains the hints and the fill deadline" with scenarios {
   with_tool(() => {
     for name in ["compare", "trace"] {

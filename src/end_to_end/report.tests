@@ -26,6 +26,38 @@ test "compare sets each policy's energy beside its delays" with scenarios {
   })
 }
 
+test "the energy rows are in the order that their headrooms were given" with scenarios {
+  input = """
+    0s stroke:ink 300us x 10 every 4ms
+    100ms stroke:smudge 2400us x 10 every 4ms
+    200ms stroke:flat 900us x 10 every 4ms
+    20ms fill 30ms
+    90ms autosave 1500us x 6 every 8ms
+    400ms end
+    """
+
+  stdout = """
+    3 strokes (30 dabs), 1 fill and 1 autosave.
+    A stroke is late if any dab takes over 8ms.
+
+                       energy    run  battery     late    mean   worst    worst    worst
+    policy                 nJ      s     life  strokes  dab ms  dab ms  fill ms  save ms
+    energy +100%   83,656,206  0.400   10h38m        1   3.448  11.467   42.125    5.334
+    energy +10%    51,539,754  0.400   11h17m        1   8.804  22.712   68.875    9.715
+    frugal +25%    40,299,484  0.400   11h31m        1   7.353  24.497   87.385    4.718
+    fast +25%      72,687,966  0.400   10h51m        1   5.070  13.956   49.500    6.000
+    flat-out      117,750,000  0.400   10h02m        0   1.200   2.400   30.000    1.500
+
+    Best: frugal +25%, the least energy with at most 1 late stroke.
+
+    """
+
+  with_tool(() => {
+    expect run_command("compare --headroom 100 --headroom 10 --allow-late 50", input: input)
+      == CommandResult { stdout }
+  })
+}
+
 test "an autosave that's done in pieces is counted once" with scenarios {
   input = "0s autosave 1ms x 5 every 8ms\n0s fill 1ms\n1s fill 1ms\n0s stroke 1ms x 3 every 4ms"
   with_tool(() => {

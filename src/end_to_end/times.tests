@@ -1,6 +1,6 @@
 // How an option's time is rounded.
 import server/scenarios { CommandResult, run_command }
-import /src/main { with_tool }
+import /src/main { three_dabs, with_tool }
 import /src/session
 
 test "a deadline is rounded down to a microsecond, and is used and shown that way" with scenarios {
@@ -24,6 +24,21 @@ test "a deadline is rounded down to a microsecond, and is used and shown that wa
   with_tool(() => {
     expect run_command("compare --headroom 25 --deadline 16.6667ms --allow-late 50", input: input)
       == CommandResult { stdout }
+  })
+}
+
+test "a boost's time and a span's edges are rounded down too" with scenarios {
+  command = "trace --boost 900 --boost 400 --boost-for 5.0009ms --from 4.5005ms --to 8.0009ms"
+  stdout = """
+    5000us spend 1750us x 126 mW = 220500 nJ (1 big at 256)
+    6750us done stroke:ink after 2750us
+    6750us spend 1250us x 24 mW = 30000 nJ (idle)
+    8000us total 453500 nJ since 4500us
+
+    """
+
+  with_tool(() => {
+    expect run_command(command, input: three_dabs) == CommandResult { stdout }
   })
 }
 

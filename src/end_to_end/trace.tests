@@ -71,6 +71,69 @@ test "trace follows its headroom" with scenarios {
   })
 }
 
+test "frugal uses the slowest cluster wherever it's listed, and follows its headroom"
+    with scenarios {
+  quick_first = """
+    battery 1000 mWh
+    base 100 mW
+    cluster quick 1 core idle 5 mW
+    speed 1024 busy 900 mW
+    cluster slow 1 core idle 1 mW
+    speed 256 busy 20 mW
+    speed 512 busy 70 mW
+    """
+
+  input = "0s autosave 500us\n1ms fill 500us\n1500us stroke 200us\n"
+  stdout = """
+    0us place autosave on slow.0, demand 128 (slow.0 costs 9472 uW)
+    0us spend 1000us x 25 mW = 25000 nJ (1 slow at 256)
+    1000us place fill on slow.0, demand 128 (slow.0 costs 24832 uW)
+    1000us spend 500us x 75 mW = 37500 nJ (1 slow at 512)
+    1500us place stroke on slow.0, demand 128 (slow.0 has room for 64)
+    1500us spend 400us x 75 mW = 30000 nJ (1 slow at 512)
+    1900us done stroke after 400us
+    1900us spend 500us x 75 mW = 37500 nJ (1 slow at 512)
+    2400us done fill after 1400us
+    2400us spend 1000us x 25 mW = 25000 nJ (1 slow at 256)
+    3400us done autosave after 3400us
+    3400us total 155000 nJ
+
+    """
+
+  with_tool(() => {
+    scenarios.write_file("chip.txt", quick_first)
+    expect run_command("trace --policy frugal --headroom 60 --chip chip.txt", input: input)
+      == CommandResult { stdout }
+  })
+}
+
+test "tasks are placed by name, and clusters that tie are used in the file's order" with scenarios {
+  twins = """
+    battery 1000 mWh
+    base 100 mW
+    cluster west 1 core idle 1 mW
+    speed 512 busy 52 mW
+    cluster east 1 core idle 1 mW
+    speed 512 busy 52 mW
+    """
+
+  stdout = """
+    0us place fill:a on west.0, demand 128 (west.0 costs 12672 uW, east.0 costs 12672 uW)
+    0us place fill:b on east.0, demand 128 (west.0 costs 12672 uW, east.0 costs 12672 uW)
+    0us spend 2000us x 104 mW = 208000 nJ (1 west at 512, 1 east at 512)
+    2000us done fill:a after 2000us
+    2000us done fill:b after 2000us
+    2000us total 208000 nJ
+
+    """
+
+  with_tool(() => {
+    scenarios.write_file("twins.txt", twins)
+    expect run_command("trace --chip twins.txt", input: "0s fill:b 1ms\n0s fill:a 1ms\n")
+      == CommandResult { stdout }
+  })
+}
+
 test "the tasks of overloaded cores leave together, and the stroke is placed first" with scenarios {
   input = "0s fill:a 500ms\n0s fill:b 500ms\n50ms stroke 2ms x 100 every 4ms\n"
   stdout = """
