@@ -14,25 +14,53 @@ const two_cores = """
   speed 1024 busy 1000 mW
   """
 
-// Returns each placing and finish as text, and then the meter's reading.
+// `is_tie` says whether it's a placing for which two clusters tied.
+data Step { now: Int, event: Event, is_tie: Bool }
+
+data Recording { steps: List<Step>, meter: Meter }
+
+// Keeps all of a run's events, for each test to pick what it needs from.
+fn record(hardware: Chip, given: Session, rules: Policy) -> Recording {
+  var steps = List<Step>()
+  meter = simulate(hardware, given, rules, (kernel, event) => {
+    is_tie = event is :placed(placing) and is_tied(kernel, placing)
+    steps.push(Step { now: kernel.meter.now, event, is_tie })
+  })
+
+  Recording { steps, meter }
+}
+
+// Whether another cluster offers the task just what the chosen one does.
+fn is_tied(kernel: Kernel, placing: Placing) -> Bool {
+  offers = List.filled_by(kernel.domains.size, cluster => {
+    placement.best_offer(kernel.domains[cluster], cluster, placing.request)
+  })
+
+  chosen = offers[placing.spot.cluster]
+  offers[kernel.usable.first..kernel.usable.end].count(offer => {
+    offer.spare == chosen.spare and (offer.cost == chosen.cost or offer.spare < placing.request)
+  }) > 1
+}
+
+// Returns each placing and finish on `two_cores` as text, and then the meter's reading.
 fn story(
   session_text: Str,
   strategy: policy.Strategy = :energy,
   hints: Hints? = none,
 ) -> List<Text> {
   given = session.parse(session_text)
+  run = record(chip.parse(two_cores), given, Policy { strategy, hints })
   var told = List<Text>()
-  reading = simulate(chip.parse(two_cores), given, Policy { strategy, hints }, (kernel, event) => {
-    now = kernel.meter.now
+  for Step { now, event, .. } in run.steps {
     match event {
       :placed(it) =>
         told.push("{now} {given.tasks[it.task].name} {it.request} to {it.spot.cluster}")
       :finished(it) => told.push("{now} {given.tasks[it.task].name} done")
       :passed(_) => {}
     }
-  })
+  }
 
-  told + ["{reading.nanojoules} nJ in {reading.now}"]
+  told + ["{run.meter.nanojoules} nJ in {run.meter.now}"]
 }
 
 test "an idle tablet is billed until the end" {
@@ -90,8 +118,8 @@ test "fast keeps even a light dab on the big core, and the little one still idle
 test "flat out runs at top speed from the start" {
   hardware = chip.parse(chip.built_in)
   given = session.parse("0s stroke 100us")
-  expect simulate(hardware, given, Policy { strategy: :fast }, (_, _) => {}).now == 400
-  expect simulate(hardware, given, Policy { strategy: :flat_out }, (_, _) => {}).now == 100
+  expect record(hardware, given, Policy { strategy: :fast }).meter.now == 400
+  expect record(hardware, given, Policy { strategy: :flat_out }).meter.now == 100
 }
 
 // Returns the demand that a stroke wakes with, after it has drawn those dabs on a core of that
@@ -100,14 +128,9 @@ fn demand_after(dabs: Str, speed: chip.Speed) -> Int {
   hardware =
     chip.parse("battery 1 mWh\nbase 1 mW\ncluster a 1 core idle 0 mW\nspeed {speed} busy 1 mW")
   var latest = 0
-  _ = simulate(
-    hardware,
-    session.parse("0s stroke {dabs}\n1s stroke 1us"),
-    Policy {},
-    (_, event) => {
-      if event is :placed(it) { latest = it.demand }
-    },
-  )
+  for step in record(hardware, session.parse("0s stroke {dabs}\n1s stroke 1us"), Policy {}).steps {
+    if step.event is :placed(it) { latest = it.demand }
+  }
 
   latest
 }
@@ -170,17 +193,8 @@ test "a boost doesn't prolong a run" {
 
 // Returns the moments at which intervals begin.
 fn interval_starts(session_text: Str, hints: Hints) -> List<Int> {
-  var starts = List<Int>()
-  _ = simulate(
-    chip.parse(two_cores),
-    session.parse(session_text),
-    Policy { hints },
-    (kernel, event) => {
-      if event is :passed(_) { starts.push(kernel.meter.now) }
-    },
-  )
-
-  starts
+  run = record(chip.parse(two_cores), session.parse(session_text), Policy { hints })
+  run.steps.filter(step => step.event is :passed(_)).map(step => step.now)
 }
 
 test "a boost begins an interval only if it changes the request of a task that's on a core" {
@@ -202,10 +216,11 @@ test "a boost begins an interval only if it changes the request of a task that's
     == [0, 10, 50, 60]
 }
 
+// Returns a run in the form that the plain model gives one.
 fn history(hardware: Chip, given: Session, rules: Policy) -> History {
+  run = record(hardware, given, rules)
   var events = List<Text>(), jobs = List<Done>()
-  reading = simulate(hardware, given, rules, (kernel, event) => {
-    now = kernel.meter.now
+  for Step { now, event, .. } in run.steps {
     match event {
       :placed(it) => {
         asked = if it.request == it.demand { "{it.demand}" } else { "{it.demand} as {it.request}" }
@@ -217,9 +232,9 @@ fn history(hardware: Chip, given: Session, rules: Policy) -> History {
       }
       :passed(_) => {}
     }
-  })
+  }
 
-  History { events, jobs, nanojoules: Int(reading.nanojoules), micros: reading.now }
+  History { events, jobs, nanojoules: Int(run.meter.nanojoules), micros: run.meter.now }
 }
 
 test "a task that moves to a core that it overloads is placed just once in that window" {
@@ -291,32 +306,18 @@ test "a crowd that wakes together uses every core of the built-in chip, as in th
   }
 }
 
-// Whether another cluster offers the task just what the chosen one does.
-fn is_tied(kernel: Kernel, placing: Placing) -> Bool {
-  offers = List.filled_by(kernel.domains.size, cluster => {
-    placement.best_offer(kernel.domains[cluster], cluster, placing.request)
-  })
-
-  chosen = offers[placing.spot.cluster]
-  offers[kernel.usable.first..kernel.usable.end].count(offer => {
-    offer.spare == chosen.spare and (offer.cost == chosen.cost or offer.spare < placing.request)
-  }) > 1
-}
-
 // Returns each placing, delay and bill, with the clusters by name. It stops at the first tie.
 fn until_a_tie(hardware: Chip, given: Session, rules: Policy) -> List<Text> {
-  var told = List<Text>(), done = List<Text>(), has_tied = false
-  _ = simulate(hardware, given, rules, (kernel, event) => {
-    now = kernel.meter.now
-    has_tied = has_tied or (event is :placed(placing) and is_tied(kernel, placing))
-    if has_tied { return }
+  var told = List<Text>(), done = List<Text>()
+  for Step { now, event, is_tie } in record(hardware, given, rules).steps {
+    if is_tie { break }
     match event {
       :placed(it) =>
         told.push("{now} {it.task} to {hardware.clusters[it.spot.cluster].name}.{it.spot.core}")
       :passed(it) => told.push("{now} {it.micros}us x {it.milliwatts} mW")
       :finished(it) => done.push("{now} {it.task} done after {now - it.arrival}us")
     }
-  })
+  }
 
   // Jobs that are done at the same moment are listed in the order of their cores.
   told + done.sorted()
@@ -357,11 +358,11 @@ test "every job is done once, in order, and no sooner than full speed allows" (
   hardware = random_chip(edit rng)
   given = random_session(edit rng)
   var arrivals = given.tasks.map(_ => List<Int>())
-  _ = simulate(hardware, given, Policy { strategy }, (kernel, event) => {
-    :finished(it) = event else return
-    expect kernel.meter.now >= it.arrival + given.tasks[it.task].bursts[it.burst].work
+  for Step { now, event, .. } in record(hardware, given, Policy { strategy }).steps {
+    :finished(it) = event else continue
+    expect now >= it.arrival + given.tasks[it.task].bursts[it.burst].work
     arrivals[it.task].push(it.arrival)
-  })
+  }
 
   expect arrivals == given.tasks.map(task => task.bursts.flat_map(burst => {
     List.filled_by(burst.count, i => burst.start + i * burst.gap)
