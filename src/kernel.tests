@@ -1,6 +1,9 @@
-import random
+import random { Rng }
 import ./hints { Boost, Bounds }
-import ./made_up { heavy_session, random_chip, random_hints, random_policy, random_session }
+import ./made_up {
+  built_in_or_random_chip, heavy_session, random_chip, random_hinted_policy, random_policy,
+  random_session,
+}
 import ./model { Done, History }
 
 // At 25% headroom the little core has room for 320, and 160 at its lower speed.
@@ -245,33 +248,46 @@ test "a task that moves to a core that it overloads is placed just once in that 
   expect events == ["0 place 0 128 0 0", "16000 place 0 400 1 0", "19279 finish 0 0"]
 }
 
+data Inputs { hardware: Chip, given: Session, policies: List<Policy> }
+
+// Draws a chip and a session, and runs the kernel and the plain model under each policy.
+fn expect_same_as_model(seed: u32, draw: fn(edit Rng) -> Inputs) {
+  var rng = random.new(seed)
+  Inputs { hardware, given, policies } = draw(edit rng)
+  for rules in policies {
+    expect history(hardware, given, rules) == model.run(hardware, given, rules)
+  }
+}
+
 test "every placing, finish and nanojoule matches the plain model" (seed: u32) {
   set_time_limit(120s)
-  var rng = random.new(seed)
-  hardware = random_chip(edit rng)
-  given = random_session(edit rng)
-  rules = random_policy(edit rng, :energy)
-  expect history(hardware, given, rules) == model.run(hardware, given, rules)
+  expect_same_as_model(seed, (edit rng) => Inputs {
+    hardware: random_chip(edit rng),
+    given: random_session(edit rng),
+    policies: [random_policy(edit rng, :energy)],
+  })
 }
 
 test "a run with hints matches the plain model" (seed: u32) {
   set_time_limit(120s)
-  var rng = random.new(seed)
-  hardware = if rng.chance(0.25) { chip.parse(chip.built_in) } else { random_chip(edit rng) }
-  given = random_session(edit rng)
-  rules = Policy { ..random_policy(edit rng, :energy), hints: random_hints(edit rng) }
-  expect history(hardware, given, rules) == model.run(hardware, given, rules)
+  expect_same_as_model(seed, (edit rng) => Inputs {
+    hardware: built_in_or_random_chip(edit rng, built_in_chance: 0.25),
+    given: random_session(edit rng),
+    policies: [random_hinted_policy(edit rng)],
+  })
 }
 
 test "each baseline matches the plain model" (seed: u32) {
   set_time_limit(120s)
-  var rng = random.new(seed)
-  hardware = random_chip(edit rng)
-  given = random_session(edit rng)
-  for strategy in [policy.Strategy.frugal, :fast, :flat_out] {
-    rules = random_policy(edit rng, strategy)
-    expect history(hardware, given, rules) == model.run(hardware, given, rules)
-  }
+  expect_same_as_model(seed, (edit rng) => Inputs {
+    hardware: random_chip(edit rng),
+    given: random_session(edit rng),
+    policies: [
+      random_policy(edit rng, :frugal),
+      random_policy(edit rng, :fast),
+      random_policy(edit rng, :flat_out),
+    ],
+  })
 }
 
 test "the built-in chip matches the plain model, with more tasks than cores" (
@@ -279,20 +295,20 @@ test "the built-in chip matches the plain model, with more tasks than cores" (
   strategy: policy.Strategy,
 ) {
   set_time_limit(120s)
-  var rng = random.new(seed)
-  hardware = chip.parse(chip.built_in)
-  given = random_session(edit rng, fewest_tasks: 7, most_tasks: 10)
-  rules = random_policy(edit rng, strategy)
-  expect history(hardware, given, rules) == model.run(hardware, given, rules)
+  expect_same_as_model(seed, (edit rng) => Inputs {
+    hardware: chip.parse(chip.built_in),
+    given: random_session(edit rng, fewest_tasks: 7, most_tasks: 10),
+    policies: [random_policy(edit rng, strategy)],
+  })
 }
 
 test "a run that overloads several cores at once matches the plain model" (seed: u32) {
   set_time_limit(120s)
-  var rng = random.new(seed)
-  hardware = if rng.chance(0.5) { chip.parse(chip.built_in) } else { random_chip(edit rng) }
-  given = heavy_session(edit rng)
-  rules = random_policy(edit rng, :energy)
-  expect history(hardware, given, rules) == model.run(hardware, given, rules)
+  expect_same_as_model(seed, (edit rng) => Inputs {
+    hardware: built_in_or_random_chip(edit rng, built_in_chance: 0.5),
+    given: heavy_session(edit rng),
+    policies: [random_policy(edit rng, :energy)],
+  })
 }
 
 test "a crowd that wakes together uses every core of the built-in chip, as in the plain model" {
@@ -328,15 +344,13 @@ test "unless two clusters tie, their order changes no placing, delay or energy" 
   strategy: policy.Strategy,
 ) {
   var rng = random.new(seed)
-  hardware = if rng.chance(0.25) { chip.parse(chip.built_in) } else { random_chip(edit rng) }
+  hardware = built_in_or_random_chip(edit rng, built_in_chance: 0.25)
   given = if rng.chance(0.5) { heavy_session(edit rng) } else { random_session(edit rng, 1, 20) }
-  hints: Hints? = if strategy is :energy and rng.chance(0.5) {
-    random_hints(edit rng)
+  rules = if strategy is :energy and rng.chance(0.5) {
+    random_hinted_policy(edit rng)
   } else {
-    none
+    random_policy(edit rng, strategy)
   }
-
-  rules = Policy { ..random_policy(edit rng, strategy), hints }
 
   // For a baseline, two clusters tie if they have the same top speed.
   top_speeds = Set.of(hardware.clusters.map(cluster => cluster.top_level().speed))

@@ -1,3 +1,9 @@
+// Returns a mistake's line and message, or "accepted". One about the whole file is at line 0.
+pub fn refusal<T: Owned>(parse: fn(Str) -> T fails Mistake, text: Str) -> Text {
+  _ = parse(text) catch Mistake(e) { return "{e.line_number else 0}: {e.message}" }
+  "accepted"
+}
+
 table Ending | text: Str {
   lf         | "\n"
   cr_lf      | "\r\n"

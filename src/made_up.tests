@@ -23,6 +23,10 @@ pub fn random_chip(edit rng: Rng) -> Chip {
   chip.parse(text)
 }
 
+pub fn built_in_or_random_chip(edit rng: Rng, built_in_chance: F64) -> Chip {
+  if rng.chance(built_in_chance) { chip.parse(chip.built_in) } else { random_chip(edit rng) }
+}
+
 // Times are whole milliseconds, so that jobs often arrive together, and as a window ends.
 pub fn random_session(edit rng: Rng, fewest_tasks: Int = 1, most_tasks: Int = 5) -> Session {
   var text = "{rng.below(30)}ms end\n"
@@ -54,6 +58,11 @@ pub fn heavy_session(edit rng: Rng) -> Session {
 
 pub fn random_policy(edit rng: Rng, strategy: Strategy) -> Policy {
   Policy { strategy, headroom: [1, 25, 60, 300][rng.below(4)] }
+}
+
+// Only the energy strategy takes hints.
+pub fn random_hinted_policy(edit rng: Rng) -> Policy {
+  Policy { ..random_policy(edit rng, :energy), hints: random_hints(edit rng) }
 }
 
 fn random_bounds(edit rng: Rng) -> Bounds {

@@ -1,5 +1,5 @@
 import random { Rng }
-import ./made_up { random_chip, random_hints, random_policy, random_session }
+import ./made_up { random_chip, random_hinted_policy, random_policy, random_session }
 import ./model
 
 // The whole trace, if there's no span.
@@ -41,7 +41,7 @@ test "a span has the whole trace's lines for that time, and the plain model's en
   hardware = random_chip(edit rng)
   given = random_session(edit rng)
   rules = if rng.chance(0.4) {
-    Policy { ..random_policy(edit rng, :energy), hints: random_hints(edit rng) }
+    random_hinted_policy(edit rng)
   } else {
     random_policy(edit rng, strategy)
   }
