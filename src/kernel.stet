@@ -17,7 +17,7 @@ import ./energy_model { Table, right_level }
 import ./hints { Hints }
 import ./meter { Interval, Meter }
 import ./placement { Domain, Spot }
-import ./policy { Policy, Span }
+import ./policy { Policy, ClusterRange }
 import ./session { Kind, Session, Task }
 
 // `task` is a position in the session's tasks, and `burst` one in that task's bursts.
@@ -102,7 +102,7 @@ pub type Kernel {
   pub readonly meter: Meter = Meter(),
   pub readonly domains: List<Domain>,
   pub readonly clusters: List<ClusterState>,
-  pub readonly usable: Span,
+  pub readonly usable: ClusterRange,
   tasks: [Task],
   hints: Hints,
   boosts: Schedule,

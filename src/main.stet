@@ -11,8 +11,8 @@ import ./policy { Policy, Strategy }
 import ./report { Percent, Terms }
 import ./sample
 import ./session { Kind }
-import ./time_span { TimeSpan }
-import ./timeline
+import ./span { Span }
+import ./trace
 
 // Simulates a drawing tablet's fast and frugal cores, and weighs late strokes against battery use.
 type Command =
@@ -151,14 +151,14 @@ fn speed_for(kind: Kind, option: Str, given: [(Kind, Speed)]) -> Speed? {
 }
 
 // It's none if the whole trace is wanted, with its usual total.
-fn Trace.span(self) -> TimeSpan? {
+fn Trace.span(self) -> Span? {
   if @from is none and @to is none { return none }
   start = @from?.length else 0s
   if @to?.length is some(end) and end <= start {
     fail InputError.bad_option("--to must be later than {start}, when the span starts")
   }
 
-  TimeSpan { start: start.micros(), end: @to?.length.micros() }
+  Span { start: start.micros(), end: @to?.length.micros() }
 }
 
 // Reads and parses a file, or standard input if there's none.
@@ -207,9 +207,9 @@ fn run(command: Command, add: fn([u8]) fails io.Error) {
       hardware = load_chip(options.chip)
       given = load(options.session, session.parse)
       if wanted is some(span) {
-        timeline.write_span(hardware, given, rules, span, add)
+        trace.write_span(hardware, given, rules, span, add)
       } else {
-        timeline.write(hardware, given, rules, add)
+        trace.write(hardware, given, rules, add)
       }
     }
     :sample(options) => sample.write(options.minutes, options.seed, add)

@@ -4,7 +4,7 @@ import ./chip { Chip, Cluster }
 import ./hints { Boost, Bounds, Hints }
 import ./policy { Policy, Strategy }
 import ./session { Session }
-import ./time_span { TimeSpan }
+import ./span { Span }
 
 pub data Done { task: Int, burst: Int, delay: Int }
 
@@ -36,12 +36,7 @@ data World {
 }
 
 // Only the microseconds in `billed` count toward the energy.
-pub fn run(
-  hardware: Chip,
-  given: Session,
-  rules: Policy,
-  billed: TimeSpan = TimeSpan {},
-) -> History {
+pub fn run(hardware: Chip, given: Session, rules: Policy, billed: Span = Span {}) -> History {
   Policy { strategy, headroom, .. } = rules
   hints = rules.hints else Hints {}
   threads = given.tasks.map(task => thread_of(task, hints))
@@ -168,7 +163,7 @@ fn World.place(edit self, id: Int) {
   @history.events.push("{@history.micros} place {id} {asked} {chosen.0} {chosen.1}")
 }
 
-fn World.tick(edit self, billed: TimeSpan) {
+fn World.tick(edit self, billed: Span) {
   is_billed = billed.start <= @history.micros < (billed.end else Int.max_value())
   levels = List.filled_by(@clusters.size, cluster => @level(cluster))
   @history.micros += 1

@@ -16,20 +16,20 @@ pub data Policy {
 }
 
 // The clusters from `first` up to but not including `end`.
-pub data Span { first: Size, end: Size }
+pub data ClusterRange { first: Size, end: Size }
 
 // Returns the clusters that tasks may be placed in.
-pub fn Policy.usable(self, hardware: Chip) -> Span {
+pub fn Policy.usable(self, hardware: Chip) -> ClusterRange {
   claim @allows_just(hardware, result)
 
   only = match @strategy {
-    :energy => return Span { first: 0, end: hardware.clusters.size }
+    :energy => return ClusterRange { first: 0, end: hardware.clusters.size }
     :frugal => hardware.clusters.find_min_by(cluster => cluster.top_level().speed)
     :fast | :flat_out => hardware.clusters.find_min_by(cluster => -cluster.top_level().speed)
   }
 
   first = only else panic("a chip has a cluster")
-  Span { first, end: first + 1 }
+  ClusterRange { first, end: first + 1 }
 }
 
 // Returns the cluster with only the levels that it may run at.
@@ -44,17 +44,17 @@ pub fn Policy.restrict(self, take cluster: Cluster) -> Cluster {
 // The rest of this file states the baselines for the claims.
 
 // A baseline uses the first of the slowest clusters, or the first of the fastest.
-pub spec fn Policy.allows_just(self, hardware: Chip, span: Span) -> Bool {
+pub spec fn Policy.allows_just(self, hardware: Chip, usable: ClusterRange) -> Bool {
   opaque
 
   if @strategy is :energy {
-    return span.first == 0 and span.end == hardware.clusters.size
+    return usable.first == 0 and usable.end == hardware.clusters.size
   }
 
-  used = hardware.clusters.get(span.first) else return false
-  span.end == span.first + 1 and every index, other in hardware.clusters {
+  used = hardware.clusters.get(usable.first) else return false
+  usable.end == usable.first + 1 and every index, other in hardware.clusters {
     if top_speed(other) == top_speed(used) {
-      index >= span.first
+      index >= usable.first
     } else {
       (top_speed(used) < top_speed(other)) == (@strategy is :frugal)
     }

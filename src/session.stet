@@ -97,8 +97,8 @@ fn parse_job(line: Int, when: Str, work: Str) -> Burst {
 fn micros(line: Int, what: Str, word: Str, least: Micros) -> Micros {
   claim if succeeds { result >= least }
 
-  if time.parse_duration(word) is some(span) and least <= span.micros() <= max_micros {
-    return span.micros()
+  if time.parse_duration(word) is some(length) and least <= length.micros() <= max_micros {
+    return length.micros()
   }
 
   fail mistake(line, "{what} must be from {least}us to 31 years, as in 1.5ms, not \"{word}\"")

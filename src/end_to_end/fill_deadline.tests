@@ -110,8 +110,8 @@ test "the fill deadline times each job, and not a whole line, as in README.md" w
 
 test "a fill deadline is refused unless it's a time above 0" with scenarios {
   with_tool(() => {
-    for span in ["0s", "-1ms", "150"] {
-      expect_refusal("compare --fill-deadline={span}", "--fill-deadline")
+    for value in ["0s", "-1ms", "150"] {
+      expect_refusal("compare --fill-deadline={value}", "--fill-deadline")
     }
   })
 }

@@ -175,9 +175,9 @@ test "a boost is refused unless it's a speed, and its time unless it's from 1us 
       expect_refusal("trace --boost {speed}", "--boost")
     }
 
-    for span in ["0s", "500ns", "-1ms", "32y", "999999999y", "5"] {
-      expect_refusal("trace --boost 400 --boost-for={span}", "--boost-for")
-      expect_refusal("compare --boost 400 --boost-for={span}", "--boost-for")
+    for value in ["0s", "500ns", "-1ms", "32y", "999999999y", "5"] {
+      expect_refusal("trace --boost 400 --boost-for={value}", "--boost-for")
+      expect_refusal("compare --boost 400 --boost-for={value}", "--boost-for")
     }
 
     expect run_command("trace dab --boost-for 16ms") == refused(2, "--boost-for needs --boost")

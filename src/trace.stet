@@ -5,7 +5,7 @@ import ./kernel { Event, Kernel }
 import ./placement { Spot }
 import ./policy { Policy }
 import ./session { Session }
-import ./time_span { TimeSpan }
+import ./span { Span }
 
 pub fn write<E>(hardware: Chip, given: Session, rules: Policy, add: fn([u8]) fails E) {
   reading = kernel.simulate(hardware, given, rules, (state, event) => {
@@ -24,7 +24,7 @@ pub fn write_span<E>(
   hardware: Chip,
   given: Session,
   rules: Policy,
-  span: TimeSpan,
+  span: Span,
   add: fn([u8]) fails E,
 ) {
   // The run is of the whole session, on just the chip and policy that were asked for.
@@ -68,13 +68,13 @@ fn offers(hardware: Chip, state: Kernel, needed: Demand) -> Text {
   var parts = List<Text>()
   for cluster in state.usable.first..state.usable.end {
     offer = placement.best_offer(state.domains[cluster], cluster, needed)
-    terms = if offer.has_room(needed) {
+    offered = if offer.has_room(needed) {
       "costs {offer.cost} uW"
     } else {
       "has room for {offer.spare}"
     }
 
-    parts.push("{core_name(hardware, offer.spot)} {terms}")
+    parts.push("{core_name(hardware, offer.spot)} {offered}")
   }
 
   parts.join(", ")

@@ -3,7 +3,7 @@ import ./made_up { random_chip, random_hinted_policy, random_policy, random_sess
 import ./model
 
 // The whole trace, if there's no span.
-fn traced(hardware: Chip, given: Session, rules: Policy, wanted: TimeSpan?) -> List<Text> {
+fn traced(hardware: Chip, given: Session, rules: Policy, wanted: Span?) -> List<Text> {
   var lines = List<Text>()
   if wanted is some(span) {
     write_span(hardware, given, rules, span, line => lines.push(line.utf8_lossy()))
@@ -24,9 +24,9 @@ fn random_edge(edit rng: Rng, whole: [Text]) -> Int {
   max(near + [-1, 0, 0, 1, rng.below(5000)][rng.below(5)], 0)
 }
 
-fn random_span(edit rng: Rng, whole: [Text]) -> TimeSpan {
+fn random_span(edit rng: Rng, whole: [Text]) -> Span {
   (one, other) = (random_edge(edit rng, whole), random_edge(edit rng, whole))
-  TimeSpan {
+  Span {
     start: min(one, other),
     end: if one == other or rng.chance(0.2) { none } else { max(one, other) },
   }
