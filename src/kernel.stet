@@ -11,7 +11,7 @@
 part kernel_rules
 
 import ./boosts { Schedule }
-import ./chip { Chip, Cluster, Level, Milliwatts }
+import ./chip { Chip, Cluster, Level, Milliwatts, full_speed }
 import ./demand { Demand, Estimator, window }
 import ./energy_model { Table, right_level }
 import ./hints { Hints }
@@ -111,8 +111,8 @@ pub type Kernel {
   ran_in_window: List<Size> = [],
   moving: List<Size> = [],  // For `relieve_cores`. It's kept here to reuse its memory.
   next_ticket: Size = 0,
-  hardware: ProofOnly<Chip>,
-  rules: ProofOnly<Policy>,
+  chip: ProofOnly<Chip>,
+  policy: ProofOnly<Policy>,
   finished: ProofOnly<List<JobId>> = proof_only([]),
 
   // The tasks that have just left their cores or lost their alarms.
@@ -122,17 +122,17 @@ pub type Kernel {
   claim every index, cluster in @clusters { cluster.queues.size == @domains[index].loads.size }
 
   // The tables and the cores are those of the chip, under the policy.
-  claim @clusters.size == @hardware.clusters.size
-  claim every index, cluster in @hardware.clusters {
-    is_built_from(cluster, @rules, @domains[index].lookup)
+  claim @clusters.size == @chip.clusters.size
+  claim every index, cluster in @chip.clusters {
+    is_built_from(cluster, @policy, @domains[index].lookup)
       and @clusters[index].idle_power == cluster.idle_power
       and @clusters[index].queues.size == cluster.core_count
   }
 
-  claim @rules.allows_just(@hardware, @usable)
+  claim @policy.allows_just(@chip, @usable)
 
   // So are the hints, and the boosts are those of the session.
-  claim @hints == (@rules.hints else Hints {})
+  claim @hints == (@policy.hints else Hints {})
   claim @boosts.tasks == @tasks and @boosts.length == (@hints.boost?.micros else 0)
   claim @boosts.as_of <= @meter.now
 
@@ -205,18 +205,18 @@ pub type Kernel {
 
 // Runs the session to its end, and returns the meter.
 pub fn simulate<E>(
-  hardware: Chip,
-  given: Session,
-  rules: Policy,
+  chip: Chip,
+  session: Session,
+  policy: Policy,
   observe: fn(Kernel, Event) fails E,
 ) -> Meter {
-  claim before Kernel.new(its_chip, its_tasks, its_rules) {
-    its_chip == hardware and its_tasks == given.tasks and its_rules == rules
+  claim before Kernel.new(its_chip, its_tasks, its_policy) {
+    its_chip == chip and its_tasks == session.tasks and its_policy == policy
   }
 
   // The kernel keeps that chip, session and policy for the whole run.
   claim before Kernel.next_moment(state) {
-    state.hardware == hardware and state.tasks == given.tasks and state.rules == rules
+    state.chip == chip and state.tasks == session.tasks and state.policy == policy
   }
 
   claim never uses Kernel.occupy except [Kernel.place]
@@ -227,7 +227,7 @@ pub fn simulate<E>(
 
   // It only stops when the session has ended and each job has been finished once.
   claim if succeeds {
-    result.now >= given.end and last Kernel.next_moment(state) returned _ and state.is_done()
+    result.now >= session.end and last Kernel.next_moment(state) returned _ and state.is_done()
   }
 
   // The harm: no chip or policy makes a task's work measure as more or less than the session says.
@@ -237,7 +237,7 @@ pub fn simulate<E>(
     }
   }
 
-  var kernel = Kernel(hardware, given.tasks, rules)
+  var kernel = Kernel(chip, session.tasks, policy)
   kernel.follow_boosts()
   loop {
     invariant kernel.meter.billed.size == Kernel.pass.calls.size
@@ -246,9 +246,9 @@ pub fn simulate<E>(
     kernel.wake_tasks(observe)
     milliwatts = kernel.set_speeds()
     next = kernel.next_moment()
-    if next is none and kernel.meter.now >= given.end { return kernel.meter }
+    if next is none and kernel.meter.now >= session.end { return kernel.meter }
 
-    until = next else given.end
+    until = next else session.end
     interval = Interval { micros: until - kernel.meter.now, milliwatts }
     observe(kernel, :passed(interval))
     kernel.pass(interval, observe)
@@ -260,31 +260,31 @@ pub fn simulate<E>(
   }
 }
 
-fn Kernel.new(hardware: Chip, tasks: [Task], rules: Policy) -> Kernel {
+fn Kernel.new(chip: Chip, tasks: [Task], policy: Policy) -> Kernel {
   from tasks
-  claim result.hardware == hardware and result.tasks == tasks and result.rules == rules
+  claim result.chip == chip and result.tasks == tasks and result.policy == policy
   claim result.meter.billed.is_empty() and result.is_empty_handed()
   claim every task, progress in result.progress { is_unstarted(tasks[task], progress) }
 
-  hints = rules.hints else Hints {}
+  hints = policy.hints else Hints {}
   alarms = List.filled_by(tasks.size, task => Alarm { at: tasks[task].bursts[0].start, task })
   Kernel {
-    domains: hardware.clusters.map(cluster => Domain {
-      lookup: Table(rules.restrict(cluster), rules.headroom),
+    domains: chip.clusters.map(cluster => Domain {
+      lookup: Table(policy.restrict(cluster), policy.headroom),
       loads: List.filled(cluster.core_count, 0),
     }),
-    clusters: hardware.clusters.map(cluster => ClusterState(cluster)),
-    usable: rules.usable(hardware),
+    clusters: chip.clusters.map(cluster => ClusterState(cluster)),
+    usable: policy.usable(chip),
     tasks,
     hints,
     boosts: Schedule(tasks, hints.boost?.micros else 0),
     progress: tasks.map(task => Progress {
-      work_left: task.bursts[0].work * chip.full_speed,
+      work_left: task.bursts[0].work * full_speed,
       request: hints.request(task.kind, Estimator().demand, false),
     }),
     alarms: Heap.of(alarms, rings_first),
-    hardware: proof_only(hardware),
-    rules: proof_only(rules),
+    chip: proof_only(chip),
+    policy: proof_only(policy),
   }
 }
 
@@ -589,7 +589,7 @@ fn Kernel.start_next_job(edit self, task: Size, spot: Spot) {
       @alarms.push(Alarm { at, task }, rings_first)
     }
 
-    @progress[task].work_left = next.work * chip.full_speed
+    @progress[task].work_left = next.work * full_speed
   } else {
     @vacate(spot)
   }

@@ -23,9 +23,9 @@ data Step { now: Int, event: Event, is_tie: Bool }
 data Recording { steps: List<Step>, meter: Meter }
 
 // Keeps all of a run's events, for each test to pick what it needs from.
-fn record(hardware: Chip, given: Session, rules: Policy) -> Recording {
+fn record(chip: Chip, session: Session, policy: Policy) -> Recording {
   var steps = List<Step>()
-  meter = simulate(hardware, given, rules, (kernel, event) => {
+  meter = simulate(chip, session, policy, (kernel, event) => {
     is_tie = event is :placed(placing) and is_tied(kernel, placing)
     steps.push(Step { now: kernel.meter.now, event, is_tie })
   })
@@ -51,14 +51,14 @@ fn story(
   strategy: policy.Strategy = :energy,
   hints: Hints? = none,
 ) -> List<Text> {
-  given = session.parse(session_text)
-  run = record(chip.parse(two_cores), given, Policy { strategy, hints })
+  session = session.parse(session_text)
+  run = record(chip.parse(two_cores), session, Policy { strategy, hints })
   var told = List<Text>()
   for Step { now, event, .. } in run.steps {
     match event {
       :placed(it) =>
-        told.push("{now} {given.tasks[it.task].name} {it.request} to {it.spot.cluster}")
-      :finished(it) => told.push("{now} {given.tasks[it.task].name} done")
+        told.push("{now} {session.tasks[it.task].name} {it.request} to {it.spot.cluster}")
+      :finished(it) => told.push("{now} {session.tasks[it.task].name} done")
       :passed(_) => {}
     }
   }
@@ -119,19 +119,18 @@ test "fast keeps even a light dab on the big core, and the little one still idle
 }
 
 test "flat out runs at top speed from the start" {
-  hardware = chip.parse(chip.built_in)
-  given = session.parse("0s stroke 100us")
-  expect record(hardware, given, Policy { strategy: :fast }).meter.now == 400
-  expect record(hardware, given, Policy { strategy: :flat_out }).meter.now == 100
+  chip = chip.parse(chip.built_in)
+  session = session.parse("0s stroke 100us")
+  expect record(chip, session, Policy { strategy: :fast }).meter.now == 400
+  expect record(chip, session, Policy { strategy: :flat_out }).meter.now == 100
 }
 
 // Returns the demand that a stroke wakes with, after it has drawn those dabs on a core of that
 // speed.
 fn demand_after(dabs: Str, speed: chip.Speed) -> Int {
-  hardware =
-    chip.parse("battery 1 mWh\nbase 1 mW\ncluster a 1 core idle 0 mW\nspeed {speed} busy 1 mW")
+  chip = chip.parse("battery 1 mWh\nbase 1 mW\ncluster a 1 core idle 0 mW\nspeed {speed} busy 1 mW")
   var latest = 0
-  for step in record(hardware, session.parse("0s stroke {dabs}\n1s stroke 1us"), Policy {}).steps {
+  for step in record(chip, session.parse("0s stroke {dabs}\n1s stroke 1us"), Policy {}).steps {
     if step.event is :placed(it) { latest = it.demand }
   }
 
@@ -220,8 +219,8 @@ test "a boost begins an interval only if it changes the request of a task that's
 }
 
 // Returns a run in the form that the plain model gives one.
-fn history(hardware: Chip, given: Session, rules: Policy) -> History {
-  run = record(hardware, given, rules)
+fn history(chip: Chip, session: Session, policy: Policy) -> History {
+  run = record(chip, session, policy)
   var events = List<Text>(), jobs = List<Done>()
   for Step { now, event, .. } in run.steps {
     match event {
@@ -241,29 +240,29 @@ fn history(hardware: Chip, given: Session, rules: Policy) -> History {
 }
 
 test "a task that moves to a core that it overloads is placed just once in that window" {
-  hardware = chip.parse(two_cores.replace("speed 1024", "speed 410"))
+  chip = chip.parse(two_cores.replace("speed 1024", "speed 410"))
 
   // After two windows the fill needs 400. The big core has room for 328, but is the roomiest.
-  events = history(hardware, session.parse("0s fill 6ms"), Policy {}).events
+  events = history(chip, session.parse("0s fill 6ms"), Policy {}).events
   expect events == ["0 place 0 128 0 0", "16000 place 0 400 1 0", "19279 finish 0 0"]
 }
 
-data Inputs { hardware: Chip, given: Session, policies: List<Policy> }
+data Inputs { chip: Chip, session: Session, policies: List<Policy> }
 
 // Draws a chip and a session, and runs the kernel and the plain model under each policy.
 fn expect_same_as_model(seed: u32, draw: fn(edit Rng) -> Inputs) {
   var rng = random.new(seed)
-  Inputs { hardware, given, policies } = draw(edit rng)
-  for rules in policies {
-    expect history(hardware, given, rules) == model.run(hardware, given, rules)
+  Inputs { chip, session, policies } = draw(edit rng)
+  for policy in policies {
+    expect history(chip, session, policy) == model.run(chip, session, policy)
   }
 }
 
 test "every placing, finish and nanojoule matches the plain model" (seed: u32) {
   set_time_limit(120s)
   expect_same_as_model(seed, (edit rng) => Inputs {
-    hardware: random_chip(edit rng),
-    given: random_session(edit rng),
+    chip: random_chip(edit rng),
+    session: random_session(edit rng),
     policies: [random_policy(edit rng, :energy)],
   })
 }
@@ -271,8 +270,8 @@ test "every placing, finish and nanojoule matches the plain model" (seed: u32) {
 test "a run with hints matches the plain model" (seed: u32) {
   set_time_limit(120s)
   expect_same_as_model(seed, (edit rng) => Inputs {
-    hardware: built_in_or_random_chip(edit rng, built_in_chance: 0.25),
-    given: random_session(edit rng),
+    chip: built_in_or_random_chip(edit rng, built_in_chance: 0.25),
+    session: random_session(edit rng),
     policies: [random_hinted_policy(edit rng)],
   })
 }
@@ -280,8 +279,8 @@ test "a run with hints matches the plain model" (seed: u32) {
 test "each baseline matches the plain model" (seed: u32) {
   set_time_limit(120s)
   expect_same_as_model(seed, (edit rng) => Inputs {
-    hardware: random_chip(edit rng),
-    given: random_session(edit rng),
+    chip: random_chip(edit rng),
+    session: random_session(edit rng),
     policies: [
       random_policy(edit rng, :frugal),
       random_policy(edit rng, :fast),
@@ -296,8 +295,8 @@ test "the built-in chip matches the plain model, with more tasks than cores" (
 ) {
   set_time_limit(120s)
   expect_same_as_model(seed, (edit rng) => Inputs {
-    hardware: chip.parse(chip.built_in),
-    given: random_session(edit rng, fewest_tasks: 7, most_tasks: 10),
+    chip: chip.parse(chip.built_in),
+    session: random_session(edit rng, fewest_tasks: 7, most_tasks: 10),
     policies: [random_policy(edit rng, strategy)],
   })
 }
@@ -305,31 +304,31 @@ test "the built-in chip matches the plain model, with more tasks than cores" (
 test "a run that overloads several cores at once matches the plain model" (seed: u32) {
   set_time_limit(120s)
   expect_same_as_model(seed, (edit rng) => Inputs {
-    hardware: built_in_or_random_chip(edit rng, built_in_chance: 0.5),
-    given: heavy_session(edit rng),
+    chip: built_in_or_random_chip(edit rng, built_in_chance: 0.5),
+    session: heavy_session(edit rng),
     policies: [random_policy(edit rng, :energy)],
   })
 }
 
 test "a crowd that wakes together uses every core of the built-in chip, as in the plain model" {
   set_time_limit(120s)
-  hardware = chip.parse(chip.built_in)
-  given = session.parse(List.filled_by(12, i => "0s fill:t{i} {1000 + 200 * i}us").join("\n"))
-  found = history(hardware, given, Policy {})
-  expect found == model.run(hardware, given, Policy {})
+  chip = chip.parse(chip.built_in)
+  session = session.parse(List.filled_by(12, i => "0s fill:t{i} {1000 + 200 * i}us").join("\n"))
+  found = history(chip, session, Policy {})
+  expect found == model.run(chip, session, Policy {})
   for spot in ["0 0", "0 1", "0 2", "0 3", "1 0", "1 1"] {
     expect found.events.any(event => event.ends_with(" 128 {spot}"))
   }
 }
 
 // Returns each placing, delay and bill, with the clusters by name. It stops at the first tie.
-fn until_a_tie(hardware: Chip, given: Session, rules: Policy) -> List<Text> {
+fn until_a_tie(chip: Chip, session: Session, policy: Policy) -> List<Text> {
   var told = List<Text>(), done = List<Text>()
-  for Step { now, event, is_tie } in record(hardware, given, rules).steps {
+  for Step { now, event, is_tie } in record(chip, session, policy).steps {
     if is_tie { break }
     match event {
       :placed(it) =>
-        told.push("{now} {it.task} to {hardware.clusters[it.spot.cluster].name}.{it.spot.core}")
+        told.push("{now} {it.task} to {chip.clusters[it.spot.cluster].name}.{it.spot.core}")
       :passed(it) => told.push("{now} {it.micros}us x {it.milliwatts} mW")
       :finished(it) => done.push("{now} {it.task} done after {now - it.arrival}us")
     }
@@ -344,23 +343,23 @@ test "unless two clusters tie, their order changes no placing, delay or energy" 
   strategy: policy.Strategy,
 ) {
   var rng = random.new(seed)
-  hardware = built_in_or_random_chip(edit rng, built_in_chance: 0.25)
-  given = if rng.chance(0.5) { heavy_session(edit rng) } else { random_session(edit rng, 1, 20) }
-  rules = if strategy is :energy and rng.chance(0.5) {
+  chip = built_in_or_random_chip(edit rng, built_in_chance: 0.25)
+  session = if rng.chance(0.5) { heavy_session(edit rng) } else { random_session(edit rng, 1, 20) }
+  policy = if strategy is :energy and rng.chance(0.5) {
     random_hinted_policy(edit rng)
   } else {
     random_policy(edit rng, strategy)
   }
 
   // For a baseline, two clusters tie if they have the same top speed.
-  top_speeds = Set.of(hardware.clusters.map(cluster => cluster.top_level().speed))
-  if strategy is not :energy and top_speeds.size < hardware.clusters.size { return }
+  top_speeds = Set.of(chip.clusters.map(cluster => cluster.top_level().speed))
+  if strategy is not :energy and top_speeds.size < chip.clusters.size { return }
 
-  var shuffled = copy hardware.clusters
+  var shuffled = copy chip.clusters
   rng.shuffle(edit shuffled)
-  expected = until_a_tie(hardware, given, rules)
-  for clusters in [hardware.clusters.reversed(), shuffled] {
-    expect until_a_tie(Chip { ..hardware, clusters }, given, rules) == expected
+  expected = until_a_tie(chip, session, policy)
+  for clusters in [chip.clusters.reversed(), shuffled] {
+    expect until_a_tie(Chip { ..chip, clusters }, session, policy) == expected
   }
 }
 
@@ -369,16 +368,16 @@ test "every job is done once, in order, and no sooner than full speed allows" (
   strategy: policy.Strategy,
 ) {
   var rng = random.new(seed)
-  hardware = random_chip(edit rng)
-  given = random_session(edit rng)
-  var arrivals = given.tasks.map(_ => List<Int>())
-  for Step { now, event, .. } in record(hardware, given, Policy { strategy }).steps {
+  chip = random_chip(edit rng)
+  session = random_session(edit rng)
+  var arrivals = session.tasks.map(_ => List<Int>())
+  for Step { now, event, .. } in record(chip, session, Policy { strategy }).steps {
     :finished(it) = event else continue
-    expect now >= it.arrival + given.tasks[it.task].bursts[it.burst].work
+    expect now >= it.arrival + session.tasks[it.task].bursts[it.burst].work
     arrivals[it.task].push(it.arrival)
   }
 
-  expect arrivals == given.tasks.map(task => task.bursts.flat_map(burst => {
+  expect arrivals == session.tasks.map(task => task.bursts.flat_map(burst => {
     List.filled_by(burst.count, i => burst.start + i * burst.gap)
   }))
 }

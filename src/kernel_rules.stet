@@ -61,10 +61,10 @@ spec fn arrival_of(task: Task, progress: Progress) -> Int? {
   (try task.bursts.get(progress.burst)).exact_arrival(progress.job)
 }
 
-spec fn is_built_from(cluster: Cluster, rules: Policy, lookup: Table) -> Bool {
-  lookup.headroom == rules.headroom
+spec fn is_built_from(cluster: Cluster, policy: Policy, lookup: Table) -> Bool {
+  lookup.headroom == policy.headroom
     and lookup.cluster.idle_power == cluster.idle_power
-    and lookup.cluster.levels == rules.allowed_levels(cluster)
+    and lookup.cluster.levels == policy.allowed_levels(cluster)
 }
 
 spec fn has_right_speed(cluster: ClusterState, domain: Domain) -> Bool {

@@ -184,8 +184,8 @@ fn run(command: Command, add: fn([u8]) fails io.Error) {
   match command {
     :compare(options, hinted) => {
       hints = hinted.hints()
-      hardware = load_chip(options.chip)
-      given = load(options.session, session.parse)
+      chip = load_chip(options.chip)
+      session = load(options.session, session.parse)
       headrooms = if options.headroom.is_empty() { default_headrooms } else { options.headroom }
       terms = Terms {
         headrooms,
@@ -195,21 +195,26 @@ fn run(command: Command, add: fn([u8]) fails io.Error) {
         allow_late: options.allow_late,
       }
 
-      add(report.compare(hardware, given, terms))
+      add(report.compare(chip, session, terms))
     }
     :trace(options, hinted) => {
       if options.policy is not :energy and hinted.first_given() is some(option) {
         fail InputError.bad_option("{option} is only for --policy energy")
       }
 
-      rules = Policy { strategy: options.policy, headroom: options.headroom, hints: hinted.hints() }
+      policy = Policy {
+        strategy: options.policy,
+        headroom: options.headroom,
+        hints: hinted.hints(),
+      }
+
       wanted = options.span()
-      hardware = load_chip(options.chip)
-      given = load(options.session, session.parse)
+      chip = load_chip(options.chip)
+      session = load(options.session, session.parse)
       if wanted is some(span) {
-        trace.write_span(hardware, given, rules, span, add)
+        trace.write_span(chip, session, policy, span, add)
       } else {
-        trace.write(hardware, given, rules, add)
+        trace.write(chip, session, policy, add)
       }
     }
     :sample(options) => sample.write(options.minutes, options.seed, add)

@@ -36,12 +36,12 @@ data World {
 }
 
 // Only the microseconds in `billed` count toward the energy.
-pub fn run(hardware: Chip, given: Session, rules: Policy, billed: Span = Span {}) -> History {
-  Policy { strategy, headroom, .. } = rules
-  hints = rules.hints else Hints {}
-  threads = given.tasks.map(task => thread_of(task, hints))
-  var world = World { clusters: hardware.clusters, strategy, headroom, boost: hints.boost, threads }
-  while world.history.micros < given.end or world.threads.any(each => each.jobs.size > 0) {
+pub fn run(chip: Chip, session: Session, policy: Policy, billed: Span = Span {}) -> History {
+  Policy { strategy, headroom, .. } = policy
+  hints = policy.hints else Hints {}
+  threads = session.tasks.map(task => thread_of(task, hints))
+  var world = World { clusters: chip.clusters, strategy, headroom, boost: hints.boost, threads }
+  while world.history.micros < session.end or world.threads.any(each => each.jobs.size > 0) {
     for id in 0..world.threads.size {
       if world.threads[id].place is none and world.has_job(id) { world.place(id) }
     }

@@ -7,7 +7,7 @@ import ./session { Session }
 import ./tally { Delays, Job, Tally }
 
 pub data Outcome {
-  rules: Policy,
+  policy: Policy,
   meter: Meter,
   late_strokes: Size = 0,
   dabs: Delays = Delays {},
@@ -16,27 +16,32 @@ pub data Outcome {
 }
 
 // A stroke is late if any of its dabs takes more than `deadline` microseconds.
-pub fn measure(hardware: Chip, given: Session, rules: Policy, deadline: Int) -> Outcome {
+pub fn measure(chip: Chip, session: Session, policy: Policy, deadline: Int) -> Outcome {
   // The energy and the time are the meter's, from one run of just what was asked for.
-  claim before kernel.simulate(its_chip, its_session, its_rules, _) {
-    its_chip == hardware and its_session == given and its_rules == rules
+  claim before kernel.simulate(its_chip, its_session, its_policy, _) {
+    its_chip == chip and its_session == session and its_policy == policy
   }
 
-  claim kernel.simulate.calls.size == 1 and result.rules == rules
+  claim kernel.simulate.calls.size == 1 and result.policy == policy
   claim last kernel.simulate returned its_meter and identical(result.meter, its_meter)
-  claim result.meter.now >= given.end
+  claim result.meter.now >= session.end
 
   claim before Tally.new(_, its_deadline) { its_deadline == deadline }
 
-  var counted = Tally(given.tasks.size, deadline)
-  reading = kernel.simulate(hardware, given, rules, (state, event) => {
+  var counted = Tally(session.tasks.size, deadline)
+  meter = kernel.simulate(chip, session, policy, (state, event) => {
     :finished(Finish { task, burst, arrival }) = event else return
-    counted.add(Job { task, burst, kind: given.tasks[task].kind, delay: state.meter.now - arrival })
+    counted.add(Job {
+      task,
+      burst,
+      kind: session.tasks[task].kind,
+      delay: state.meter.now - arrival,
+    })
   })
 
   Outcome {
-    rules,
-    meter: reading,
+    policy,
+    meter,
     late_strokes: counted.late_strokes,
     dabs: counted.dabs,
     fills: counted.fills,
@@ -45,19 +50,19 @@ pub fn measure(hardware: Chip, given: Session, rules: Policy, deadline: Int) -> 
 }
 
 // Lets each run idle until the longest is over, so that they can be compared.
-pub fn over_the_same_time(runs: [Outcome], hardware: Chip) -> List<Outcome> {
+pub fn over_the_same_time(runs: [Outcome], chip: Chip) -> List<Outcome> {
   claim result.size == runs.size and cover_the_same_time(result)
-  claim every at, run in result { run.only_adds_idling(runs[at], hardware) }
+  claim every at, run in result { run.only_adds_idling(runs[at], chip) }
 
   // No shorter time would do, since one of the runs takes all of it.
   claim runs.is_empty() or any run in runs { run.meter.now == result[0].meter.now }
 
   longest = runs.max_by(run => run.meter.now) else return []
-  runs.map(run => run.idled_until(longest.meter.now, hardware))
+  runs.map(run => run.idled_until(longest.meter.now, chip))
 }
 
-fn Outcome.idled_until(take self, end: Size, hardware: Chip) -> Outcome {
-  @meter.advance(Interval { micros: end - @meter.now, milliwatts: hardware.idle_power() })
+fn Outcome.idled_until(take self, end: Size, chip: Chip) -> Outcome {
+  @meter.advance(Interval { micros: end - @meter.now, milliwatts: chip.idle_power() })
   self
 }
 
@@ -66,8 +71,8 @@ pub spec fn cover_the_same_time(runs: [Outcome]) -> Bool {
 }
 
 // Whether this is all of the run `alone`, and then any further time at every core's idle power.
-spec fn Outcome.only_adds_idling(self, alone: Outcome, hardware: Chip) -> Bool {
-  idle_power = hardware.clusters.sum(cluster => cluster.core_count * cluster.idle_power)
+spec fn Outcome.only_adds_idling(self, alone: Outcome, chip: Chip) -> Bool {
+  idle_power = chip.clusters.sum(cluster => cluster.core_count * cluster.idle_power)
   identical(self, Outcome { ..alone, meter: @meter })
     and @meter.now >= alone.meter.now
     and @meter.nanojoules == alone.meter.nanojoules + (@meter.now - alone.meter.now) * idle_power
@@ -75,23 +80,23 @@ spec fn Outcome.only_adds_idling(self, alone: Outcome, hardware: Chip) -> Bool {
 
 // Returns the whole minutes that a full battery would last at this run's average power, or none if
 // no time passed.
-pub fn Outcome.battery_minutes(self, hardware: Chip) -> Int? {
-  require @meter.nanojoules >= 0, hardware.battery_milliwatt_hours >= 0
+pub fn Outcome.battery_minutes(self, chip: Chip) -> Int? {
+  require @meter.nanojoules >= 0, chip.battery_milliwatt_hours >= 0
   claim (result is none) == (@meter.now == 0)
   claim if result is some(minutes) {
-    battery_lasts(hardware, self, minutes) and not battery_lasts(hardware, self, minutes + 1)
+    battery_lasts(chip, self, minutes) and not battery_lasts(chip, self, minutes + 1)
   }
 
   if @meter.now == 0 { return none }
-  whole_tablet = @meter.nanojoules + i128(hardware.base_power) * @meter.now
-  Int(i128(hardware.battery_milliwatt_hours) * 60 * @meter.now / whole_tablet)
+  whole_tablet = @meter.nanojoules + i128(chip.base_power) * @meter.now
+  Int(i128(chip.battery_milliwatt_hours) * 60 * @meter.now / whole_tablet)
 }
 
 // Whether a full battery holds what the run and the screen use, scaled up to that many minutes.
 // Both sides are nanojoules, multiplied by the run's length.
-spec fn battery_lasts(hardware: Chip, run: Outcome, minutes: Int) -> Bool {
-  (run.meter.nanojoules + hardware.base_power * run.meter.now) * minutes * 60_000_000
-    <= hardware.battery_milliwatt_hours * 3_600_000_000 * run.meter.now
+spec fn battery_lasts(chip: Chip, run: Outcome, minutes: Int) -> Bool {
+  (run.meter.nanojoules + chip.base_power * run.meter.now) * minutes * 60_000_000
+    <= chip.battery_milliwatt_hours * 3_600_000_000 * run.meter.now
 }
 
 // Returns the position of the run that uses the least energy, among those with no more late strokes

@@ -40,9 +40,9 @@ test "battery life counts the screen as well as the cores" {
 
 test "the best run is the most frugal that's punctual enough, or else the most punctual" {
   runs = [(9, 10), (2, 40), (4, 20), (2, 30)].map(((late_strokes, nanojoules)) => {
-    var reading = Meter()
-    reading.advance(meter.Interval { micros: 1, milliwatts: nanojoules })
-    Outcome { rules: Policy {}, meter: reading, late_strokes }
+    var meter = Meter()
+    meter.advance(Interval { micros: 1, milliwatts: nanojoules })
+    Outcome { policy: Policy {}, meter, late_strokes }
   })
 
   expect [9, 8, 4, 3, 0].map(allowed => best(runs, allowed)) == [0, 2, 2, 3, 3]

@@ -19,13 +19,13 @@ pub data Policy {
 pub data ClusterRange { first: Size, end: Size }
 
 // Returns the clusters that tasks may be placed in.
-pub fn Policy.usable(self, hardware: Chip) -> ClusterRange {
-  claim @allows_just(hardware, result)
+pub fn Policy.usable(self, chip: Chip) -> ClusterRange {
+  claim @allows_just(chip, result)
 
   only = match @strategy {
-    :energy => return ClusterRange { first: 0, end: hardware.clusters.size }
-    :frugal => hardware.clusters.find_min_by(cluster => cluster.top_level().speed)
-    :fast | :flat_out => hardware.clusters.find_min_by(cluster => -cluster.top_level().speed)
+    :energy => return ClusterRange { first: 0, end: chip.clusters.size }
+    :frugal => chip.clusters.find_min_by(cluster => cluster.top_level().speed)
+    :fast | :flat_out => chip.clusters.find_min_by(cluster => -cluster.top_level().speed)
   }
 
   first = only else panic("a chip has a cluster")
@@ -44,15 +44,15 @@ pub fn Policy.restrict(self, take cluster: Cluster) -> Cluster {
 // The rest of this file states the baselines for the claims.
 
 // A baseline uses the first of the slowest clusters, or the first of the fastest.
-pub spec fn Policy.allows_just(self, hardware: Chip, usable: ClusterRange) -> Bool {
+pub spec fn Policy.allows_just(self, chip: Chip, usable: ClusterRange) -> Bool {
   opaque
 
   if @strategy is :energy {
-    return usable.first == 0 and usable.end == hardware.clusters.size
+    return usable.first == 0 and usable.end == chip.clusters.size
   }
 
-  used = hardware.clusters.get(usable.first) else return false
-  usable.end == usable.first + 1 and every index, other in hardware.clusters {
+  used = chip.clusters.get(usable.first) else return false
+  usable.end == usable.first + 1 and every index, other in chip.clusters {
     if top_speed(other) == top_speed(used) {
       index >= usable.first
     } else {

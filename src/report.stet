@@ -20,7 +20,7 @@ pub data Terms {
   allow_late: Percent,
 }
 
-pub fn compare(hardware: Chip, given: Session, terms: Terms) -> Text {
+pub fn compare(chip: Chip, session: Session, terms: Terms) -> Text {
   var policies = List<Policy>()
   for headroom in terms.headrooms {
     policies.push(Policy { headroom })
@@ -34,25 +34,26 @@ pub fn compare(hardware: Chip, given: Session, terms: Terms) -> Text {
   ])
   runs = parallel.map(
     policies,
-    rules => outcome.measure(hardware, given, rules, terms.deadline.micros()),
+    policy => outcome.measure(chip, session, policy, terms.deadline.micros()),
   )
 
-  outcomes = outcome.over_the_same_time(runs, hardware)
-  allowed_late = given.count(:stroke) * terms.allow_late / 100
+  outcomes = outcome.over_the_same_time(runs, chip)
+  allowed_late = session.count(:stroke) * terms.allow_late / 100
   [
-    introduction(given, outcomes[0].dabs.count, terms.deadline),
-    table_of(hardware, outcomes),
+    introduction(session, outcomes[0].dabs.count, terms.deadline),
+    table_of(chip, outcomes),
     verdict(outcomes, allowed_late, terms.fill_deadline),
   ].join("\n")
 }
 
-fn introduction(given: Session, dabs: Int, deadline: Duration) -> Text {
-  drawn = "{counted(given.count(:stroke), "stroke")} ({counted(dabs, "dab")})"
-  others = "{counted(given.count(:fill), "fill")} and {counted(given.count(:autosave), "autosave")}"
+fn introduction(session: Session, dabs: Int, deadline: Duration) -> Text {
+  drawn = "{counted(session.count(:stroke), "stroke")} ({counted(dabs, "dab")})"
+  others =
+    "{counted(session.count(:fill), "fill")} and {counted(session.count(:autosave), "autosave")}"
   "{drawn}, {others}.\nA stroke is late if any dab takes over {time.format_duration(deadline)}.\n"
 }
 
-fn table_of(hardware: Chip, outcomes: [Outcome]) -> Text {
+fn table_of(chip: Chip, outcomes: [Outcome]) -> Text {
   proved require outcome.cover_the_same_time(outcomes)
 
   var rows: List<List<Text>> = [
@@ -62,10 +63,10 @@ fn table_of(hardware: Chip, outcomes: [Outcome]) -> Text {
 
   for run in outcomes {
     rows.push([
-      label(run.rules),
+      label(run.policy),
       run.meter.nanojoules.text().with_commas(),
       thousandths(run.meter.now / 1000),
-      run.battery_minutes(hardware).map(all => "{all / 60}h{(all % 60).zero_pad(2)}m") else "-",
+      run.battery_minutes(chip).map(all => "{all / 60}h{(all % 60).zero_pad(2)}m") else "-",
       run.late_strokes.with_commas(),
       run.dabs.mean().map(thousandths) else "-",
       worst(run.dabs),
@@ -101,7 +102,7 @@ fn verdict(outcomes: [Outcome], allowed_late: Size, fill_deadline: Duration?) ->
   in_time = outcomes.filter(run => run.fills.worst <= deadline.micros())
   if in_time.is_empty() { return "No policy has every fill within {shown}.\n" }
 
-  slow = outcomes.filter(run => run.fills.worst > deadline.micros()).map(run => label(run.rules))
+  slow = outcomes.filter(run => run.fills.worst > deadline.micros()).map(run => label(run.policy))
   ruled_out = if slow.is_empty() {
     ""
   } else {
@@ -118,9 +119,9 @@ fn recommendation(outcomes: [Outcome], allowed_late: Size) -> Text {
   best = outcomes[outcome.best(outcomes, allowed_late)]
   limit = "at most {counted(allowed_late, "late stroke")}"
   var text = if best.late_strokes <= allowed_late {
-    "Best: {label(best.rules)}, the least energy with {limit}.\n"
+    "Best: {label(best.policy)}, the least energy with {limit}.\n"
   } else {
-    "No policy has {limit}. Nearest: {label(best.rules)}.\n"
+    "No policy has {limit}. Nearest: {label(best.policy)}.\n"
   }
 
   cheapest =
@@ -133,16 +134,16 @@ fn recommendation(outcomes: [Outcome], allowed_late: Size) -> Text {
       counted(cheapest.late_strokes - best.late_strokes, "fewer late stroke")
     }
 
-    text.add("It spends {extra} nJ more than {label(cheapest.rules)}, for {saved}.\n")
+    text.add("It spends {extra} nJ more than {label(cheapest.policy)}, for {saved}.\n")
   }
 
   text
 }
 
-fn label(rules: Policy) -> Text {
-  if rules.strategy is :flat_out { return "flat-out" }
-  name = if rules.hints is none { rules.strategy.name } else { "hinted" }
-  "{name} +{rules.headroom}%"
+fn label(policy: Policy) -> Text {
+  if policy.strategy is :flat_out { return "flat-out" }
+  name = if policy.hints is none { policy.strategy.name } else { "hinted" }
+  "{name} +{policy.headroom}%"
 }
 
 fn worst(delays: Delays) -> Text {

@@ -6,8 +6,8 @@ import ./session { Kind }
 
 data Row { name: Text, nanojoules: Int, late: Int, worst_dab: Int, worst_fill: Int?, text: Text }
 
-fn delays_of(given: Session, run: History, kind: Kind) -> List<Int> {
-  run.jobs.filter(job => given.tasks[job.task].kind == kind).map(job => job.delay)
+fn delays_of(session: Session, run: History, kind: Kind) -> List<Int> {
+  run.jobs.filter(job => session.tasks[job.task].kind == kind).map(job => job.delay)
 }
 
 fn three_places(n: Int?) -> Text { n.map(whole => (F64(whole) / 1000).to_fixed(3)) else "-" }
@@ -19,9 +19,9 @@ fn mean_of(delays: [Int]) -> Int? {
 }
 
 // Drains the battery a minute at a time. Both sides are in milliwatt minutes times microseconds.
-fn battery_life(hardware: Chip, run: History) -> Text {
-  each_minute = run.nanojoules + hardware.base_power * run.micros
-  var left = hardware.battery_milliwatt_hours * 60 * run.micros, hours = 0, minutes = 0
+fn battery_life(chip: Chip, run: History) -> Text {
+  each_minute = run.nanojoules + chip.base_power * run.micros
+  var left = chip.battery_milliwatt_hours * 60 * run.micros, hours = 0, minutes = 0
   while left >= each_minute {
     left -= each_minute
     (hours, minutes) = if minutes == 59 { (hours + 1, 0) } else { (hours, minutes + 1) }
@@ -30,23 +30,24 @@ fn battery_life(hardware: Chip, run: History) -> Text {
   "{hours}h{minutes.zero_pad(2)}m"
 }
 
-fn row_of(name: Str, hardware: Chip, given: Session, rules: Policy, deadline: Int) -> Row {
-  run = model.run(hardware, given, rules)
-  late_dabs = run.jobs.filter(job => given.tasks[job.task].kind is :stroke and job.delay > deadline)
+fn row_of(name: Str, chip: Chip, session: Session, policy: Policy, deadline: Int) -> Row {
+  run = model.run(chip, session, policy)
+  late_dabs =
+    run.jobs.filter(job => session.tasks[job.task].kind is :stroke and job.delay > deadline)
   late = Set.of(late_dabs.map(dab => (dab.task, dab.burst))).size
   var text = "{name} {run.nanojoules} {three_places(run.micros / 1000)}"
-  text.add(" {battery_life(hardware, run)} {late}")
-  text.add(" {three_places(mean_of(delays_of(given, run, :stroke)))}")
+  text.add(" {battery_life(chip, run)} {late}")
+  text.add(" {three_places(mean_of(delays_of(session, run, :stroke)))}")
   for kind in [Kind.stroke, :fill, :autosave] {
-    text.add(" {three_places(delays_of(given, run, kind).max())}")
+    text.add(" {three_places(delays_of(session, run, kind).max())}")
   }
 
   Row {
     name,
     nanojoules: run.nanojoules,
     late,
-    worst_dab: delays_of(given, run, :stroke).max() else 0,
-    worst_fill: delays_of(given, run, :fill).max(),
+    worst_dab: delays_of(session, run, :stroke).max() else 0,
+    worst_fill: delays_of(session, run, :fill).max(),
     text,
   }
 }
@@ -93,13 +94,13 @@ fn verdict_within(rows: [Row], allowed: Int, fill_deadline: Int?) -> List<Text> 
 test "every figure and the verdict match the plain model" (seed: u32) {
   set_time_limit(120s)
   var rng = random.new(seed)
-  hardware = random_chip(edit rng)
-  given = random_session(edit rng)
+  chip = random_chip(edit rng)
+  session = random_session(edit rng)
   (headroom, allow_late) = (rng.between(1, 200), rng.between(0, 100))
 
   // The deadline is at or just below some dab's delay, where a slip would show. Or else it's so
   // short that often no policy meets it.
-  dabs = delays_of(given, model.run(hardware, given, Policy { strategy: :fast }), :stroke)
+  dabs = delays_of(session, model.run(chip, session, Policy { strategy: :fast }), :stroke)
   near_a_dab = (rng.choice(dabs) else 1000) - rng.below(2)
   deadline = if rng.chance(0.7) { near_a_dab } else { rng.between(1, 200) }
   var policies: List<(Text, Policy)> = [
@@ -115,16 +116,17 @@ test "every figure and the verdict match the plain model" (seed: u32) {
   }
 
   // In every row, the model's tablet stays on until the end, or until the last job of any is done.
-  end = policies.map(((_, rules)) => model.run(hardware, given, rules).micros).max() else given.end
-  kept_on = Session { ..given, end }
-  rows = policies.map(((name, rules)) => row_of(name, hardware, kept_on, rules, deadline))
+  end = policies.map(((_, policy)) => model.run(chip, session, policy).micros).max()
+    else session.end
+  kept_on = Session { ..session, end }
+  rows = policies.map(((name, policy)) => row_of(name, chip, kept_on, policy, deadline))
 
   // Likewise, the fills' deadline is at or just below some row's worst.
   edge = (rng.choice(rows)?.worst_fill else 1000) - rng.below(2)
   fill_limit: Int? = if rng.chance(0.5) { max(edge, 1) } else { none }
   fill_deadline = fill_limit.map(micros => 1us * micros)
 
-  strokes = given.tasks.filter(task => task.kind is :stroke).flat_map(task => task.bursts).size
+  strokes = session.tasks.filter(task => task.kind is :stroke).flat_map(task => task.bursts).size
   terms = Terms {
     headrooms: [headroom],
     hints,
@@ -133,7 +135,7 @@ test "every figure and the verdict match the plain model" (seed: u32) {
     allow_late,
   }
 
-  printed = compare(hardware, given, terms).replace(",", "")
+  printed = compare(chip, session, terms).replace(",", "")
   expect printed.lines()[5..].map(line => line.words().list().join(" "))
     == rows.map(row => row.text)
       + [""]

@@ -7,10 +7,10 @@ fn text_of(minutes: Minutes, seed: Int) -> Text {
 }
 
 test "a sample is a valid session, whose jobs all arrive before its end" (seed: Int) {
-  given = session.parse(text_of(2, seed))
-  expect given.end == 120_000_000
-  for task in given.tasks {
-    expect task.bursts.all(burst => burst.arrival(burst.count - 1) < given.end)
+  session = session.parse(text_of(2, seed))
+  expect session.end == 120_000_000
+  for task in session.tasks {
+    expect task.bursts.all(burst => burst.arrival(burst.count - 1) < session.end)
   }
 }
 

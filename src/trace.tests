@@ -3,12 +3,12 @@ import ./made_up { random_chip, random_hinted_policy, random_policy, random_sess
 import ./model
 
 // The whole trace, if there's no span.
-fn traced(hardware: Chip, given: Session, rules: Policy, wanted: Span?) -> List<Text> {
+fn traced(chip: Chip, session: Session, policy: Policy, wanted: Span?) -> List<Text> {
   var lines = List<Text>()
   if wanted is some(span) {
-    write_span(hardware, given, rules, span, line => lines.push(line.utf8_lossy()))
+    write_span(chip, session, policy, span, line => lines.push(line.utf8_lossy()))
   } else {
-    write(hardware, given, rules, line => lines.push(line.utf8_lossy()))
+    write(chip, session, policy, line => lines.push(line.utf8_lossy()))
   }
 
   lines
@@ -38,19 +38,19 @@ test "a span has the whole trace's lines for that time, and the plain model's en
 ) {
   set_time_limit(120s)
   var rng = random.new(seed)
-  hardware = random_chip(edit rng)
-  given = random_session(edit rng)
-  rules = if rng.chance(0.4) {
+  chip = random_chip(edit rng)
+  session = random_session(edit rng)
+  policy = if rng.chance(0.4) {
     random_hinted_policy(edit rng)
   } else {
     random_policy(edit rng, strategy)
   }
 
-  whole = traced(hardware, given, rules, none)
+  whole = traced(chip, session, policy, none)
   span = random_span(edit rng, whole)
   (start, end) = (span.start, span.end else Int.max_value())
   shown = whole[..whole.size - 1].filter(line => start <= time_of(line) < end)
-  model.History { nanojoules, micros, .. } = model.run(hardware, given, rules, span)
+  model.History { nanojoules, micros, .. } = model.run(chip, session, policy, span)
   total = "{min(end, micros)}us total {nanojoules} nJ since {min(start, micros)}us\n"
-  expect traced(hardware, given, rules, span) == shown + [total]
+  expect traced(chip, session, policy, span) == shown + [total]
 }
