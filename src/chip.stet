@@ -16,7 +16,13 @@ pub type CoreCount = Int where 1 <= it <= max_cluster_cores
 // A speed that a cluster can run at, and what one busy core draws there.
 pub data Level { speed: Speed, busy_power: Milliwatts }
 
-// The levels go from slowest to fastest.
+// A cluster as the chip file gives it, with its levels from slowest to fastest.
+//
+// Three types describe a cluster, because each has its own readers. This one never changes, and
+// every run shares it. A run keeps the other two, in the same order as the chip's clusters:
+// - `placement.ClusterLoads` is all that's needed to choose a core, so that the choice can be
+//   proved and tested without a kernel.
+// - `kernel.ClusterState` is what the cores are doing: their speed, and the tasks in their queues.
 pub data Cluster { name: Text, core_count: CoreCount, idle_power: Milliwatts, levels: List<Level> }
   where every i in 1..levels.size { levels[i - 1].speed < levels[i].speed }
     and every level in levels { level.busy_power >= idle_power }

@@ -16,7 +16,7 @@ import ./demand { Demand, Estimator, window }
 import ./energy_model { Table, right_level }
 import ./hints { Hints }
 import ./meter { Interval, Meter }
-import ./placement { Domain, Spot }
+import ./placement { ClusterLoads, Spot }
 import ./policy { Policy, ClusterRange }
 import ./session { Kind, Session, Task }
 
@@ -43,10 +43,10 @@ fn Progress.update_request(
   hints: Hints,
   kind: Kind,
   is_boosted: Bool,
-  edit domains: [Domain],
+  edit loads: [ClusterLoads],
 ) {
   request = hints.request(kind, @estimator.demand, is_boosted)
-  if @spot is some(spot) { domains[spot.cluster].loads[spot.core] += request - @request }
+  if @spot is some(spot) { loads[spot.cluster].by_core[spot.core] += request - @request }
   @request = request
 }
 
@@ -61,7 +61,8 @@ data Alarm { at: Int, task: Size }
 
 fn rings_first(a: Alarm, b: Alarm) -> Bool { (a.at, a.task) < (b.at, b.task) }
 
-// There's one level for all of a cluster's cores, and a queue for each.
+// A cluster as it runs. There's one level for all of its cores, and a queue for each. The comment
+// on `chip.Cluster` says why it's a type of its own.
 pub type ClusterState {
   pub readonly level: Level,
   pub readonly busy_cores: Size = 0,
@@ -100,7 +101,7 @@ fn ClusterState.power(self) -> Size {
 
 pub type Kernel {
   pub readonly meter: Meter = Meter(),
-  pub readonly domains: List<Domain>,
+  pub readonly loads: List<ClusterLoads>,
   pub readonly clusters: List<ClusterState>,
   pub readonly usable: ClusterRange,
   tasks: [Task],
@@ -118,13 +119,13 @@ pub type Kernel {
   // The tasks that have just left their cores or lost their alarms.
   in_hand: ProofOnly<SpecSet<Size>> = proof_only(SpecSet<Size>()),
 }
-  claim @clusters.size == @domains.size and @progress.size == @tasks.size
-  claim every index, cluster in @clusters { cluster.queues.size == @domains[index].loads.size }
+  claim @clusters.size == @loads.size and @progress.size == @tasks.size
+  claim every index, cluster in @clusters { cluster.queues.size == @loads[index].by_core.size }
 
   // The tables and the cores are those of the chip, under the policy.
   claim @clusters.size == @chip.clusters.size
   claim every index, cluster in @chip.clusters {
-    is_built_from(cluster, @policy, @domains[index].lookup)
+    is_built_from(cluster, @policy, @loads[index].lookup)
       and @clusters[index].idle_power == cluster.idle_power
       and @clusters[index].queues.size == cluster.core_count
   }
@@ -143,8 +144,8 @@ pub type Kernel {
   }
 
   // A core's load is the sum of its tasks' requests.
-  claim every cluster, domain in @domains {
-    every core, load in domain.loads { load == requested_on(@progress, cluster, core) }
+  claim every cluster, loads in @loads {
+    every core, load in loads.by_core { load == requested_on(@progress, cluster, core) }
   }
 
   // A core's queue holds each of its tasks once, and no other.
@@ -269,9 +270,9 @@ fn Kernel.new(chip: Chip, tasks: [Task], policy: Policy) -> Kernel {
   hints = policy.hints else Hints {}
   alarms = List.filled_by(tasks.size, task => Alarm { at: tasks[task].bursts[0].start, task })
   Kernel {
-    domains: chip.clusters.map(cluster => Domain {
+    loads: chip.clusters.map(cluster => ClusterLoads {
       lookup: Table(policy.restrict(cluster), policy.headroom),
-      loads: List.filled(cluster.core_count, 0),
+      by_core: List.filled(cluster.core_count, 0),
     }),
     clusters: chip.clusters.map(cluster => ClusterState(cluster)),
     usable: policy.usable(chip),
@@ -312,14 +313,13 @@ fn Kernel.place<E>(edit self, task: Size, observe: fn(Kernel, Event) fails E) {
 
   // The task goes where `choose` says, given its request and the clusters that the policy may use.
   claim if succeeds {
-    chosen =
-      placement.choose((old @domains)[@usable.first..@usable.end], old @progress[task].request)
+    chosen = placement.choose((old @loads)[@usable.first..@usable.end], old @progress[task].request)
     is_on(@progress[task], @usable.first + chosen.cluster, chosen.core)
   }
 
   proof boosts.is_right_while_steady(@boosts, @meter.now)
   request = @progress[task].request
-  chosen = placement.choose(@domains[@usable.first..@usable.end], request)
+  chosen = placement.choose(@loads[@usable.first..@usable.end], request)
   spot = Spot { ..chosen, cluster: @usable.first + chosen.cluster }
   observe(self, :placed(Placing { task, demand: @progress[task].estimator.demand, request, spot }))
   @occupy(task, spot)
@@ -334,7 +334,7 @@ fn Kernel.occupy(edit self, task: Size, spot: Spot) {
   turn = Turn { urgency: Int(@tasks[task].kind), ticket: @next_ticket, task }
   @next_ticket += 1
   @clusters[spot.cluster].enqueue(spot.core, turn)
-  @domains[spot.cluster].loads[spot.core] += @progress[task].request
+  @loads[spot.cluster].by_core[spot.core] += @progress[task].request
   @progress[task].spot = spot
   @in_hand = proof_only(@in_hand.without(task))
 }
@@ -354,7 +354,7 @@ fn Kernel.vacate(edit self, spot: Spot) {
     prove turns_of((old @clusters)[spot.cluster].queues[spot.core], turn.task) > 0
   }
 
-  @domains[spot.cluster].loads[spot.core] -= @progress[turn.task].request
+  @loads[spot.cluster].by_core[spot.core] -= @progress[turn.task].request
   @progress[turn.task].spot = none
   @in_hand = proof_only(@in_hand.with_key(turn.task))
 }
@@ -365,12 +365,12 @@ inline fn Kernel.set_speeds(edit self) -> Size {
 
   proof idle_clusters_have_no_load(self)
   var milliwatts = 0
-  for index, domain in @domains {
+  for index, loads in @loads {
     edit cluster = @clusters[index]
 
     // A cluster is often idle, and then there's no need to look at its cores.
-    peak_load = if cluster.busy_cores == 0 { 0 } else { domain.peak_load() }
-    cluster.level = domain.lookup.at(peak_load).level
+    peak_load = if cluster.busy_cores == 0 { 0 } else { loads.peak_load() }
+    cluster.level = loads.lookup.at(peak_load).level
     milliwatts += cluster.power()
   }
 
@@ -443,7 +443,7 @@ fn Kernel.follow_due_boosts(edit self) {
   while @boosts.is_due(@meter.now) {
     task = @boosts.follow(proof_only(@meter.now))
     edit progress = @progress[task]
-    progress.update_request(@hints, @tasks[task].kind, @boosts.is_on[task], edit @domains)
+    progress.update_request(@hints, @tasks[task].kind, @boosts.is_on[task], edit @loads)
   }
 }
 
@@ -615,7 +615,7 @@ inline fn Kernel.update_demands(edit self) {
     before = progress.estimator.demand
     progress.estimator.close_window()
     if progress.estimator.demand == before { continue }
-    progress.update_request(@hints, @tasks[task].kind, @boosts.is_on[task], edit @domains)
+    progress.update_request(@hints, @tasks[task].kind, @boosts.is_on[task], edit @loads)
   }
 
   @ran_in_window.clear()
@@ -682,7 +682,7 @@ inline fn Kernel.vacate_overloaded_cores(edit self) {
         turns_of((old @clusters)[cluster].queues[core], task) > 0
       }
 
-      if @domains[cluster].loads[core] <= @domains[cluster].lookup.room { continue }
+      if @loads[cluster].by_core[core] <= @loads[cluster].lookup.room { continue }
       turn = @clusters[cluster].queues[core].peek() else panic("a core with a load has a task")
       @moving.push(turn.task)
       @vacate(Spot { cluster, core })

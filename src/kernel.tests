@@ -35,8 +35,8 @@ fn record(chip: Chip, session: Session, policy: Policy) -> Recording {
 
 // Whether another cluster offers the task just what the chosen one does.
 fn is_tied(kernel: Kernel, placing: Placing) -> Bool {
-  offers = List.filled_by(kernel.domains.size, cluster => {
-    placement.best_offer(kernel.domains[cluster], cluster, placing.request)
+  offers = List.filled_by(kernel.loads.size, cluster => {
+    placement.best_offer(kernel.loads[cluster], cluster, placing.request)
   })
 
   chosen = offers[placing.spot.cluster]

@@ -26,10 +26,10 @@ spec fn running(clusters: [ClusterState], cluster: Int, core: Int) -> Int? {
 // Whether the task is running on a core that's overloaded.
 spec fn Kernel.must_move(self, task: Int) -> Bool {
   spot = @progress.get(task)?.spot else return false
-  domain = @domains.get(spot.cluster) else return false
+  loads = @loads.get(spot.cluster) else return false
   running(@clusters, spot.cluster, spot.core) == task
-    and domain.loads.get(spot.core) is some(load)
-    and load > domain.lookup.room
+    and loads.by_core.get(spot.core) is some(load)
+    and load > loads.lookup.room
 }
 
 // Whether the cores before this one have given up the tasks that must move, and the rest are as
@@ -37,13 +37,13 @@ spec fn Kernel.must_move(self, task: Int) -> Bool {
 spec fn Kernel.has_vacated_up_to(self, start: Kernel, cluster: Int, core: Int) -> Bool {
   @clusters.size == start.clusters.size
     and @progress.size == start.progress.size
-    and every other_cluster, domain in @domains {
-      every other_core, load in domain.loads {
+    and every other_cluster, loads in @loads {
+      every other_core, load in loads.by_core {
         other_cluster < cluster
           or (other_cluster == cluster and other_core < core)
           or (running(@clusters, other_cluster, other_core)
               == running(start.clusters, other_cluster, other_core)
-            and start.domains[other_cluster].loads.get(other_core) == load)
+            and start.loads[other_cluster].by_core.get(other_core) == load)
       }
     }
     and every task: Size { @moving.count_of(task) == Int(@in_hand.has(task)) }
@@ -67,13 +67,13 @@ spec fn is_built_from(cluster: Cluster, policy: Policy, lookup: Table) -> Bool {
     and lookup.cluster.levels == policy.allowed_levels(cluster)
 }
 
-spec fn has_right_speed(cluster: ClusterState, domain: Domain) -> Bool {
+spec fn has_right_speed(cluster: ClusterState, loads: ClusterLoads) -> Bool {
   cluster.level
-    == right_level(domain.lookup.cluster, domain.lookup.headroom, placement.peak(domain.loads))
+    == right_level(loads.lookup.cluster, loads.lookup.headroom, placement.peak(loads.by_core))
 }
 
 spec fn Kernel.has_right_speeds(self) -> Bool {
-  every index, cluster in @clusters { has_right_speed(cluster, @domains[index]) }
+  every index, cluster in @clusters { has_right_speed(cluster, @loads[index]) }
 }
 
 // What a cluster draws, added up a core at a time.
@@ -195,7 +195,7 @@ proof fn idle_if_no_core_is_busy(kernel: Kernel) {
 
 proof fn idle_clusters_have_no_load(kernel: Kernel) {
   claim every index, cluster in kernel.clusters {
-    if cluster.busy_cores == 0 { placement.peak(kernel.domains[index].loads) == 0 }
+    if cluster.busy_cores == 0 { placement.peak(kernel.loads[index].by_core) == 0 }
   }
 
   prove every task, progress in kernel.progress {

@@ -2,8 +2,9 @@
 import ./demand { Demand }
 import ./energy_model { Table, right_level, right_price }
 
-// A cluster as placement sees it: its tables, and the load of each of its cores.
-pub data Domain { lookup: Table, loads: List<Size> } where loads.size > 0
+// A cluster as placement sees it: its tables, and the load of each of its cores. The comment on
+// `chip.Cluster` says why it's a type of its own.
+pub data ClusterLoads { lookup: Table, by_core: List<Size> } where by_core.size > 0
 
 pub data Spot { cluster: Size, core: Size }
 
@@ -15,38 +16,39 @@ pub fn Offer.has_room(self, needed: Demand) -> Bool { needed <= @spare }
 
 // Returns the cheapest core that has room, or the roomiest if none has. Equal costs go to the
 // roomier core, and any other tie to the first.
-pub fn choose(domains: [Domain], needed: Demand) -> Spot {
-  require not domains.is_empty()
-  claim result.cluster < domains.size and result.core < domains[result.cluster].loads.size
-  claim every other in domains {
-    every core in 0..other.loads.size {
-      is_no_worse(domains[result.cluster], result.core, other, core, needed)
+pub fn choose(clusters: [ClusterLoads], needed: Demand) -> Spot {
+  require not clusters.is_empty()
+  claim result.cluster < clusters.size and result.core < clusters[result.cluster].by_core.size
+  claim every other in clusters {
+    every core in 0..other.by_core.size {
+      is_no_worse(clusters[result.cluster], result.core, other, core, needed)
     }
   }
 
   // Of the cores that cost the same it's the roomiest, and of those that tie in that too, the
   // first.
-  claim every cluster, other in domains {
-    every core in 0..other.loads.size {
-      wins_a_tie(domains[result.cluster], result, other, cluster, core, needed)
+  claim every cluster, other in clusters {
+    every core in 0..other.by_core.size {
+      wins_a_tie(clusters[result.cluster], result, other, cluster, core, needed)
     }
   }
 
   // The harm: a task is never crowded onto a core to save energy while another has room for it.
-  claim every other in domains {
-    every load in other.loads {
+  claim every other in clusters {
+    every load in other.by_core {
       if load + needed <= other.lookup.room {
-        domains[result.cluster].loads[result.core] + needed <= domains[result.cluster].lookup.room
+        clusters[result.cluster].by_core[result.core] + needed
+          <= clusters[result.cluster].lookup.room
       }
     }
   }
 
-  var best = best_offer(domains[0], 0, needed)
-  for cluster in 1..domains.size {
+  var best = best_offer(clusters[0], 0, needed)
+  for cluster in 1..clusters.size {
     invariant best.spot.cluster < cluster
-      and is_true_offer(best, domains[best.spot.cluster], needed)
+      and is_true_offer(best, clusters[best.spot.cluster], needed)
 
-    offer = best_offer(domains[cluster], cluster, needed)
+    offer = best_offer(clusters[cluster], cluster, needed)
     if offer.beats(best, needed) { best = offer }
   }
 
@@ -54,26 +56,26 @@ pub fn choose(domains: [Domain], needed: Demand) -> Spot {
 }
 
 // Applies the same rule within one cluster.
-pub fn best_offer(domain: Domain, cluster: Size, needed: Demand) -> Offer {
-  claim result.spot.cluster == cluster and is_true_offer(result, domain, needed)
-  claim every core in 0..domain.loads.size {
-    is_no_worse(domain, result.spot.core, domain, core, needed)
-      and wins_a_tie(domain, result.spot, domain, cluster, core, needed)
+pub fn best_offer(loads: ClusterLoads, cluster: Size, needed: Demand) -> Offer {
+  claim result.spot.cluster == cluster and is_true_offer(result, loads, needed)
+  claim every core in 0..loads.by_core.size {
+    is_no_worse(loads, result.spot.core, loads, core, needed)
+      and wins_a_tie(loads, result.spot, loads, cluster, core, needed)
   }
 
-  totals = domain.totals()
-  var best = domain.offer(totals, Spot { cluster, core: 0 }, needed)
-  for core in 1..domain.loads.size {
+  totals = loads.totals()
+  var best = loads.offer(totals, Spot { cluster, core: 0 }, needed)
+  for core in 1..loads.by_core.size {
     invariant best.spot.cluster == cluster and best.spot.core < core
-    invariant is_true_offer(best, domain, needed)
+    invariant is_true_offer(best, loads, needed)
 
     // `best` is the right choice among the cores so far.
     invariant every earlier in 0..core {
-      is_no_worse(domain, best.spot.core, domain, earlier, needed)
-        and wins_a_tie(domain, best.spot, domain, cluster, earlier, needed)
+      is_no_worse(loads, best.spot.core, loads, earlier, needed)
+        and wins_a_tie(loads, best.spot, loads, cluster, earlier, needed)
     }
 
-    offer = domain.offer(totals, Spot { cluster, core }, needed)
+    offer = loads.offer(totals, Spot { cluster, core }, needed)
     if offer.beats(best, needed) { best = offer }
   }
 
@@ -91,26 +93,26 @@ fn Offer.beats(self, other: Offer, needed: Demand) -> Bool {
 // A cluster's highest load, and the sum of the loads that its cores can carry.
 data Totals { peak: Size, carried: Size }
 
-fn Domain.totals(self) -> Totals {
-  claim result.peak == peak(@loads) and result.carried == carried(@lookup, @loads)
+fn ClusterLoads.totals(self) -> Totals {
+  claim result.peak == peak(@by_core) and result.carried == carried(@lookup, @by_core)
 
-  Totals { peak: @peak_load(), carried: @loads.sum(load => min(load, @lookup.top_speed)) }
+  Totals { peak: @peak_load(), carried: @by_core.sum(load => min(load, @lookup.top_speed)) }
 }
 
-pub fn Domain.peak_load(self) -> Size { @loads.max() else panic("a cluster has a core") }
+pub fn ClusterLoads.peak_load(self) -> Size { @by_core.max() else panic("a cluster has a core") }
 
 // Only one core's load changes, so this adjusts the totals and doesn't visit the other cores.
-fn Domain.offer(self, totals: Totals, spot: Spot, needed: Demand) -> Offer {
-  require spot.core < @loads.size
-  proved require totals.peak == peak(@loads) and totals.carried == carried(@lookup, @loads)
+fn ClusterLoads.offer(self, totals: Totals, spot: Spot, needed: Demand) -> Offer {
+  require spot.core < @by_core.size
+  proved require totals.peak == peak(@by_core) and totals.carried == carried(@lookup, @by_core)
   claim result.spot == spot and is_true_offer(result, self, needed)
 
-  load = @loads[spot.core]
+  load = @by_core[spot.core]
   added = min(load + needed, @lookup.top_speed) - min(load, @lookup.top_speed)
   before = @lookup.at(totals.peak).price * totals.carried
   after = @lookup.at(max(totals.peak, load + needed)).price * (totals.carried + added)
 
-  spec raised = @loads.with_item_at(spot.core, max(load + needed, 0))
+  spec raised = @by_core.with_item_at(spot.core, max(load + needed, 0))
   prove carried(@lookup, raised) == totals.carried + added
   Offer { spot, spare: @lookup.room - load, cost: after - before }
 }
@@ -129,51 +131,51 @@ spec fn predicted_power(lookup: Table, loads: [Int]) -> Int {
   right_price(lookup.cluster, level) * carried(lookup, loads)
 }
 
-spec fn cost_of(domain: Domain, core: Int, needed: Demand) -> Int {
+spec fn cost_of(loads: ClusterLoads, core: Int, needed: Demand) -> Int {
   opaque
 
-  load = domain.loads.get(core) else return 0
+  load = loads.by_core.get(core) else return 0
   raised = max(load + needed, 0)  // It's never negative. This saves each use from proving so.
-  predicted_power(domain.lookup, domain.loads.with_item_at(core, raised))
-    - predicted_power(domain.lookup, domain.loads)
+  predicted_power(loads.lookup, loads.by_core.with_item_at(core, raised))
+    - predicted_power(loads.lookup, loads.by_core)
 }
 
-spec fn spare_of(domain: Domain, core: Int) -> Int { domain.lookup.room - domain.loads[core] }
+spec fn spare_of(loads: ClusterLoads, core: Int) -> Int { loads.lookup.room - loads.by_core[core] }
 
-spec fn is_true_offer(offer: Offer, domain: Domain, needed: Demand) -> Bool {
-  offer.spot.core < domain.loads.size
-    and offer.spare == spare_of(domain, offer.spot.core)
-    and offer.cost == cost_of(domain, offer.spot.core, needed)
+spec fn is_true_offer(offer: Offer, loads: ClusterLoads, needed: Demand) -> Bool {
+  offer.spot.core < loads.by_core.size
+    and offer.spare == spare_of(loads, offer.spot.core)
+    and offer.cost == cost_of(loads, offer.spot.core, needed)
 }
 
 spec fn is_no_worse(
-  domain: Domain,
+  loads: ClusterLoads,
   core: Int,
-  other: Domain,
+  other: ClusterLoads,
   other_core: Int,
   needed: Demand,
 ) -> Bool {
   if needed <= spare_of(other, other_core) {
-    needed <= spare_of(domain, core)
-      and cost_of(domain, core, needed) <= cost_of(other, other_core, needed)
+    needed <= spare_of(loads, core)
+      and cost_of(loads, core, needed) <= cost_of(other, other_core, needed)
   } else {
-    spare_of(domain, core) >= spare_of(other, other_core)
+    spare_of(loads, core) >= spare_of(other, other_core)
   }
 }
 
 // Costs only count between cores that have room.
 spec fn wins_a_tie(
-  domain: Domain,
+  loads: ClusterLoads,
   spot: Spot,
-  other: Domain,
+  other: ClusterLoads,
   cluster: Int,
   core: Int,
   needed: Demand,
 ) -> Bool {
   is_cheaper = needed <= spare_of(other, core)
-    and cost_of(domain, spot.core, needed) < cost_of(other, core, needed)
+    and cost_of(loads, spot.core, needed) < cost_of(other, core, needed)
   is_first = spot.cluster < cluster or (spot.cluster == cluster and spot.core <= core)
   is_cheaper
-    or spare_of(domain, spot.core) > spare_of(other, core)
-    or (spare_of(domain, spot.core) == spare_of(other, core) and is_first)
+    or spare_of(loads, spot.core) > spare_of(other, core)
+    or (spare_of(loads, spot.core) == spare_of(other, core) and is_first)
 }

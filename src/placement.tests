@@ -1,11 +1,11 @@
 import ./chip
 
 // The built-in chip at 25% headroom, where a little core has room for 332 and a big one for 819.
-fn tablet(little: List<Size>, big: List<Size>) -> List<Domain> {
+fn tablet(little: List<Size>, big: List<Size>) -> List<ClusterLoads> {
   clusters = chip.parse(chip.built_in).clusters
   [
-    Domain { lookup: Table(clusters[0], 25), loads: little },
-    Domain { lookup: Table(clusters[1], 25), loads: big },
+    ClusterLoads { lookup: Table(clusters[0], 25), by_core: little },
+    ClusterLoads { lookup: Table(clusters[1], 25), by_core: big },
   ]
 }
 
@@ -20,13 +20,13 @@ test "a task goes to a little core for as long as it fits" {
 }
 
 test "a task that would make its neighbors expensive goes to a big core" {
-  domains = tablet([70, 70, 70, 0], [0, 0])
+  clusters = tablet([70, 70, 70, 0], [0, 0])
 
   // All four little cores would go from 125 to 451 microwatts a unit. A big core asks 509.
-  offer = best_offer(domains[0], 0, 300)
+  offer = best_offer(clusters[0], 0, 300)
   expect offer == Offer { spot: little_core(3), spare: 332, cost: 451 * 510 - 125 * 210 }
-  expect best_offer(domains[1], 1, 300).cost == 509 * 300
-  expect choose(domains, 300) == big_core(0)
+  expect best_offer(clusters[1], 1, 300).cost == 509 * 300
+  expect choose(clusters, 300) == big_core(0)
 }
 
 test "a light task avoids a cluster that a neighbor has made expensive" {

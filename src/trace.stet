@@ -67,7 +67,7 @@ fn describe(chip: Chip, session: Session, state: Kernel, event: Event) -> Text {
 fn offers(chip: Chip, state: Kernel, needed: Demand) -> Text {
   var parts = List<Text>()
   for cluster in state.usable.first..state.usable.end {
-    offer = placement.best_offer(state.domains[cluster], cluster, needed)
+    offer = placement.best_offer(state.loads[cluster], cluster, needed)
     offered = if offer.has_room(needed) {
       "costs {offer.cost} uW"
     } else {
