@@ -29,6 +29,11 @@ pub fn Hints.request(self, kind: Kind, measured: Demand, is_boosted: Bool) -> De
   if is_boosted and @boost is some(boost) { max(usual, boost.speed) } else { usual }
 }
 
+// Whether a task with that demand asks for more while it's boosted.
+pub fn Hints.is_raised_by_boost(self, kind: Kind, measured: Demand) -> Bool {
+  @request(kind, measured, true) != @request(kind, measured, false)
+}
+
 // The rest of this file states the rules for the claims.
 
 pub spec fn Hints.bounds_of(self, kind: Kind) -> Bounds {

@@ -37,17 +37,26 @@ type Progress {
   request: Demand,
 }
 
-// Brings a task's request up to date, and the load of any core that it's on.
-fn Progress.update_request(
-  edit self,
-  hints: Hints,
-  kind: Kind,
-  is_boosted: Bool,
-  edit loads: [ClusterLoads],
-) {
-  request = hints.request(kind, @estimator.demand, is_boosted)
+// Changes a task's request, and the load of any core that it's on.
+fn Progress.set_request(edit self, request: Demand, edit loads: [ClusterLoads]) {
   if @spot is some(spot) { loads[spot.cluster].by_core[spot.core] += request - @request }
   @request = request
+}
+
+// All that a task's request depends on, besides its demand. It's a type of its own because a
+// request is worked out just when the kernel's claims don't hold, and no Kernel method can be
+// called then.
+data Hinting { tasks: [Task], hints: Hints, boosts: Schedule }
+
+fn Hinting.new(tasks: [Task], hints: Hints) -> Hinting {
+  from tasks
+
+  Hinting { tasks, hints, boosts: Schedule(tasks, hints.boost?.micros else 0) }
+}
+
+// What the task asks for now, if that's its demand.
+fn Hinting.request(self, task: Size, demand: Demand) -> Demand {
+  @hints.request(@tasks[task].kind, demand, @boosts.is_on[task])
 }
 
 // A core runs its most urgent kind of task, and among those the one that was placed first.
@@ -105,8 +114,7 @@ pub type Kernel {
   pub readonly clusters: List<ClusterState>,
   pub readonly usable: ClusterRange,
   tasks: [Task],
-  hints: Hints,
-  boosts: Schedule,
+  hinting: Hinting,
   progress: List<Progress>,
   alarms: Heap<Alarm>,
   ran_in_window: List<Size> = [],
@@ -133,14 +141,18 @@ pub type Kernel {
   claim @policy.allows_just(@chip, @usable)
 
   // So are the hints, and the boosts are those of the session.
-  claim @hints == (@policy.hints else Hints {})
-  claim @boosts.tasks == @tasks and @boosts.length == (@hints.boost?.micros else 0)
-  claim @boosts.as_of <= @meter.now
+  claim @hinting.hints == (@policy.hints else Hints {}) and @hinting.tasks == @tasks
+  claim @hinting.boosts.tasks == @tasks
+    and @hinting.boosts.length == (@hinting.hints.boost?.micros else 0)
+  claim @hinting.boosts.as_of <= @meter.now
 
   // A task asks for what the hints make of its demand.
   claim every task, progress in @progress {
-    progress.request
-      == @hints.right_request(@tasks[task].kind, progress.estimator.demand, @boosts.is_on[task])
+    progress.request == @hinting.hints.right_request(
+      @tasks[task].kind,
+      progress.estimator.demand,
+      @hinting.boosts.is_on[task],
+    )
   }
 
   // A core's load is the sum of its tasks' requests.
@@ -267,7 +279,12 @@ fn Kernel.new(chip: Chip, tasks: [Task], policy: Policy) -> Kernel {
   claim result.meter.billed.is_empty() and result.is_empty_handed()
   claim every task, progress in result.progress { is_unstarted(tasks[task], progress) }
 
-  hints = policy.hints else Hints {}
+  hinting = Hinting(tasks, policy.hints else Hints {})
+  progress = List.filled_by(tasks.size, task => Progress {
+    work_left: tasks[task].bursts[0].work * full_speed,
+    request: hinting.request(task, Estimator().demand),
+  })
+
   alarms = List.filled_by(tasks.size, task => Alarm { at: tasks[task].bursts[0].start, task })
   Kernel {
     loads: chip.clusters.map(cluster => ClusterLoads {
@@ -277,12 +294,8 @@ fn Kernel.new(chip: Chip, tasks: [Task], policy: Policy) -> Kernel {
     clusters: chip.clusters.map(cluster => ClusterState(cluster)),
     usable: policy.usable(chip),
     tasks,
-    hints,
-    boosts: Schedule(tasks, hints.boost?.micros else 0),
-    progress: tasks.map(task => Progress {
-      work_left: task.bursts[0].work * full_speed,
-      request: hints.request(task.kind, Estimator().demand, false),
-    }),
+    hinting,
+    progress,
     alarms: Heap.of(alarms, rings_first),
     chip: proof_only(chip),
     policy: proof_only(policy),
@@ -317,7 +330,7 @@ fn Kernel.place<E>(edit self, task: Size, observe: fn(Kernel, Event) fails E) {
     is_on(@progress[task], @usable.first + chosen.cluster, chosen.core)
   }
 
-  proof boosts.is_right_while_steady(@boosts, @meter.now)
+  proof boosts.is_right_while_steady(@hinting.boosts, @meter.now)
   request = @progress[task].request
   chosen = placement.choose(@loads[@usable.first..@usable.end], request)
   spot = Spot { ..chosen, cluster: @usable.first + chosen.cluster }
@@ -402,7 +415,7 @@ inline fn Kernel.next_moment(self) -> Int? {
     }
   }
 
-  if @boosts.is_due(next) { @next_boost_change(next) } else { next }
+  if @hinting.boosts.is_due(next) { @next_boost_change(next) } else { next }
 }
 
 fn Kernel.next_boost_change(self, limit: Int) -> Int {
@@ -413,22 +426,19 @@ fn Kernel.next_boost_change(self, limit: Int) -> Int {
     progress.spot is not none and progress.request != @request_at(task, result)
   }
 
-  @boosts.next_change(limit, task => @boost_changes_load(task))
+  @hinting.boosts.next_change(limit, task => @boost_changes_load(task))
 }
 
 fn Kernel.boost_changes_load(self, task: Size) -> Bool {
-  @progress[task].spot is not none and @request(task, true) != @request(task, false)
-}
-
-fn Kernel.request(self, task: Size, is_boosted: Bool) -> Demand {
-  @hints.request(@tasks[task].kind, @progress[task].estimator.demand, is_boosted)
+  @progress[task].spot is not none
+    and @hinting.hints.is_raised_by_boost(@tasks[task].kind, @progress[task].estimator.demand)
 }
 
 // Some of these boosts may have begun or ended during the last interval, if that changed no load.
 inline fn Kernel.follow_boosts(edit self) {
   claim @has_followed_boosts() and has_same_estimators(@progress, old @progress)
 
-  if @boosts.is_due(@meter.now) { @follow_due_boosts() }
+  if @hinting.boosts.is_due(@meter.now) { @follow_due_boosts() }
 }
 
 // It's a function of its own to keep this rare work out of the main loop.
@@ -440,10 +450,10 @@ fn Kernel.follow_due_boosts(edit self) {
     @progress[task] == Progress { ..was, request: @progress[task].request }
   }
 
-  while @boosts.is_due(@meter.now) {
-    task = @boosts.follow(proof_only(@meter.now))
+  while @hinting.boosts.is_due(@meter.now) {
+    task = @hinting.boosts.follow(proof_only(@meter.now))
     edit progress = @progress[task]
-    progress.update_request(@hints, @tasks[task].kind, @boosts.is_on[task], edit @loads)
+    progress.set_request(@hinting.request(task, progress.estimator.demand), edit @loads)
   }
 }
 
@@ -615,7 +625,7 @@ inline fn Kernel.update_demands(edit self) {
     before = progress.estimator.demand
     progress.estimator.close_window()
     if progress.estimator.demand == before { continue }
-    progress.update_request(@hints, @tasks[task].kind, @boosts.is_on[task], edit @loads)
+    progress.set_request(@hinting.request(task, progress.estimator.demand), edit @loads)
   }
 
   @ran_in_window.clear()

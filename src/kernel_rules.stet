@@ -245,8 +245,8 @@ spec fn Kernel.is_done(self) -> Bool {
 spec fn Kernel.request_at(self, task: Int, moment: Int) -> Int {
   each = @tasks.get(task) else return 0
   progress = @progress.get(task) else return 0
-  is_boosted = boosts.is_boosted(each, @hints.boost?.micros else 0, moment)
-  @hints.right_request(each.kind, progress.estimator.demand, is_boosted)
+  is_boosted = boosts.is_boosted(each, @hinting.hints.boost?.micros else 0, moment)
+  @hinting.hints.right_request(each.kind, progress.estimator.demand, is_boosted)
 }
 
 // Whether each task that's on a core has the right request at every microsecond until then.
@@ -258,4 +258,4 @@ spec fn Kernel.has_right_requests_until(self, end: Int) -> Bool {
   }
 }
 
-spec fn Kernel.has_followed_boosts(self) -> Bool { @boosts.is_steady_until(@meter.now) }
+spec fn Kernel.has_followed_boosts(self) -> Bool { @hinting.boosts.is_steady_until(@meter.now) }
