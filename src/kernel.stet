@@ -124,8 +124,10 @@ pub type Kernel {
   policy: ProofOnly<Policy>,
   finished: ProofOnly<List<JobId>> = proof_only([]),
 
-  // The tasks that have just left their cores or lost their alarms.
-  in_hand: ProofOnly<SpecSet<Size>> = proof_only(SpecSet<Size>()),
+  // The tasks that have just left their cores or lost their alarms, and aren't yet anywhere else.
+  // The claims below must hold at every call of a method, even halfway through a move, so they have
+  // to allow for these.
+  in_transit: ProofOnly<SpecSet<Size>> = proof_only(SpecSet<Size>()),
 }
   claim @clusters.size == @loads.size and @progress.size == @tasks.size
   claim every index, cluster in @clusters { cluster.queues.size == @loads[index].by_core.size }
@@ -176,12 +178,12 @@ pub type Kernel {
       and (progress.estimator.work == 0 or @ran_in_window.has(task))
   }
 
-  // No task is lost. One with a job left is on a core, or in hand, or else has just one alarm.
+  // No task is lost. One with a job left is on a core, or in transit, or else has just one alarm.
   claim every task: Size {
     alarms_of(@alarms, task) == Int(
       task < @progress.size
         and @progress[task].spot is none
-        and not @in_hand.has(task)
+        and not @in_transit.has(task)
         and @progress[task].burst < @tasks[task].bursts.size
     )
   }
@@ -193,13 +195,13 @@ pub type Kernel {
   }
 
   claim every task, progress in @progress {
-    if progress.spot is not none or @in_hand.has(task) {
+    if progress.spot is not none or @in_transit.has(task) {
       arrival_of(@tasks[task], progress) is some(at) and at <= @meter.now
     }
   }
 
   claim every task: Size {
-    if @in_hand.has(task) { task < @progress.size and @progress[task].spot is none }
+    if @in_transit.has(task) { task < @progress.size and @progress[task].spot is none }
   }
 
   // The jobs before the one that a task has got to have each been finished once, and the rest not.
@@ -276,7 +278,7 @@ pub fn simulate<E>(
 fn Kernel.new(chip: Chip, tasks: [Task], policy: Policy) -> Kernel {
   from tasks
   claim result.chip == chip and result.tasks == tasks and result.policy == policy
-  claim result.meter.billed.is_empty() and result.is_empty_handed()
+  claim result.meter.billed.is_empty() and result.has_none_in_transit()
   claim every task, progress in result.progress { is_unstarted(tasks[task], progress) }
 
   hinting = Hinting(tasks, policy.hints else Hints {})
@@ -303,23 +305,23 @@ fn Kernel.new(chip: Chip, tasks: [Task], policy: Policy) -> Kernel {
 }
 
 fn Kernel.wake_tasks<E>(edit self, observe: fn(Kernel, Event) fails E) {
-  proved require @is_empty_handed() and @has_followed_boosts()
-  claim if succeeds { @is_empty_handed() }
+  proved require @has_none_in_transit() and @has_followed_boosts()
+  claim if succeeds { @has_none_in_transit() }
   claim @meter == old @meter and has_same_estimators(@progress, old @progress)
 
   while @alarms.peek() is some(Alarm { at, task }) and at <= @meter.now {
     prove alarms_of(@alarms, task) > 0
     @alarms.pop(rings_first)
-    @in_hand = proof_only(@in_hand.with_key(task))
+    @in_transit = proof_only(@in_transit.with_key(task))
     @place(task, observe)
   }
 }
 
 fn Kernel.place<E>(edit self, task: Size, observe: fn(Kernel, Event) fails E) {
-  proved require @in_hand.has(task) and @has_followed_boosts()
+  proved require @in_transit.has(task) and @has_followed_boosts()
   claim @meter == old @meter and has_same_estimators(@progress, old @progress)
   claim @progress == (old @progress).with_item_at(task, @progress[task])
-  claim if succeeds { identical(@in_hand, (old @in_hand).without(task)) }
+  claim if succeeds { identical(@in_transit, (old @in_transit).without(task)) }
 
   // Its request is the right one for this microsecond.
   claim old @progress[task].request == (old self).request_at(task, @meter.now)
@@ -340,23 +342,23 @@ fn Kernel.place<E>(edit self, task: Size, observe: fn(Kernel, Event) fails E) {
 
 // Puts a task on a core, behind the others of its kind.
 fn Kernel.occupy(edit self, task: Size, spot: Spot) {
-  proved require @in_hand.has(task)
+  proved require @in_transit.has(task)
   claim @progress == (old @progress).with_item_at(task, Progress { ..old @progress[task], spot })
-  claim identical(@in_hand, (old @in_hand).without(task))
+  claim identical(@in_transit, (old @in_transit).without(task))
 
   turn = Turn { urgency: Int(@tasks[task].kind), ticket: @next_ticket, task }
   @next_ticket += 1
   @clusters[spot.cluster].enqueue(spot.core, turn)
   @loads[spot.cluster].by_core[spot.core] += @progress[task].request
   @progress[task].spot = spot
-  @in_hand = proof_only(@in_hand.without(task))
+  @in_transit = proof_only(@in_transit.without(task))
 }
 
 // Takes the running task off a core.
 fn Kernel.vacate(edit self, spot: Spot) {
   claim differs_only_at(@clusters, old @clusters, spot)
   claim running(old @clusters, spot.cluster, spot.core) is some(task)
-    and identical(@in_hand, (old @in_hand).with_key(task))
+    and identical(@in_transit, (old @in_transit).with_key(task))
     and @progress
       == (old @progress).with_item_at(task, Progress { ..(old @progress)[task], spot: none })
 
@@ -369,7 +371,7 @@ fn Kernel.vacate(edit self, spot: Spot) {
 
   @loads[spot.cluster].by_core[spot.core] -= @progress[turn.task].request
   @progress[turn.task].spot = none
-  @in_hand = proof_only(@in_hand.with_key(turn.task))
+  @in_transit = proof_only(@in_transit.with_key(turn.task))
 }
 
 // Returns the power that the cores then draw.
@@ -468,8 +470,8 @@ fn Kernel.pass<E>(edit self, interval: Interval, observe: fn(Kernel, Event) fail
   // Work is measured in the window that it was done in.
   proved require @stays_in_window(@meter.now + interval.micros)
   proved require @meter.now % window != 0 or @is_all_measured()
-  proved require @is_empty_handed()
-  claim if succeeds { @is_empty_handed() }
+  proved require @has_none_in_transit()
+  claim if succeeds { @has_none_in_transit() }
   claim @meter.billed == old @meter.billed + [interval]
   claim @meter.now == old @meter.now + interval.micros
 
@@ -504,8 +506,8 @@ fn Kernel.pass<E>(edit self, interval: Interval, observe: fn(Kernel, Event) fail
 }
 
 fn Kernel.run_core<E>(edit self, spot: Spot, micros: Size, observe: fn(Kernel, Event) fails E) {
-  proved require @is_empty_handed()
-  claim if succeeds { @is_empty_handed() }
+  proved require @has_none_in_transit()
+  claim if succeeds { @has_none_in_transit() }
   claim @meter == old @meter and differs_only_at(@clusters, old @clusters, spot)
   claim if succeeds {
     every task, progress in old @progress {
@@ -529,13 +531,13 @@ fn Kernel.run_core<E>(edit self, spot: Spot, micros: Size, observe: fn(Kernel, E
   if @progress[task].work_left > 0 { return }
   @finish_job(task, spot, observe)
 
-  // A job that was waiting gets the rest of the last microsecond. Otherwise a task with a backlog
-  // would measure as less than its core's speed, and might never be given more.
-  if @is_waiting(task) { _ = @run(task, spare) }
+  // A next job that had already arrived gets the rest of the last microsecond. Otherwise a task
+  // with a backlog would measure as less than its core's speed, and might never be given more.
+  if @job_has_arrived(task) { _ = @run(task, spare) }
 }
 
 // Whether the job that a task has got to arrived before this moment.
-fn Kernel.is_waiting(self, task: Size) -> Bool {
+fn Kernel.job_has_arrived(self, task: Size) -> Bool {
   progress = @progress[task]
   @tasks[task].bursts.get(progress.burst) is some(burst)
     and burst.arrival(progress.job) < @meter.now
@@ -563,8 +565,8 @@ fn Kernel.run(edit self, task: Size, offered: Int) -> Int {
 fn Kernel.finish_job<E>(edit self, task: Size, spot: Spot, observe: fn(Kernel, Event) fails E) {
   proved require running(@clusters, spot.cluster, spot.core) == task
   proved require @progress[task].work_left == 0
-  proved require @is_empty_handed()
-  claim if succeeds { @is_empty_handed() }
+  proved require @has_none_in_transit()
+  claim if succeeds { @has_none_in_transit() }
   claim @meter == old @meter and differs_only_at(@clusters, old @clusters, spot)
   claim @progress == (old @progress).with_item_at(task, @progress[task])
   claim @progress[task].estimator == old @progress[task].estimator
@@ -578,9 +580,9 @@ fn Kernel.finish_job<E>(edit self, task: Size, spot: Spot, observe: fn(Kernel, E
 
 // A task whose next job has already arrived keeps its core.
 fn Kernel.start_next_job(edit self, task: Size, spot: Spot) {
-  proved require running(@clusters, spot.cluster, spot.core) == task and @is_empty_handed()
+  proved require running(@clusters, spot.cluster, spot.core) == task and @has_none_in_transit()
   proved require @progress[task].work_left == 0
-  claim @is_empty_handed() and differs_only_at(@clusters, old @clusters, spot)
+  claim @has_none_in_transit() and differs_only_at(@clusters, old @clusters, spot)
   claim @progress == (old @progress).with_item_at(task, @progress[task])
   claim @progress[task].estimator == old @progress[task].estimator
   claim is_next(@tasks[task], old @progress[task], @progress[task])
@@ -607,7 +609,7 @@ fn Kernel.start_next_job(edit self, task: Size, spot: Spot) {
   edit progress = @progress[task]
   @finished = proof_only(@finished + [JobId { task, burst: progress.burst, job: progress.job }])
   (progress.burst, progress.job) = (burst, job)
-  @in_hand = proof_only(@in_hand.without(task))
+  @in_transit = proof_only(@in_transit.without(task))
 }
 
 inline fn Kernel.update_demands(edit self) {
@@ -635,8 +637,8 @@ inline fn Kernel.update_demands(edit self) {
 // fill that outgrew a little core would stay there, since it never sleeps. They all leave before
 // any is placed, so that the order of the cores decides nothing.
 fn Kernel.relieve_cores<E>(edit self, observe: fn(Kernel, Event) fails E) {
-  proved require @is_empty_handed() and @has_followed_boosts()
-  claim if succeeds { @is_empty_handed() }
+  proved require @has_none_in_transit() and @has_followed_boosts()
+  claim if succeeds { @has_none_in_transit() }
   claim @meter == old @meter and has_same_estimators(@progress, old @progress)
 
   // Just the tasks that were running on overloaded cores are placed, each once, most urgent first.
@@ -662,7 +664,7 @@ fn Kernel.relieve_cores<E>(edit self, observe: fn(Kernel, Event) fails E) {
 
   @vacate_overloaded_cores()
   for at in 0..@moving.size {
-    invariant every task: Size { @in_hand.has(task) == @moving[at..].has(task) }
+    invariant every task: Size { @in_transit.has(task) == @moving[at..].has(task) }
     invariant every Kernel.place(_, earlier, _) returned _ { @moving[..at].has(earlier) }
     invariant every i in 0..at { Kernel.place(task: @moving[i]) called }
 
@@ -672,7 +674,7 @@ fn Kernel.relieve_cores<E>(edit self, observe: fn(Kernel, Event) fails E) {
 
 // Takes each overloaded core's running task off it, and lists those in `moving`, most urgent first.
 inline fn Kernel.vacate_overloaded_cores(edit self) {
-  proved require @is_empty_handed()
+  proved require @has_none_in_transit()
   claim @has_vacated_up_to(old self, @clusters.size, 0)
   claim every j in 0..@moving.size {
     every i in 0..j { @moving[i] < @moving[j] }

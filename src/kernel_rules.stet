@@ -23,6 +23,9 @@ spec fn running(clusters: [ClusterState], cluster: Int, core: Int) -> Int? {
   queue.items().first()?.task
 }
 
+// Each is a cluster and a core in it. The kernel visits the cores in this order.
+spec fn comes_before(one: (Int, Int), other: (Int, Int)) -> Bool { one < other }
+
 // Whether the task is running on a core that's overloaded.
 spec fn Kernel.must_move(self, task: Int) -> Bool {
   spot = @progress.get(task)?.spot else return false
@@ -39,19 +42,18 @@ spec fn Kernel.has_vacated_up_to(self, start: Kernel, cluster: Int, core: Int) -
     and @progress.size == start.progress.size
     and every other_cluster, loads in @loads {
       every other_core, load in loads.by_core {
-        other_cluster < cluster
-          or (other_cluster == cluster and other_core < core)
+        comes_before((other_cluster, other_core), (cluster, core))
           or (running(@clusters, other_cluster, other_core)
               == running(start.clusters, other_cluster, other_core)
             and start.loads[other_cluster].by_core.get(other_core) == load)
       }
     }
-    and every task: Size { @moving.count_of(task) == Int(@in_hand.has(task)) }
+    and every task: Size { @moving.count_of(task) == Int(@in_transit.has(task)) }
     and every task, was in start.progress {
       has_left = start.must_move(task)
         and was.spot is some(spot)
-        and (spot.cluster < cluster or (spot.cluster == cluster and spot.core < core))
-      @in_hand.has(task) == has_left
+        and comes_before((spot.cluster, spot.core), (cluster, core))
+      @in_transit.has(task) == has_left
         and @progress[task] == if has_left { Progress { ..was, spot: none } } else { was }
     }
 }
@@ -137,15 +139,13 @@ spec fn Kernel.has_run_up_to(self, start: Kernel, cluster: Int, core: Int, micro
     and @progress.size == start.progress.size
     and every other_cluster: Int {
       every other_core: Int {
-        other_cluster < cluster
-          or (other_cluster == cluster and other_core < core)
+        comes_before((other_cluster, other_core), (cluster, core))
           or running(@clusters, other_cluster, other_core)
             == running(start.clusters, other_cluster, other_core)
       }
     }
     and every task, was in start.progress {
-      if was.spot is some(spot)
-          and (spot.cluster < cluster or (spot.cluster == cluster and spot.core < core)) {
+      if was.spot is some(spot) and comes_before((spot.cluster, spot.core), (cluster, core)) {
         @progress[task].estimator.work == was.estimator.work + work_done(start, task, micros)
       } else {
         @progress[task] == was
@@ -162,8 +162,11 @@ spec fn Kernel.is_idle(self) -> Bool {
   every progress in @progress { progress.spot is none }
 }
 
-spec fn Kernel.is_empty_handed(self) -> Bool {
-  every task: Size { not @in_hand.has(task) }
+// A task in transit has no core and no alarm, so one that was left there would never run again. The
+// type's claims can't rule that out, so each step of the main loop that moves tasks requires that
+// there are none, and claims that it leaves none. That's how every job is known to be done.
+spec fn Kernel.has_none_in_transit(self) -> Bool {
+  every task: Size { not @in_transit.has(task) }
 }
 
 spec fn Kernel.is_all_measured(self) -> Bool {
