@@ -8,7 +8,7 @@
 // 5. It sets each cluster's speed.
 //
 // The steps that run at every moment are `inline`. Without that, a run takes about 10% longer.
-part kernel_rules
+part kernel/queues, kernel/speeds, kernel/waking, kernel_rules
 
 import ./boosts { Schedule }
 import ./chip { Chip, Cluster, Level, Milliwatts, full_speed }
@@ -59,54 +59,7 @@ fn Hinting.request(self, task: Size, demand: Demand) -> Demand {
   @hints.request(@tasks[task].kind, demand, @boosts.is_on[task])
 }
 
-// A core runs its most urgent kind of task, and among those the one that was placed first.
-data Turn { urgency: Int, ticket: Size, task: Size }
-
-fn goes_first(a: Turn, b: Turn) -> Bool { (a.urgency, a.ticket) < (b.urgency, b.ticket) }
-
 data JobId { task: Size, burst: Size, job: Size }
-
-data Alarm { at: Int, task: Size }
-
-fn rings_first(a: Alarm, b: Alarm) -> Bool { (a.at, a.task) < (b.at, b.task) }
-
-// A cluster as it runs. There's one level for all of its cores, and a queue for each. The comment
-// on `chip.Cluster` says why it's a type of its own.
-pub type ClusterState {
-  pub readonly level: Level,
-  pub readonly busy_cores: Size = 0,
-  idle_power: Milliwatts,
-  queues: List<Heap<Turn>>,
-}
-  claim @busy_cores == @queues.count(queue => queue.size > 0)
-
-fn ClusterState.new(cluster: Cluster) -> ClusterState {
-  claim result.idle_power == cluster.idle_power and result.queues.size == cluster.core_count
-  claim every queue in result.queues { queue.size == 0 }
-
-  ClusterState {
-    level: cluster.levels[0],
-    idle_power: cluster.idle_power,
-    queues: List.filled_by(cluster.core_count, _ => Heap<Turn>()),
-  }
-}
-
-fn ClusterState.enqueue(edit self, core: Size, turn: Turn) {
-  @busy_cores += Int(@queues[core].is_empty())
-  @queues[core].push(turn, goes_first)
-}
-
-fn ClusterState.dequeue(edit self, core: Size) -> Turn {
-  turn = @queues[core].pop(goes_first) else panic("only a busy core is vacated")
-  @busy_cores -= Int(@queues[core].is_empty())
-  turn
-}
-
-fn ClusterState.power(self) -> Size {
-  claim result == power_of(self)
-
-  @busy_cores * @level.busy_power + (@queues.size - @busy_cores) * @idle_power
-}
 
 pub type Kernel {
   pub readonly meter: Meter = Meter(),
@@ -302,94 +255,6 @@ fn Kernel.new(chip: Chip, tasks: [Task], policy: Policy) -> Kernel {
     chip: proof_only(chip),
     policy: proof_only(policy),
   }
-}
-
-fn Kernel.wake_tasks<E>(edit self, observe: fn(Kernel, Event) fails E) {
-  proved require @has_none_in_transit() and @has_followed_boosts()
-  claim if succeeds { @has_none_in_transit() }
-  claim @meter == old @meter and has_same_estimators(@progress, old @progress)
-
-  while @alarms.peek() is some(Alarm { at, task }) and at <= @meter.now {
-    prove alarms_of(@alarms, task) > 0
-    @alarms.pop(rings_first)
-    @in_transit = proof_only(@in_transit.with_key(task))
-    @place(task, observe)
-  }
-}
-
-fn Kernel.place<E>(edit self, task: Size, observe: fn(Kernel, Event) fails E) {
-  proved require @in_transit.has(task) and @has_followed_boosts()
-  claim @meter == old @meter and has_same_estimators(@progress, old @progress)
-  claim @progress == (old @progress).with_item_at(task, @progress[task])
-  claim if succeeds { identical(@in_transit, (old @in_transit).without(task)) }
-
-  // Its request is the right one for this microsecond.
-  claim old @progress[task].request == (old self).request_at(task, @meter.now)
-
-  // The task goes where `choose` says, given its request and the clusters that the policy may use.
-  claim if succeeds {
-    chosen = placement.choose((old @loads)[@usable.first..@usable.end], old @progress[task].request)
-    is_on(@progress[task], @usable.first + chosen.cluster, chosen.core)
-  }
-
-  proof boosts.is_right_while_steady(@hinting.boosts, @meter.now)
-  request = @progress[task].request
-  chosen = placement.choose(@loads[@usable.first..@usable.end], request)
-  spot = Spot { ..chosen, cluster: @usable.first + chosen.cluster }
-  observe(self, :placed(Placing { task, demand: @progress[task].estimator.demand, request, spot }))
-  @occupy(task, spot)
-}
-
-// Puts a task on a core, behind the others of its kind.
-fn Kernel.occupy(edit self, task: Size, spot: Spot) {
-  proved require @in_transit.has(task)
-  claim @progress == (old @progress).with_item_at(task, Progress { ..old @progress[task], spot })
-  claim identical(@in_transit, (old @in_transit).without(task))
-
-  turn = Turn { urgency: Int(@tasks[task].kind), ticket: @next_ticket, task }
-  @next_ticket += 1
-  @clusters[spot.cluster].enqueue(spot.core, turn)
-  @loads[spot.cluster].by_core[spot.core] += @progress[task].request
-  @progress[task].spot = spot
-  @in_transit = proof_only(@in_transit.without(task))
-}
-
-// Takes the running task off a core.
-fn Kernel.vacate(edit self, spot: Spot) {
-  claim differs_only_at(@clusters, old @clusters, spot)
-  claim running(old @clusters, spot.cluster, spot.core) is some(task)
-    and identical(@in_transit, (old @in_transit).with_key(task))
-    and @progress
-      == (old @progress).with_item_at(task, Progress { ..(old @progress)[task], spot: none })
-
-  turn = @clusters[spot.cluster].dequeue(spot.core)
-
-  // The task was in this core's queue, so its request is part of this core's load.
-  prove turn.task < @progress.size and is_on(@progress[turn.task], spot.cluster, spot.core) by {
-    prove turns_of((old @clusters)[spot.cluster].queues[spot.core], turn.task) > 0
-  }
-
-  @loads[spot.cluster].by_core[spot.core] -= @progress[turn.task].request
-  @progress[turn.task].spot = none
-  @in_transit = proof_only(@in_transit.with_key(turn.task))
-}
-
-// Returns the power that the cores then draw.
-inline fn Kernel.set_speeds(edit self) -> Size {
-  claim @has_right_speeds() and result == @clusters.sum(power_of)
-
-  proof idle_clusters_have_no_load(self)
-  var milliwatts = 0
-  for index, loads in @loads {
-    edit cluster = @clusters[index]
-
-    // A cluster is often idle, and then there's no need to look at its cores.
-    peak_load = if cluster.busy_cores == 0 { 0 } else { loads.peak_load() }
-    cluster.level = loads.lookup.at(peak_load).level
-    milliwatts += cluster.power()
-  }
-
-  milliwatts
 }
 
 // Returns when a job next arrives or is done, a window with work in it ends, or a boost changes a

@@ -1,30 +1,9 @@
 // The terms that the kernel's claims are stated in. None of this runs.
 part of kernel
 
-spec fn is_on(task: Progress, cluster: Int, core: Int) -> Bool {
-  task.spot is some(spot) and spot.cluster == cluster and spot.core == core
-}
-
 spec fn requested_on(progress: [Progress], cluster: Int, core: Int) -> Int {
   progress.sum(task => if is_on(task, cluster, core) { task.request } else { 0 })
 }
-
-spec fn turns_of(queue: Heap<Turn>, task: Int) -> Int {
-  queue.items().count(turn => turn.task == task)
-}
-
-spec fn alarms_of(alarms: Heap<Alarm>, task: Int) -> Int {
-  alarms.items().count(alarm => alarm.task == task)
-}
-
-// The task at the front of a core's queue.
-spec fn running(clusters: [ClusterState], cluster: Int, core: Int) -> Int? {
-  queue = try (try clusters.get(cluster)).queues.get(core)
-  queue.items().first()?.task
-}
-
-// Each is a cluster and a core in it. The kernel visits the cores in this order.
-spec fn comes_before(one: (Int, Int), other: (Int, Int)) -> Bool { one < other }
 
 // Whether the task is running on a core that's overloaded.
 spec fn Kernel.must_move(self, task: Int) -> Bool {
@@ -69,24 +48,6 @@ spec fn is_built_from(cluster: Cluster, policy: Policy, lookup: Table) -> Bool {
     and lookup.cluster.levels == policy.allowed_levels(cluster)
 }
 
-spec fn has_right_speed(cluster: ClusterState, loads: ClusterLoads) -> Bool {
-  cluster.level
-    == right_level(loads.lookup.cluster, loads.lookup.headroom, placement.peak(loads.by_core))
-}
-
-spec fn Kernel.has_right_speeds(self) -> Bool {
-  every index, cluster in @clusters { has_right_speed(cluster, @loads[index]) }
-}
-
-// What a cluster draws, added up a core at a time.
-spec fn power_of(cluster: ClusterState) -> Int {
-  cluster.queues.sum(queue => if queue.size > 0 {
-    cluster.level.busy_power
-  } else {
-    cluster.idle_power
-  })
-}
-
 // The work that a task does in an interval. It does none while it sleeps or waits its turn.
 spec fn work_done(start: Kernel, task: Int, micros: Int) -> Int {
   progress = start.progress.get(task) else return 0
@@ -119,20 +80,6 @@ spec fn is_next(task: Task, before: Progress, now: Progress) -> Bool {
   now.burst == burst and now.job == job and is_unstarted(task, now)
 }
 
-// Whether all the speeds are the same, and every other core is running the same task.
-spec fn differs_only_at(now: [ClusterState], before: [ClusterState], spot: Spot) -> Bool {
-  has_same_speeds(now, before) and every cluster: Int {
-    every core: Int {
-      (cluster == spot.cluster and core == spot.core)
-        or running(now, cluster, core) == running(before, cluster, core)
-    }
-  }
-}
-
-spec fn has_same_speeds(now: [ClusterState], before: [ClusterState]) -> Bool {
-  now.size == before.size and every index, cluster in now { cluster.level == before[index].level }
-}
-
 // Whether the cores before this one have been run since `start`, and the rest are as they were.
 spec fn Kernel.has_run_up_to(self, start: Kernel, cluster: Int, core: Int, micros: Int) -> Bool {
   has_same_speeds(@clusters, start.clusters)
@@ -153,22 +100,6 @@ spec fn Kernel.has_run_up_to(self, start: Kernel, cluster: Int, core: Int, micro
     }
 }
 
-spec fn is_on_chip(place: Spot?, clusters: [ClusterState]) -> Bool {
-  spot = place else return true
-  spot.cluster < clusters.size and spot.core < clusters[spot.cluster].queues.size
-}
-
-spec fn Kernel.is_idle(self) -> Bool {
-  every progress in @progress { progress.spot is none }
-}
-
-// A task in transit has no core and no alarm, so one that was left there would never run again. The
-// type's claims can't rule that out, so each step of the main loop that moves tasks requires that
-// there are none, and claims that it leaves none. That's how every job is known to be done.
-spec fn Kernel.has_none_in_transit(self) -> Bool {
-  every task: Size { not @in_transit.has(task) }
-}
-
 spec fn Kernel.is_all_measured(self) -> Bool {
   every progress in @progress { progress.estimator.work == 0 }
 }
@@ -183,30 +114,6 @@ spec fn has_same_estimators(now: [Progress], before: [Progress]) -> Bool {
 spec fn Kernel.stays_in_window(self, moment: Int) -> Bool {
   moment <= @meter.now - @meter.now % window + window
     or (@is_idle() and (@is_all_measured() or @alarms.size == 0))
-}
-
-proof fn idle_if_no_core_is_busy(kernel: Kernel) {
-  require every cluster in kernel.clusters { cluster.busy_cores == 0 }
-  claim kernel.is_idle()
-
-  prove every task, progress in kernel.progress {
-    if progress.spot is some(spot) {
-      turns_of(kernel.clusters[spot.cluster].queues[spot.core], task) > 0
-    }
-  }
-}
-
-proof fn idle_clusters_have_no_load(kernel: Kernel) {
-  claim every index, cluster in kernel.clusters {
-    if cluster.busy_cores == 0 { placement.peak(kernel.loads[index].by_core) == 0 }
-  }
-
-  prove every task, progress in kernel.progress {
-    if progress.spot is some(spot) {
-      turns_of(kernel.clusters[spot.cluster].queues[spot.core], task) > 0
-        and kernel.clusters[spot.cluster].busy_cores > 0
-    }
-  }
 }
 
 // Whether all the work of the task's job is still to do.
