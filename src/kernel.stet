@@ -8,7 +8,7 @@
 // 5. It sets each cluster's speed.
 //
 // The steps that run at every moment are `inline`. Without that, a run takes about 10% longer.
-part kernel/queues, kernel/speeds, kernel/waking, kernel_rules
+part kernel/queues, kernel/speeds, kernel/waking, kernel/requests, kernel/relief, kernel_rules
 
 import ./boosts { Schedule }
 import ./chip { Chip, Cluster, Level, Milliwatts, full_speed }
@@ -35,28 +35,6 @@ type Progress {
   spot: Spot? = none,  // It's none while the task sleeps.
   estimator: Estimator = Estimator(),
   request: Demand,
-}
-
-// Changes a task's request, and the load of any core that it's on.
-fn Progress.set_request(edit self, request: Demand, edit loads: [ClusterLoads]) {
-  if @spot is some(spot) { loads[spot.cluster].by_core[spot.core] += request - @request }
-  @request = request
-}
-
-// All that a task's request depends on, besides its demand. It's a type of its own because a
-// request is worked out just when the kernel's claims don't hold, and no Kernel method can be
-// called then.
-data Hinting { tasks: [Task], hints: Hints, boosts: Schedule }
-
-fn Hinting.new(tasks: [Task], hints: Hints) -> Hinting {
-  from tasks
-
-  Hinting { tasks, hints, boosts: Schedule(tasks, hints.boost?.micros else 0) }
-}
-
-// What the task asks for now, if that's its demand.
-fn Hinting.request(self, task: Size, demand: Demand) -> Demand {
-  @hints.request(@tasks[task].kind, demand, @boosts.is_on[task])
 }
 
 data JobId { task: Size, burst: Size, job: Size }
@@ -285,45 +263,6 @@ inline fn Kernel.next_moment(self) -> Int? {
   if @hinting.boosts.is_due(next) { @next_boost_change(next) } else { next }
 }
 
-fn Kernel.next_boost_change(self, limit: Int) -> Int {
-  claim result <= limit and @has_right_requests_until(result)
-
-  // A boost only cuts an interval short if it changes the request of a task that's on a core.
-  claim result == limit or any task, progress in @progress {
-    progress.spot is not none and progress.request != @request_at(task, result)
-  }
-
-  @hinting.boosts.next_change(limit, task => @boost_changes_load(task))
-}
-
-fn Kernel.boost_changes_load(self, task: Size) -> Bool {
-  @progress[task].spot is not none
-    and @hinting.hints.is_raised_by_boost(@tasks[task].kind, @progress[task].estimator.demand)
-}
-
-// Some of these boosts may have begun or ended during the last interval, if that changed no load.
-inline fn Kernel.follow_boosts(edit self) {
-  claim @has_followed_boosts() and has_same_estimators(@progress, old @progress)
-
-  if @hinting.boosts.is_due(@meter.now) { @follow_due_boosts() }
-}
-
-// It's a function of its own to keep this rare work out of the main loop.
-fn Kernel.follow_due_boosts(edit self) {
-  claim @has_followed_boosts()
-
-  // It moves no task, and changes no measurement.
-  claim @progress.size == old @progress.size and every task, was in old @progress {
-    @progress[task] == Progress { ..was, request: @progress[task].request }
-  }
-
-  while @hinting.boosts.is_due(@meter.now) {
-    task = @hinting.boosts.follow(proof_only(@meter.now))
-    edit progress = @progress[task]
-    progress.set_request(@hinting.request(task, progress.estimator.demand), edit @loads)
-  }
-}
-
 fn Kernel.pass<E>(edit self, interval: Interval, observe: fn(Kernel, Event) fails E) {
   // Whenever time passes, each cluster is at its right speed, and is billed for what it draws
   // there.
@@ -475,96 +414,4 @@ fn Kernel.start_next_job(edit self, task: Size, spot: Spot) {
   @finished = proof_only(@finished + [JobId { task, burst: progress.burst, job: progress.job }])
   (progress.burst, progress.job) = (burst, job)
   @in_transit = proof_only(@in_transit.without(task))
-}
-
-inline fn Kernel.update_demands(edit self) {
-  // No work is carried into the next window.
-  proved require @meter.now % window == 0
-  claim @is_all_measured()
-
-  for at, task in @ran_in_window {
-    // Any task that still has work to measure is further down the list.
-    invariant every other, progress in @progress {
-      progress.estimator.work == 0 or @ran_in_window[at..].has(other)
-    }
-
-    edit progress = @progress[task]
-    before = progress.estimator.demand
-    progress.estimator.close_window()
-    if progress.estimator.demand == before { continue }
-    progress.set_request(@hinting.request(task, progress.estimator.demand), edit @loads)
-  }
-
-  @ran_in_window.clear()
-}
-
-// Each overloaded core's running task is placed again, as if it had just woken. Otherwise a flood
-// fill that outgrew a little core would stay there, since it never sleeps. They all leave before
-// any is placed, so that the order of the cores decides nothing.
-fn Kernel.relieve_cores<E>(edit self, observe: fn(Kernel, Event) fails E) {
-  proved require @has_none_in_transit() and @has_followed_boosts()
-  claim if succeeds { @has_none_in_transit() }
-  claim @meter == old @meter and has_same_estimators(@progress, old @progress)
-
-  // Just the tasks that were running on overloaded cores are placed, each once, most urgent first.
-  claim before Kernel.place(_, task, _) {
-    (old self).must_move(task) and every Kernel.place(_, earlier, _) returned _ { earlier < task }
-  }
-
-  claim if succeeds {
-    every task in 0..@progress.size {
-      if (old self).must_move(task) { Kernel.place(task: task) called }
-    }
-  }
-
-  // The harm: a task never finds a core taken by a less urgent one that's about to leave it.
-  claim before Kernel.place(state, task, _) {
-    every later in task..state.progress.size {
-      if (old self).must_move(later) { state.progress[later].spot is none }
-    }
-  }
-
-  // Every other task stays where it is.
-  claim every task, was in old @progress { (old self).must_move(task) or @progress[task] == was }
-
-  @vacate_overloaded_cores()
-  for at in 0..@moving.size {
-    invariant every task: Size { @in_transit.has(task) == @moving[at..].has(task) }
-    invariant every Kernel.place(_, earlier, _) returned _ { @moving[..at].has(earlier) }
-    invariant every i in 0..at { Kernel.place(task: @moving[i]) called }
-
-    @place(@moving[at], observe)
-  }
-}
-
-// Takes each overloaded core's running task off it, and lists those in `moving`, most urgent first.
-inline fn Kernel.vacate_overloaded_cores(edit self) {
-  proved require @has_none_in_transit()
-  claim @has_vacated_up_to(old self, @clusters.size, 0)
-  claim every j in 0..@moving.size {
-    every i in 0..j { @moving[i] < @moving[j] }
-  } by {
-    if @moving[i] == @moving[j] { count_of_repeated(@moving, i, j) }
-  }
-
-  @moving.clear()
-  for cluster in 0..@clusters.size {
-    invariant @has_vacated_up_to(old self, cluster, 0)
-
-    for core in 0..@clusters[cluster].queues.size {
-      invariant @has_vacated_up_to(old self, cluster, core)
-
-      prove running(@clusters, cluster, core) == running(old @clusters, cluster, core)
-      prove if running(old @clusters, cluster, core) is some(task) {
-        turns_of((old @clusters)[cluster].queues[core], task) > 0
-      }
-
-      if @loads[cluster].by_core[core] <= @loads[cluster].lookup.room { continue }
-      turn = @clusters[cluster].queues[core].peek() else panic("a core with a load has a task")
-      @moving.push(turn.task)
-      @vacate(Spot { cluster, core })
-    }
-  }
-
-  @moving.sort()  // The session's tasks are in order of kind, and then of name.
 }

@@ -1,42 +1,6 @@
 // The terms that the kernel's claims are stated in. None of this runs.
 part of kernel
 
-spec fn requested_on(progress: [Progress], cluster: Int, core: Int) -> Int {
-  progress.sum(task => if is_on(task, cluster, core) { task.request } else { 0 })
-}
-
-// Whether the task is running on a core that's overloaded.
-spec fn Kernel.must_move(self, task: Int) -> Bool {
-  spot = @progress.get(task)?.spot else return false
-  loads = @loads.get(spot.cluster) else return false
-  running(@clusters, spot.cluster, spot.core) == task
-    and loads.by_core.get(spot.core) is some(load)
-    and load > loads.lookup.room
-}
-
-// Whether the cores before this one have given up the tasks that must move, and the rest are as
-// they were at `start`.
-spec fn Kernel.has_vacated_up_to(self, start: Kernel, cluster: Int, core: Int) -> Bool {
-  @clusters.size == start.clusters.size
-    and @progress.size == start.progress.size
-    and every other_cluster, loads in @loads {
-      every other_core, load in loads.by_core {
-        comes_before((other_cluster, other_core), (cluster, core))
-          or (running(@clusters, other_cluster, other_core)
-              == running(start.clusters, other_cluster, other_core)
-            and start.loads[other_cluster].by_core.get(other_core) == load)
-      }
-    }
-    and every task: Size { @moving.count_of(task) == Int(@in_transit.has(task)) }
-    and every task, was in start.progress {
-      has_left = start.must_move(task)
-        and was.spot is some(spot)
-        and comes_before((spot.cluster, spot.core), (cluster, core))
-      @in_transit.has(task) == has_left
-        and @progress[task] == if has_left { Progress { ..was, spot: none } } else { was }
-    }
-}
-
 // When the job that a task has got to arrives. It's none once the task has done them all.
 spec fn arrival_of(task: Task, progress: Progress) -> Int? {
   (try task.bursts.get(progress.burst)).exact_arrival(progress.job)
@@ -100,15 +64,6 @@ spec fn Kernel.has_run_up_to(self, start: Kernel, cluster: Int, core: Int, micro
     }
 }
 
-spec fn Kernel.is_all_measured(self) -> Bool {
-  every progress in @progress { progress.estimator.work == 0 }
-}
-
-spec fn has_same_estimators(now: [Progress], before: [Progress]) -> Bool {
-  now.size == before.size
-    and every task, progress in now { progress.estimator == before[task].estimator }
-}
-
 // Whether time can pass until that moment, and not skip the end of a window that has work in it.
 // The last such window needn't be measured, since no task is placed after it.
 spec fn Kernel.stays_in_window(self, moment: Int) -> Bool {
@@ -150,22 +105,3 @@ spec fn Kernel.is_done(self) -> Bool {
     if is_a_job(@tasks, id) { @finished.count_of(id) == 1 }
   }
 }
-
-// What a task should ask for at that moment, going by the session, the hints and its demand alone.
-spec fn Kernel.request_at(self, task: Int, moment: Int) -> Int {
-  each = @tasks.get(task) else return 0
-  progress = @progress.get(task) else return 0
-  is_boosted = boosts.is_boosted(each, @hinting.hints.boost?.micros else 0, moment)
-  @hinting.hints.right_request(each.kind, progress.estimator.demand, is_boosted)
-}
-
-// Whether each task that's on a core has the right request at every microsecond until then.
-spec fn Kernel.has_right_requests_until(self, end: Int) -> Bool {
-  every task, progress in @progress {
-    every moment in @meter.now..end {
-      progress.spot is none or progress.request == @request_at(task, moment)
-    }
-  }
-}
-
-spec fn Kernel.has_followed_boosts(self) -> Bool { @hinting.boosts.is_steady_until(@meter.now) }
