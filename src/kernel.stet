@@ -8,7 +8,14 @@
 // 5. It sets each cluster's speed.
 //
 // The steps that run at every moment are `inline`. Without that, a run takes about 10% longer.
-part kernel/queues, kernel/speeds, kernel/waking, kernel/requests, kernel/relief, kernel_rules
+part kernel/queues
+part kernel/speeds
+part kernel/waking
+part kernel/requests
+part kernel/relief
+part kernel/jobs
+part kernel/intervals
+part kernel_rules
 
 import ./boosts { Schedule }
 import ./chip { Chip, Cluster, Level, Milliwatts, full_speed }
@@ -26,18 +33,6 @@ pub data Placing { task: Size, demand: Demand, request: Demand, spot: Spot }
 
 // An observer sees a placing before its load is added, and an interval before the clock advances.
 pub type Event = placed(Placing) | passed(Interval) | finished(Finish)
-
-// Where a task has got to. Its backlog isn't stored, since the session says when each job arrives.
-type Progress {
-  burst: Size = 0,
-  job: Size = 0,
-  work_left: Int,
-  spot: Spot? = none,  // It's none while the task sleeps.
-  estimator: Estimator = Estimator(),
-  request: Demand,
-}
-
-data JobId { task: Size, burst: Size, job: Size }
 
 pub type Kernel {
   pub readonly meter: Meter = Meter(),
@@ -233,185 +228,4 @@ fn Kernel.new(chip: Chip, tasks: [Task], policy: Policy) -> Kernel {
     chip: proof_only(chip),
     policy: proof_only(policy),
   }
-}
-
-// Returns when a job next arrives or is done, a window with work in it ends, or a boost changes a
-// core's load. It's none once all the work is done.
-inline fn Kernel.next_moment(self) -> Int? {
-  claim if result is some(moment) {
-    @stays_in_window(moment) and @has_right_requests_until(moment)
-  } else {
-    @is_idle() and @alarms.size == 0
-  }
-
-  window_end = (@meter.now / window + 1) * window
-  if @clusters.all(cluster => cluster.busy_cores == 0) {
-    prove @is_idle() by { idle_if_no_core_is_busy(self) }
-    alarm = try @alarms.peek()
-    return if @ran_in_window.is_empty() { alarm.at } else { min(alarm.at, window_end) }
-  }
-
-  var next = if @alarms.peek() is some(alarm) { min(alarm.at, window_end) } else { window_end }
-  for cluster in @clusters {
-    if cluster.busy_cores == 0 { continue }
-    for queue in cluster.queues {
-      turn = queue.peek() else continue
-      next = min(next, @meter.now + @progress[turn.task].work_left.ceil_div(cluster.level.speed))
-    }
-  }
-
-  if @hinting.boosts.is_due(next) { @next_boost_change(next) } else { next }
-}
-
-fn Kernel.pass<E>(edit self, interval: Interval, observe: fn(Kernel, Event) fails E) {
-  // Whenever time passes, each cluster is at its right speed, and is billed for what it draws
-  // there.
-  proved require @has_right_speeds() and interval.milliwatts == @clusters.sum(power_of)
-
-  // Those speeds come from requests that are right for the whole interval.
-  proved require @has_right_requests_until(@meter.now + interval.micros)
-
-  // Work is measured in the window that it was done in.
-  proved require @stays_in_window(@meter.now + interval.micros)
-  proved require @meter.now % window != 0 or @is_all_measured()
-  proved require @has_none_in_transit()
-  claim if succeeds { @has_none_in_transit() }
-  claim @meter.billed == old @meter.billed + [interval]
-  claim @meter.now == old @meter.now + interval.micros
-
-  // Each running task is measured at its own cluster's speed, and no other is measured at all.
-  claim if succeeds {
-    every task, progress in old @progress {
-      @progress[task].estimator.work
-        == progress.estimator.work + work_done(old self, task, interval.micros)
-    }
-  }
-
-  @meter.advance(interval)
-  for cluster in 0..@clusters.size {
-    invariant @has_run_up_to(old self, cluster, 0, interval.micros)
-
-    if @clusters[cluster].busy_cores == 0 { continue }
-    for core in 0..@clusters[cluster].queues.size {
-      invariant @has_run_up_to(old self, cluster, core, interval.micros)
-
-      spec before = self
-      prove running(@clusters, cluster, core) == running(old @clusters, cluster, core)
-      @run_core(Spot { cluster, core }, interval.micros, observe)
-      prove every task, was in old @progress {
-        if not is_on(was, cluster, core) { @progress[task] == before.progress[task] }
-      } by {
-        prove if running(old @clusters, cluster, core) == task {
-          turns_of((old @clusters)[cluster].queues[core], task) > 0
-        }
-      }
-    }
-  }
-}
-
-fn Kernel.run_core<E>(edit self, spot: Spot, micros: Size, observe: fn(Kernel, Event) fails E) {
-  proved require @has_none_in_transit()
-  claim if succeeds { @has_none_in_transit() }
-  claim @meter == old @meter and differs_only_at(@clusters, old @clusters, spot)
-  claim if succeeds {
-    every task, progress in old @progress {
-      if running(old @clusters, spot.cluster, spot.core) == task {
-        progress.spot == spot
-          and @progress[task].estimator.work
-            == progress.estimator.work + min(
-              micros * @clusters[spot.cluster].level.speed,
-              work_ready(@tasks[task], progress, @meter.now),
-            )
-      } else {
-        @progress[task] == progress
-      }
-    }
-  }
-
-  task = @clusters[spot.cluster].queues[spot.core].peek()?.task else return
-  prove turns_of(@clusters[spot.cluster].queues[spot.core], task) > 0
-  prove @progress[task].spot == spot
-  spare = @run(task, micros * @clusters[spot.cluster].level.speed)
-  if @progress[task].work_left > 0 { return }
-  @finish_job(task, spot, observe)
-
-  // A next job that had already arrived gets the rest of the last microsecond. Otherwise a task
-  // with a backlog would measure as less than its core's speed, and might never be given more.
-  if @job_has_arrived(task) { _ = @run(task, spare) }
-}
-
-// Whether the job that a task has got to arrived before this moment.
-fn Kernel.job_has_arrived(self, task: Size) -> Bool {
-  progress = @progress[task]
-  @tasks[task].bursts.get(progress.burst) is some(burst)
-    and burst.arrival(progress.job) < @meter.now
-}
-
-// Does up to that much work on a task's job, and returns what the job didn't need.
-fn Kernel.run(edit self, task: Size, offered: Int) -> Int {
-  proved require task < @progress.size and arrival_of(@tasks[task], @progress[task]) is not none
-  proved require offered >= 0
-  claim result == max(offered - old @progress[task].work_left, 0)
-  claim @progress[task].work_left == old @progress[task].work_left - (offered - result)
-  claim @progress[task].estimator.work == old @progress[task].estimator.work + (offered - result)
-  claim @progress[task].burst == old @progress[task].burst
-    and @progress[task].job == old @progress[task].job
-  claim @progress == (old @progress).with_item_at(task, @progress[task])
-
-  edit progress = @progress[task]
-  done = min(offered, progress.work_left)
-  if progress.estimator.work == 0 { @ran_in_window.push(task) }
-  progress.estimator.add(done)
-  progress.work_left -= done
-  offered - done
-}
-
-fn Kernel.finish_job<E>(edit self, task: Size, spot: Spot, observe: fn(Kernel, Event) fails E) {
-  proved require running(@clusters, spot.cluster, spot.core) == task
-  proved require @progress[task].work_left == 0
-  proved require @has_none_in_transit()
-  claim if succeeds { @has_none_in_transit() }
-  claim @meter == old @meter and differs_only_at(@clusters, old @clusters, spot)
-  claim @progress == (old @progress).with_item_at(task, @progress[task])
-  claim @progress[task].estimator == old @progress[task].estimator
-  claim if succeeds { is_next(@tasks[task], old @progress[task], @progress[task]) }
-
-  burst = @progress[task].burst
-  arrival = @tasks[task].bursts[burst].arrival(@progress[task].job)
-  observe(self, :finished(Finish { task, burst, arrival }))
-  @start_next_job(task, spot)
-}
-
-// A task whose next job has already arrived keeps its core.
-fn Kernel.start_next_job(edit self, task: Size, spot: Spot) {
-  proved require running(@clusters, spot.cluster, spot.core) == task and @has_none_in_transit()
-  proved require @progress[task].work_left == 0
-  claim @has_none_in_transit() and differs_only_at(@clusters, old @clusters, spot)
-  claim @progress == (old @progress).with_item_at(task, @progress[task])
-  claim @progress[task].estimator == old @progress[task].estimator
-  claim is_next(@tasks[task], old @progress[task], @progress[task])
-
-  prove turns_of(@clusters[spot.cluster].queues[spot.core], task) > 0
-  prove task < @progress.size and @progress[task].spot == spot
-  prove alarms_of(@alarms, task) == 0
-  prove every alarm in @alarms.items() { alarm.task != task }
-  bursts = @tasks[task].bursts[..]
-  var burst = @progress[task].burst, job = @progress[task].job + 1
-  if job == bursts[burst].count { (burst, job) = (burst + 1, 0) }
-  if bursts.get(burst) is some(next) {
-    at = next.arrival(job)
-    if at > @meter.now {
-      @vacate(spot)
-      @alarms.push(Alarm { at, task }, rings_first)
-    }
-
-    @progress[task].work_left = next.work * full_speed
-  } else {
-    @vacate(spot)
-  }
-
-  edit progress = @progress[task]
-  @finished = proof_only(@finished + [JobId { task, burst: progress.burst, job: progress.job }])
-  (progress.burst, progress.job) = (burst, job)
-  @in_transit = proof_only(@in_transit.without(task))
 }
