@@ -25,7 +25,7 @@ data Compare {
   session: cli.File?,  // the session, or else standard input
   chip: cli.File?,  // a chip to use in place of the built-in one
   headroom: List<Headroom>,  // spare speed to try, in place of 10, 25, 50 and 100
-  deadline: Deadline = Time { length: 8ms },  // how long a dab may take
+  deadline: Deadline = Time { micros: 8000 },  // how long a dab may take
   fill_deadline: Deadline?,  // rule out a policy if any fill takes longer
   allow_late: Percent = 2,  // the share of strokes that the best policy may have late
 }
@@ -52,11 +52,11 @@ data Sample {
 }
 
 // An option's time, which is rounded down to a microsecond as a file's is. An option that's a plain
-// Duration would refuse a fraction of one.
-data Time { length: Duration }
+// Duration would refuse a fraction of one. Once it's read, a time is always in microseconds.
+data Time { micros: Int }
 
 Time is Shown {
-  fn text(self) -> Text { "{@length}" }
+  fn text(self) -> Text { "{1us * @micros}" }
 }
 
 Time is FromText {
@@ -64,17 +64,13 @@ Time is FromText {
 
   fn read(text: Str) -> Time? {
     length = try time.parse_duration(text)
-    if length < 0s { none } else { Time { length } }
+    if length < 0s { none } else { Time { micros: length.micros() } }
   }
 }
 
-type Deadline = Time where it.length > 0s, "must be above 0"
-
-type BoostTime = Time
-  where 1 <= it.length.micros() <= session.max_micros, "must be from 1us to 31 years"
-
-type SpanTime = Time
-  where 0 <= it.length.micros() <= session.max_micros, "must be from 0s to 31 years"
+type Deadline = Time where it.micros > 0, "must be above 0"
+type BoostTime = Time where 1 <= it.micros <= session.max_micros, "must be from 1us to 31 years"
+type SpanTime = Time where 0 <= it.micros <= session.max_micros, "must be from 0s to 31 years"
 
 Command is cli.Cli
 Sample is cli.Cli
@@ -103,7 +99,7 @@ HintOptions is cli.Cli {
 }
 
 const default_headrooms: List<Headroom> = [10, 25, 50, 100]
-const default_boost_time = 16ms
+const default_boost_micros = 16_000
 
 // Each holds the message for the user.
 type InputError = mistaken(Text) | unreadable(Text) | bad_option(Text)
@@ -122,7 +118,7 @@ fn HintOptions.hints(self) -> Hints? {
   }
 
   if @first_given() is none { return none }
-  micros = (@boost_for?.length else default_boost_time).micros()
+  micros = @boost_for?.micros else default_boost_micros
   Hints {
     stroke: @bounds(:stroke),
     fill: @bounds(:fill),
@@ -153,12 +149,12 @@ fn speed_for(kind: Kind, option: Str, given: [(Kind, Speed)]) -> Speed? {
 // It's none if the whole trace is wanted, with its usual total.
 fn Trace.span(self) -> Span? {
   if @from is none and @to is none { return none }
-  start = @from?.length else 0s
-  if @to?.length is some(end) and end <= start {
+  start = @from else Time { micros: 0 }
+  if @to is some(end) and end.micros <= start.micros {
     fail InputError.bad_option("--to must be later than {start}, when the span starts")
   }
 
-  Span { start: start.micros(), end: @to?.length.micros() }
+  Span { start: start.micros, end: @to?.micros }
 }
 
 // Reads and parses a file, or standard input if there's none.
@@ -190,8 +186,8 @@ fn run(command: Command, add: fn([u8]) fails io.Error) {
       terms = Terms {
         headrooms,
         hints,
-        deadline: options.deadline.length,
-        fill_deadline: options.fill_deadline?.length,
+        deadline: options.deadline.micros,
+        fill_deadline: options.fill_deadline?.micros,
         allow_late: options.allow_late,
       }
 

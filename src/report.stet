@@ -15,8 +15,8 @@ pub type Percent = Int where 0 <= it <= 100
 pub data Terms {
   headrooms: List<Headroom>,  // The energy strategy is run with each.
   hints: Hints?,              // If there are any, it's run again with them.
-  deadline: Duration,
-  fill_deadline: Duration?,
+  deadline: Int,              // How many microseconds a dab may take.
+  fill_deadline: Int?,        // The same for a fill's job.
   allow_late: Percent,
 }
 
@@ -32,10 +32,7 @@ pub fn compare(chip: Chip, session: Session, terms: Terms) -> Text {
     Policy { strategy: :fast },
     Policy { strategy: :flat_out },
   ])
-  runs = parallel.map(
-    policies,
-    policy => outcome.measure(chip, session, policy, terms.deadline.micros()),
-  )
+  runs = parallel.map(policies, policy => outcome.measure(chip, session, policy, terms.deadline))
 
   outcomes = outcome.over_the_same_time(runs, chip)
   allowed_late = session.count(:stroke) * terms.allow_late / 100
@@ -46,11 +43,11 @@ pub fn compare(chip: Chip, session: Session, terms: Terms) -> Text {
   ].join("\n")
 }
 
-fn introduction(session: Session, dabs: Int, deadline: Duration) -> Text {
+fn introduction(session: Session, dabs: Int, deadline: Int) -> Text {
   drawn = "{counted(session.count(:stroke), "stroke")} ({counted(dabs, "dab")})"
   others =
     "{counted(session.count(:fill), "fill")} and {counted(session.count(:autosave), "autosave")}"
-  "{drawn}, {others}.\nA stroke is late if any dab takes over {time.format_duration(deadline)}.\n"
+  "{drawn}, {others}.\nA stroke is late if any dab takes over {time_text(deadline)}.\n"
 }
 
 fn table_of(chip: Chip, outcomes: [Outcome]) -> Text {
@@ -79,30 +76,30 @@ fn table_of(chip: Chip, outcomes: [Outcome]) -> Text {
 }
 
 // Rules out the runs with a slow fill, and judges the rest as if they were the only ones.
-fn verdict(outcomes: [Outcome], allowed_late: Size, fill_deadline: Duration?) -> Text {
+fn verdict(outcomes: [Outcome], allowed_late: Size, fill_deadline: Int?) -> Text {
   proved require outcome.cover_the_same_time(outcomes)
 
   // The harm: a run with a slow fill is never recommended, or held up as the frugal one.
   claim before recommendation(judged, _) {
     if fill_deadline is some(limit) {
-      every run in judged { run.fills.worst <= limit.micros() }
+      every run in judged { run.fills.worst <= limit }
     }
   }
 
   // No other run is left out.
   claim before recommendation(judged, _) {
     every run in outcomes {
-      (fill_deadline is some(limit) and run.fills.worst > limit.micros())
+      (fill_deadline is some(limit) and run.fills.worst > limit)
         or any kept in judged { identical(kept, run) }
     }
   }
 
   deadline = fill_deadline else return recommendation(outcomes, allowed_late)
-  shown = time.format_duration(deadline)
-  in_time = outcomes.filter(run => run.fills.worst <= deadline.micros())
+  shown = time_text(deadline)
+  in_time = outcomes.filter(run => run.fills.worst <= deadline)
   if in_time.is_empty() { return "No policy has every fill within {shown}.\n" }
 
-  slow = outcomes.filter(run => run.fills.worst > deadline.micros()).map(run => label(run.policy))
+  slow = outcomes.filter(run => run.fills.worst > deadline).map(run => label(run.policy))
   ruled_out = if slow.is_empty() {
     ""
   } else {
@@ -149,6 +146,8 @@ fn label(policy: Policy) -> Text {
 fn worst(delays: Delays) -> Text {
   if delays.count == 0 { "-" } else { thousandths(delays.worst) }
 }
+
+fn time_text(micros: Int) -> Text { time.format_duration(1us * micros) }
 
 fn thousandths(n: Int) -> Text { "{(n / 1000).with_commas()}.{(n % 1000).zero_pad(3)}" }
 

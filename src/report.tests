@@ -123,21 +123,13 @@ test "every figure and the verdict match the plain model" (seed: u32) {
 
   // Likewise, the fills' deadline is at or just below some row's worst.
   edge = (rng.choice(rows)?.worst_fill else 1000) - rng.below(2)
-  fill_limit: Int? = if rng.chance(0.5) { max(edge, 1) } else { none }
-  fill_deadline = fill_limit.map(micros => 1us * micros)
+  fill_deadline: Int? = if rng.chance(0.5) { max(edge, 1) } else { none }
 
   strokes = session.tasks.filter(task => task.kind is :stroke).flat_map(task => task.bursts).size
-  terms = Terms {
-    headrooms: [headroom],
-    hints,
-    deadline: 1us * deadline,
-    fill_deadline,
-    allow_late,
-  }
-
+  terms = Terms { headrooms: [headroom], hints, deadline, fill_deadline, allow_late }
   printed = compare(chip, session, terms).replace(",", "")
   expect printed.lines()[5..].map(line => line.words().list().join(" "))
     == rows.map(row => row.text)
       + [""]
-      + verdict_within(rows, strokes * allow_late / 100, fill_limit)
+      + verdict_within(rows, strokes * allow_late / 100, fill_deadline)
 }
