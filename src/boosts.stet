@@ -41,8 +41,10 @@ pub fn Schedule.new(tasks: [Task], length: Micros) -> Schedule {
 
   edges.sort_by(edge => edge.at)
   prove are_just_the_edges(edges, tasks, length)
-  prove every task, each in tasks { explains_changes(edges, task, each, length, -1) } by {
-    changes_are_explained(edges, task, each, length, -1)
+  prove every task, each in tasks {
+    every moment: Int { has_edge_between(edges, task, each, length, -1, moment) }
+  } by {
+    no_change_is_missed(edges, task, each, length, -1, moment)
   }
 
   Schedule {
@@ -94,7 +96,13 @@ pub fn Schedule.follow(edit self, now: ProofOnly<Int>) -> Size {
   claim result < @is_on.size and @is_on == (old @is_on).with_item_at(result, @is_on[result])
 
   edge = @edges[@followed]
-  proof changes_are_explained(@edges, edge.task, @tasks[edge.task], @length, edge.at)
+  spec each = @tasks[edge.task]
+  prove every moment: Int {
+    has_edge_between(@edges, edge.task, each, @length, edge.at, moment)
+  } by {
+    no_change_is_missed(@edges, edge.task, each, @length, edge.at, moment)
+  }
+
   @is_on[edge.task] = edge.is_on
   @followed += 1
   @as_of = proof_only(edge.at)
@@ -140,6 +148,7 @@ pub spec fn Schedule.is_steady_until(self, moment: Int) -> Bool {
   @followed == @edges.size or @edges[@followed].at > moment
 }
 
+// Lets the kernel rely on `is_on` at any moment up to which it has followed the edges.
 pub proof fn is_right_while_steady(schedule: Schedule, until: Int) {
   require schedule.is_steady_until(until)
   claim every task, each in schedule.tasks {
@@ -180,35 +189,28 @@ spec fn are_just_the_edges(edges: [Edge], tasks: [Task], length: Int) -> Bool {
   } and every task, each in tasks { has_every_change(edges, task, each, length) }
 }
 
-// Whether an edge after `since` accounts for each way in which a later moment differs from it.
-spec fn explains_changes(edges: [Edge], task: Int, each: Task, length: Int, since: Int) -> Bool {
-  every moment: Int {
-    if moment >= since and is_boosted(each, length, moment) != is_boosted(each, length, since) {
-      any index in 0..edges.size {
-        edges[index].at > since
-          and leads_to(edges[index], task, is_boosted(each, length, moment), moment)
-      }
+// Whether a task that's boosted at just one of `since` and `moment` has an edge between the two,
+// which leaves it as it is at `moment`.
+spec fn has_edge_between(
+  edges: [Edge],
+  task: Int,
+  each: Task,
+  length: Int,
+  since: Int,
+  moment: Int,
+) -> Bool {
+  if moment >= since and is_boosted(each, length, moment) != is_boosted(each, length, since) {
+    any index in 0..edges.size {
+      edges[index].at > since
+        and leads_to(edges[index], task, is_boosted(each, length, moment), moment)
     }
   }
 }
 
-proof fn changes_are_explained(edges: [Edge], task: Int, each: Task, length: Int, since: Int) {
-  require has_every_change(edges, task, each, length)
-  claim explains_changes(edges, task, each, length, since)
-
-  prove every moment: Int {
-    if moment >= since and is_boosted(each, length, moment) != is_boosted(each, length, since) {
-      any index in 0..edges.size {
-        edges[index].at > since
-          and leads_to(edges[index], task, is_boosted(each, length, moment), moment)
-      }
-    }
-  } by {
-    change_is_explained(edges, task, each, length, since, moment)
-  }
-}
-
-proof fn change_is_explained(
+// The edges are only known to mark each change from one microsecond to the next. This extends that
+// to any two moments, by stepping back from the later one. A Schedule needs it whenever it sets
+// `is_on`, to show that what it has set stays right until an edge that it hasn't yet followed.
+proof fn no_change_is_missed(
   edges: [Edge],
   task: Int,
   each: Task,
@@ -218,14 +220,9 @@ proof fn change_is_explained(
 ) {
   require has_every_change(edges, task, each, length)
   decreases moment - since
-  claim if moment >= since and is_boosted(each, length, moment) != is_boosted(each, length, since) {
-    any index in 0..edges.size {
-      edges[index].at > since
-        and leads_to(edges[index], task, is_boosted(each, length, moment), moment)
-    }
-  }
+  claim has_edge_between(edges, task, each, length, since, moment)
 
   if moment > since {
-    change_is_explained(edges, task, each, length, since, moment - 1)
+    no_change_is_missed(edges, task, each, length, since, moment - 1)
   }
 }
