@@ -19,7 +19,6 @@
 ## Other rules
 
 ### Placing and running tasks
-- A stroke is a run of dabs, one for each pen sample. It's late if any dab takes longer than the deadline, which is 8 ms unless the user gives another.
 - A core has room when the requests of all its tasks, running or waiting, plus the headroom, are within its top speed. The roomiest core is the one with the most room left.
 - A prediction counts no more load on a core than its top speed. A price is in whole microwatts.
 - A new task's demand is taken to be 128. A window in which a task didn't run doesn't change its estimate.
@@ -34,8 +33,6 @@
 - A hint that changes no request, such as `--cap fill=1024`, still counts as a hint: it adds the `hinted` rows, and a baseline's trace refuses it.
 
 ### The report
-- The reported energy covers the cores, busy and idle. The screen and the rest of the tablet only count toward battery life.
-- Each line counts as one stroke, fill or autosave. The report's delays are for single jobs, from arrival until done.
 - The `frugal` and `fast` baselines always have 25% headroom. A baseline judges clusters by their top speeds.
 - The number of strokes that may be late is rounded down, and so is a run's length, to a millisecond. A mean delay that's halfway between two microseconds goes to the even one.
 - A fill that takes just the fill deadline is within it, and so is a row with no fills.
@@ -46,7 +43,5 @@
 - A job that's done at the run's last moment is shown unless `--to` is that moment or earlier, or `--from` is later.
 - `--to` is compared with the span's start once both are rounded down, but before they're cut to the run's end. So `--to 0s` and `--to 500ns` are always refused, and a span that's wholly after the run never is.
 
-### Files and options
+### Options
 - `--deadline`, `--fill-deadline`, `--boost`, `--boost-for`, `--from` and `--to` use their last value if they're given twice.
-- One task's lines can't overlap: the next may start no earlier than the last job of the one before arrives.
-- To keep the arithmetic exact, a time in a file, `--boost-for`, `--from` or `--to` is at most 10^15 microseconds (31 years), a power at most 1,000,000 mW, and a battery at most 10^9 mWh. A cluster has at most 1,024 cores, and the base power is at least 1 mW.
